@@ -1,0 +1,3 @@
+# Lens Coating Chooser
+
+Searches for thin coating layers that suppress reflections in a phone camera. See SPEC.md.

@@ -1,0 +1,68 @@
+// The designer's brief: the materials, the light and the factory's tolerance.
+import json { Json }
+import ./medium { IndexTable, Positive }
+
+// Thicknesses are exact decimals, so that a step of 0.1 nm never drifts.
+pub type Nanometers = Decimal(3)
+pub type Thickness = Nanometers where it > 0, "must be above 0"
+pub type Tolerance = Nanometers where it >= 0, "must be 0 or more"
+pub type Angle = F64 where 0.0 <= it < 90.0, "must be at least 0 and below 90"
+pub type Percent = F64 where 0.0 <= it <= 100.0, "must be 0 to 100"
+pub type Count = Int where it >= 1
+pub type Name = Text where not it.is_blank(), "can't be blank"
+
+pub data Material {
+  name: Name,
+  index: IndexTable,
+  step_nm: Thickness,
+  min_nm: Thickness,
+  max_nm: Thickness,
+}
+  where max_nm.units / step_nm.units * step_nm.units >= min_nm.units,
+    "has no whole number of steps from min_nm to max_nm"
+
+pub type Materials = List<Material> where it.size > 0, "can't be empty"
+pub type Wavelengths = List<Positive> where it.size > 0, "can't be empty"
+pub type Angles = List<Angle> where it.size > 0, "can't be empty"
+
+pub data Brief {
+  ambient_n: Positive = 1.0,
+  glass: IndexTable,
+  materials: Materials,
+  wavelengths_nm: Wavelengths,
+  angles_deg: Angles,
+  tolerance_nm: Tolerance,
+  max_reflection_percent: Percent,
+  max_layers: Count,
+}
+
+Brief is Json
+
+pub data InvalidBrief { message: Text }
+
+pub fn parse(source: [u8]) -> Brief {
+  brief = json.decode_strict<Brief>(source, accepts_non_finite: false) catch e {
+    fail InvalidBrief { message: "{e}" }
+  }
+
+  brief.check_covered("the glass", brief.glass)
+  var names = Set<Text>()
+  for material in brief.materials {
+    if names.has(material.name) {
+      fail InvalidBrief { message: "two materials are named {material.name}" }
+    }
+
+    names.add(material.name)
+    brief.check_covered(material.name, material.index)
+  }
+
+  brief
+}
+
+fn Brief.check_covered(self, name: Str, index: IndexTable) {
+  for wavelength_nm in @wavelengths_nm {
+    if medium.index_at(index, wavelength_nm) is none {
+      fail InvalidBrief { message: "the index table of {name} doesn't cover {wavelength_nm} nm" }
+    }
+  }
+}

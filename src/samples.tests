@@ -1,0 +1,25 @@
+// Briefs that the tests share.
+import ./brief { Brief }
+
+pub const small_json = """
+  \{
+    "glass": [\{"n": 1.52}],
+    "materials": [
+      \{"name": "MgF2", "index": [\{"n": 1.38}], "step_nm": 5, "min_nm": 12, "max_nm": 150},
+      \{
+        "name": "ZrO2",
+        "index": [\{"nm": 400, "n": 2.1, "k": 0.001}, \{"nm": 700, "n": 2.0}],
+        "step_nm": 7.5, "min_nm": 15, "max_nm": 160
+      }
+    ],
+    "wavelengths_nm": [500, 600],
+    "angles_deg": [0, 20],
+    "tolerance_nm": 2,
+    "max_reflection_percent": 1,
+    "max_layers": 2
+  }
+  """
+
+pub fn small() -> Brief {
+  brief.parse(small_json) catch e { panic("{e.message}") }
+}
