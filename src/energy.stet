@@ -1,0 +1,50 @@
+// Checks the figures that come from C, and boils them down to their worst.
+import ./optics { Light }
+
+// Rounding errors are about a million times smaller than this.
+const numerical_tolerance = 1e-9
+
+pub data CreatedEnergy {}
+
+// The worst of one copy's samples.
+pub data Peak {
+  reflected: F64,
+  sample: Size,  // the position of the light that reflects that much
+  least_transmitted: F64,
+}
+
+// Each comparison is false for a NaN, so a calculation that overflowed doesn't conserve energy.
+fn conserves_energy(light: Light) -> Bool {
+  light.reflected >= 0.0
+    and light.transmitted >= -numerical_tolerance
+    and light.reflected + light.transmitted <= 1.0 + numerical_tolerance
+}
+
+// No more light leaves than arrived, and no negative share hides an excess in the other.
+pub spec fn is_physical(light: Light) -> Bool {
+  light.reflected + light.transmitted <= 1.0 + 1e-9
+    and light.reflected >= 0.0
+    and light.transmitted >= -1e-9
+}
+
+pub fn peak_of(lights: [Light]) -> Peak {
+  require lights.size > 0
+
+  claim succeeds == every light in lights { is_physical(light) }
+  claim if succeeds {
+    every light in lights { light.reflected <= result.reflected }
+  }
+
+  claim if succeeds {
+    result.sample < lights.size and identical(result.reflected, lights[result.sample].reflected)
+  }
+
+  var sample: Size = 0, least_transmitted = F64.infinity()
+  for at, light in lights {
+    if not conserves_energy(light) { fail CreatedEnergy {} }
+    if light.reflected > lights[sample].reflected { sample = at }
+    least_transmitted = min(least_transmitted, light.transmitted)
+  }
+
+  Peak { reflected: lights[sample].reflected, sample, least_transmitted }
+}
