@@ -1,0 +1,49 @@
+// Stacks that the factory can make. Only this module can build one, so its claims hold for them
+// all.
+import ./brief { Material, Nanometers }
+
+pub type Layer { pub readonly material: Material, pub readonly thickness: Nanometers }
+  claim @thickness.units % @material.step_nm.units == 0
+  claim @material.min_nm <= @thickness <= @material.max_nm
+
+// The layers run from the outside to the glass.
+pub type Stack { pub readonly layers: List<Layer> }
+  // Two neighbors of one material would really be one layer, and could be over its limit.
+  claim every i in 1..@layers.size { @layers[i - 1].material.name != @layers[i].material.name }
+
+// Rounds to a whole number of steps. A wish that's beyond a limit gets the last step inside it.
+pub fn nearest_thickness(material: Material, wanted_nm: F64) -> Nanometers {
+  claim result.units % material.step_nm.units == 0
+  claim material.min_nm <= result <= material.max_nm
+
+  step = material.step_nm
+  fewest = material.min_nm.units.ceil_div(step.units)
+  most = material.max_nm.units / step.units
+  step * (wanted_nm / F64(step)).round().to_int_clamped(fewest, most)
+}
+
+pub fn Layer.nearest(material: Material, wanted_nm: F64) -> Layer {
+  Layer { material, thickness: nearest_thickness(material, wanted_nm) }
+}
+
+pub fn Stack.bare() -> Stack { Stack { layers: [] } }
+
+// Returns none if two neighbors have the same material.
+pub fn Stack.of(take layers: List<Layer>) -> Stack? {
+  for i in 1..layers.size {
+    if layers[i - 1].material.name == layers[i].material.name { return none }
+  }
+
+  Stack { layers }
+}
+
+// Returns the same materials, as near to these thicknesses as they can be made.
+pub fn Stack.resized(self, wanted_nm: [F64]) -> Stack {
+  require wanted_nm.size == @layers.size
+
+  Stack {
+    layers: List.filled_by(@layers.size, i => Layer.nearest(@layers[i].material, wanted_nm[i])),
+  }
+}
+
+pub fn Stack.thicknesses_nm(self) -> List<F64> { @layers.map(layer => F64(layer.thickness)) }

@@ -1,0 +1,28 @@
+import ./samples
+
+test "a thickness is rounded to the nearest step" {
+  zirconia = samples.small().materials[1]
+  expect nearest_thickness(zirconia, 26.2) == 22.5 and nearest_thickness(zirconia, 26.3) == 30
+}
+
+test "limits that fall between steps are rounded inward" {
+  [fluoride, zirconia] = samples.small().materials else panic("the sample has two materials")
+  expect nearest_thickness(fluoride, each(12.0, -3.0, -F64.infinity())) == 15
+  expect nearest_thickness(zirconia, each(160.0, 1e300)) == 157.5
+}
+
+test "any material gives a thickness for any wish" (material: Material, wanted_nm: F64) {
+  thickness = nearest_thickness(material, wanted_nm)
+  expect thickness % material.step_nm == 0 and material.min_nm <= thickness <= material.max_nm
+}
+
+test "neighbors can't share a material, though other layers can" {
+  materials = samples.small().materials
+  low = Layer.nearest(materials[0], 100.0)
+  high = Layer.nearest(materials[1], 30.0)
+  expect Stack.of([high, low, low]) is none
+
+  stack = Stack.of([low, high, low]) else panic("these alternate")
+  expect stack.thicknesses_nm() == [100.0, 30.0, 100.0]
+  expect stack.resized([51.0, 51.0, 999.0]).thicknesses_nm() == [50.0, 52.5, 150.0]
+}
