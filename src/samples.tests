@@ -1,5 +1,6 @@
 // Briefs that the tests share.
 import ./brief { Brief }
+import ./stack { Layer, Stack }
 
 pub const small_json = """
   \{
@@ -22,4 +23,10 @@ pub const small_json = """
 
 pub fn small() -> Brief {
   brief.parse(small_json) catch e { panic("{e.message}") }
+}
+
+// Builds a stack from pairs of a material's position in the brief and a thickness.
+pub fn stack_of(wanted: Brief, layers: [(Int, F64)]) -> Stack {
+  Stack.of(layers.map(((material, nm)) => Layer.nearest(wanted.materials[material], nm)))
+    else panic("neighbors have to differ")
 }

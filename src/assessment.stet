@@ -1,0 +1,132 @@
+// Tests a stack's perturbed copies, and gives the verdict. Every reported figure comes from here.
+import ./brief { Brief, Percent }
+import ./energy { Peak }
+import ./medium { Index, IndexTable }
+import ./optics { Light, Optics, Ray }
+import ./stack { Stack }
+import ./variations { Variation }
+
+pub data Trial { variation: Variation, peak: Peak }
+
+pub type Assessment { pub readonly stack: Stack, pub readonly trials: List<Trial>, worst_at: Size }
+  claim @worst_at < @trials.size
+  claim every trial in @trials { trial.peak.reflected <= @trials[@worst_at].peak.reflected }
+
+// Returns a ray for each of the brief's colors at each of its angles.
+pub fn rays_for(brief: Brief, stack: Stack) -> List<Ray> {
+  var rays = List<Ray>()
+  for wavelength_nm in brief.wavelengths_nm {
+    layers = stack.layers.map(layer => covered_index(layer.material.index, wavelength_nm))
+    glass = covered_index(brief.glass, wavelength_nm)
+    for angle_deg in brief.angles_deg {
+      rays.push(Ray { wavelength_nm, angle_deg, ambient_n: brief.ambient_n, layers, glass })
+    }
+  }
+
+  rays
+}
+
+fn covered_index(index: IndexTable, wavelength_nm: F64) -> Index {
+  medium.index_at(index, wavelength_nm) else panic("a brief's tables cover its wavelengths")
+}
+
+// Fails if any copy's calculation creates light.
+pub fn assess(brief: Brief, stack: Stack) -> Assessment {
+  // C is asked about each variation of this very stack in turn, and none is skipped.
+  claim before Optics.shine(rays, copies) {
+    variation = variations.to_test(stack.layers.size)[Optics.shine.calls.size]
+    identical(rays, rays_for(brief, stack))
+      and copies.size == 1
+      and identical(
+        copies[0],
+        variations.perturbed(stack.thicknesses_nm(), variation, brief.tolerance_nm),
+      )
+  }
+
+  claim if succeeds {
+    Optics.shine.calls.size == variations.to_test(stack.layers.size).size
+  }
+
+  claim if succeeds { identical(result.stack, stack) }
+
+  // Nothing that C answered creates light, or is worse than the worst that's reported.
+  claim if succeeds {
+    every Optics.shine(_, _) returned answer {
+      every light in answer[0] {
+        energy.is_physical(light) and light.reflected <= result.worst_reflection()
+      }
+    }
+  }
+
+  // And that worst is one of C's answers.
+  claim if succeeds {
+    any Optics.shine(_, _) returned answer {
+      any light in answer[0] { identical(light.reflected, result.worst_reflection()) }
+    }
+  }
+
+  rays = rays_for(brief, stack)
+  thicknesses_nm = stack.thicknesses_nm()
+  var trials = List<Trial>(), worst_at: Size = 0
+  for at, variation in variations.to_test(stack.layers.size) {
+    invariant trials.size == at and Optics.shine.calls.size == at
+    invariant worst_at < max(at, 1)
+    invariant every trial in trials { trial.peak.reflected <= trials[worst_at].peak.reflected }
+    invariant every Optics.shine(_, _) returned answer {
+      at > 0 and every light in answer[0] {
+        energy.is_physical(light) and light.reflected <= trials[worst_at].peak.reflected
+      }
+    }
+
+    lights =
+      Optics.shine(rays, [variations.perturbed(thicknesses_nm, variation, brief.tolerance_nm)])[0]
+    trials.push(Trial { variation, peak: energy.peak_of(lights) })
+    if trials[at].peak.reflected > trials[worst_at].peak.reflected { worst_at = at }
+  }
+
+  Assessment { stack, trials, worst_at }
+}
+
+pub fn Assessment.worst(self) -> read Trial { @trials[@worst_at] }
+pub fn Assessment.worst_reflection(self) -> F64 { @worst().peak.reflected }
+pub fn Assessment.exact_reflection(self) -> F64 { @trials[0].peak.reflected }
+
+pub fn Assessment.least_transmission(self) -> F64 {
+  @trials.map(trial => trial.peak.least_transmitted).min() else panic("there's always a trial")
+}
+
+pub fn Assessment.passes(self, limit: Percent) -> Bool {
+  claim result == every trial in @trials { trial.peak.reflected <= limit / 100.0 }
+
+  @worst_reflection() <= limit / 100.0
+}
+
+// Returns the worst reflection when this layer is off, either way, and the others are exact.
+pub fn Assessment.worst_alone(self, layer: Int) -> F64 {
+  max(@reflection_alone(layer, :thin), @reflection_alone(layer, :thick))
+}
+
+fn Assessment.reflection_alone(self, layer: Int, drift: variations.Drift) -> F64 {
+  variation = variations.alone(@stack.layers.size, layer, drift)
+  trial = @trials.first_where(each => each.variation == variation)
+    else panic("each layer is tested by itself")
+  trial.peak.reflected
+}
+
+// Returns the layer that needs the closest control. A tie goes to the outer one.
+pub fn Assessment.critical_layer(self) -> Size? {
+  claim (result is none) == @stack.layers.is_empty()
+  claim if result is some(critical) {
+    critical < @stack.layers.size
+      and every layer in 0..@stack.layers.size { @worst_alone(layer) <= @worst_alone(critical) }
+  }
+
+  if @stack.layers.is_empty() { return none }
+
+  var critical: Size = 0
+  for layer in 1..@stack.layers.size {
+    if @worst_alone(layer) > @worst_alone(critical) { critical = layer }
+  }
+
+  critical
+}

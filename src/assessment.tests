@@ -1,0 +1,54 @@
+import ./samples
+
+fn two_layers(wanted: Brief) -> Assessment {
+  assess(wanted, samples.stack_of(wanted, [(0, 120.0), (1, 15.0)]))
+}
+
+test "every color is paired with every angle, and has its own indexes" {
+  wanted = samples.small()
+  rays = rays_for(wanted, samples.stack_of(wanted, [(0, 120.0), (1, 15.0)]))
+  expect rays.map(ray => (ray.wavelength_nm, ray.angle_deg))
+    == [(500.0, 0.0), (500.0, 20.0), (600.0, 0.0), (600.0, 20.0)]
+  expect rays.map(ray => ray.layers[1].n.to_fixed(3)) == ["2.067", "2.067", "2.033", "2.033"]
+  expect rays.all(ray => ray.layers[0].n == 1.38 and ray.glass.n == 1.52 and ray.ambient_n == 1.0)
+}
+
+test "bare glass has one trial and no layer to control" {
+  bare = assess(Brief { ..samples.small(), angles_deg: [0.0] }, Stack.bare())
+  expect bare.trials.size == 1 and bare.critical_layer() is none
+  expect bare.worst_reflection().is_near((0.52 / 2.52).powi(2), 1e-12)
+  expect bare.least_transmission().is_near(1.0 - (0.52 / 2.52).powi(2), 1e-12)
+}
+
+test "a design fails if only a corner fails" {
+  tested = two_layers(samples.small())
+  alone = max(tested.worst_alone(0), tested.worst_alone(1))
+  expect tested.exact_reflection() < alone < tested.worst_reflection()
+  expect not tested.worst().variation.has(:exact)
+  expect not tested.passes(100.0 * (alone + tested.worst_reflection()) / 2.0)
+  expect tested.passes(100.0 * tested.worst_reflection() + 1e-9)
+}
+
+test "the critical layer is the one whose error does most harm" {
+  // An outer layer with the index of air can have any thickness.
+  var wanted = samples.small()
+  wanted.materials[0].index = [medium.IndexRow { n: 1.0 }]
+  tested = two_layers(wanted)
+  expect tested.critical_layer() == 1
+  expect tested.worst_alone(0).is_near(tested.exact_reflection(), 1e-12)
+
+  // So can an inner layer with the index of the glass.
+  wanted = samples.small()
+  wanted.materials[1].index = wanted.glass
+  expect two_layers(wanted).critical_layer() == 0
+}
+
+test "one copy that creates light rejects the stack" {
+  wanted = samples.small()
+  sound = List.filled(8, Light { reflected: 0.001, transmitted: 0.999 })
+  var unsound = sound
+  unsound[7].transmitted = 1.0
+  for _ in 0..each(0..9) { Optics.shine.answer_next([sound]) }
+  Optics.shine.answer_next([unsound])
+  expect two_layers(wanted) fails energy.CreatedEnergy {}
+}
