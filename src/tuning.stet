@@ -1,0 +1,152 @@
+// Adjusts the thicknesses of one sequence of materials, by differential evolution.
+//
+// Testing every variation of every candidate would be slow, so candidates are scored on a few
+// probes. After each round the leader gets the full test, and the variation that hurt it most
+// becomes another probe. Only the results of full tests leave this module.
+//
+// One call settles in one valley, which may not be the deepest, so make several.
+import random { Rng }
+import ./assessment { Assessment }
+import ./brief { Brief, Material }
+import ./energy
+import ./optics { Optics, Ray }
+import ./stack { Stack }
+import ./variations { Variation }
+
+const generations_per_round = 8
+const crossover_rate = 0.9
+
+// Whether to improve on the starting thicknesses, or to look for a different valley.
+pub type Spread = nearby | anywhere
+
+pub data Tuned {
+  best: Assessment?,    // none if every stack that was tried was rejected
+  rejected_count: Int,  // stacks whose calculation created light
+}
+
+// The wishes aren't rounded, so that small moves can add up, but the score is for rounded ones.
+data Candidate { wishes_nm: List<F64>, score: F64 }
+
+data Scorer {
+  brief: read Brief,
+  start: read Stack,
+  rays: List<Ray>,
+  probes: List<Variation>,
+  rejected_count: Int = 0,
+}
+
+pub fn tune(brief: Brief, start: Stack, spread: Spread, rounds: Int, edit rng: Rng) -> Tuned {
+  var scorer = Scorer {
+    brief,
+    start,
+    rays: assessment.rays_for(brief, start),
+    probes: variations.all_alike(start.layers.size),
+  }
+
+  var population = scorer.score(first_wishes(brief, start, spread, edit rng))
+  var best: Assessment? = none
+  for _ in 0..rounds {
+    for _ in 0..generations_per_round { evolve(edit population, edit scorer, edit rng) }
+
+    leader = population.min_by(each => each.score) else panic("the population is never empty")
+    tested = assessment.assess(brief, start.resized(leader.wishes_nm)) catch _ {
+      scorer.rejected_count += 1
+      continue
+    }
+
+    if not scorer.probes.has(tested.worst().variation) {
+      scorer.probes.push(tested.worst().variation)
+      population = scorer.score(population.map(each => each.wishes_nm))
+    }
+
+    if best is not some(known) or tested.worst_reflection() < known.worst_reflection() {
+      best = tested
+    }
+  }
+
+  Tuned { best, rejected_count: scorer.rejected_count }
+}
+
+fn first_wishes(brief: Brief, start: Stack, spread: Spread, edit rng: Rng) -> List<List<F64>> {
+  longest_nm = brief.wavelengths_nm.max() else panic("a brief has a wavelength")
+  var all = List<List<F64>>()
+  if spread is :nearby { all.push(start.thicknesses_nm()) }
+  while all.size < 12 + 3 * start.layers.size {
+    all.push(start.layers.map(layer => random_wish(layer, spread, longest_nm, edit rng)))
+  }
+
+  all
+}
+
+fn random_wish(layer: stack.Layer, spread: Spread, longest_nm: F64, edit rng: Rng) -> F64 {
+  material = layer.material
+
+  // A layer's effect repeats with each half wave, and the thinnest repeat suits the most colors. A
+  // much thicker one could only win by fitting between the sampled wavelengths, so none starts
+  // there.
+  period = max(longest_nm / (2.0 * material.index[0].n), 4.0 * F64(material.step_nm))
+  reach = min(period, F64(material.max_nm - material.min_nm))
+  match spread {
+    :nearby => within_limits(material, F64(layer.thickness) + 0.3 * reach * (rng.float() - 0.5))
+    :anywhere => F64(material.min_nm) + reach * rng.float()
+  }
+}
+
+// Each candidate has one child, which replaces it unless it's worse.
+fn evolve(edit population: List<Candidate>, edit scorer: Scorer, edit rng: Rng) {
+  population.sort_by(each => each.score)
+  wishes = population.map(parent => child_of(parent, population, scorer.start, edit rng))
+  for i, child in take scorer.score(wishes) {
+    if child.score <= population[i].score { population[i] = child }
+  }
+}
+
+// Moves toward one of the best quarter, and by the difference between two others.
+fn child_of(parent: Candidate, ranked: [Candidate], start: Stack, edit rng: Rng) -> List<F64> {
+  guide = ranked[rng.below(ranked.size / 4)].wishes_nm
+  from = ranked[rng.below(ranked.size)].wishes_nm
+  to = ranked[rng.below(ranked.size)].wishes_nm
+  stride = 0.5 + 0.5 * rng.float()
+  List.filled_by(start.layers.size, i => {
+    wish = parent.wishes_nm[i]
+    if not rng.chance(crossover_rate) { return wish }
+    within_limits(start.layers[i].material, wish + stride * (guide[i] - wish + to[i] - from[i]))
+  })
+}
+
+fn within_limits(material: Material, wish_nm: F64) -> F64 {
+  wish_nm.clamp(F64(material.min_nm), F64(material.max_nm))
+}
+
+// Scores each set of wishes by its worst reflection over the probes, in one call of the C.
+fn Scorer.score(edit self, take all_wishes: List<List<F64>>) -> List<Candidate> {
+  var copies = List<List<F64>>()
+  for wishes_nm in all_wishes {
+    rounded = List.filled_by(wishes_nm.size, i => {
+      F64(stack.nearest_thickness(@start.layers[i].material, wishes_nm[i]))
+    })
+
+    for probe in @probes {
+      copies.push(variations.perturbed(rounded, probe, @brief.tolerance_nm))
+    }
+  }
+
+  answers = Optics.shine(@rays, copies)
+  var scored = List<Candidate>()
+  for i, wishes_nm in take all_wishes {
+    score = worst_of(answers[i * @probes.size..(i + 1) * @probes.size]) catch _ {
+      @rejected_count += 1
+      F64.infinity()
+    }
+
+    scored.push(Candidate { wishes_nm, score })
+  }
+
+  scored
+}
+
+fn worst_of(answers: [List<optics.Light>]) -> F64 {
+  var worst = 0.0
+  for lights in answers { worst = max(worst, energy.peak_of(lights).reflected) }
+  worst
+}

@@ -1,0 +1,59 @@
+import ./medium { IndexRow }
+import ./samples
+
+fn tuned(wanted: Brief, layers: [(Int, F64)], spread: Spread = :anywhere, seed: Int = 0) -> Tuned {
+  var rng = random.new(seed)
+  tune(wanted, samples.stack_of(wanted, layers), spread, 8, edit rng)
+}
+
+// Returns the best of several tries.
+fn best_of(wanted: Brief, layers: [(Int, F64)]) -> Assessment {
+  tries = [0, 1, 2, 3].filter_map(seed => tuned(wanted, layers, seed: seed).best)
+  tries.min_by(each => each.worst_reflection()) else panic("nothing here creates light")
+}
+
+test "one layer settles on a quarter wave, however thick it may be" {
+  var wanted = Brief { ..samples.small(), angles_deg: [0.0] }
+  wanted.wavelengths_nm = [500.0, 552.0, 616.071]  // These are symmetric in frequency.
+  wanted.materials[0].max_nm = each(150, 1_000_000)
+  expect best_of(wanted, [(0, 20.0)]).stack.thicknesses_nm() == [100.0]
+}
+
+test "a nearby search stays in its valley" {
+  var wanted = Brief { ..samples.small(), wavelengths_nm: [552.0], angles_deg: [0.0] }
+  wanted.materials[0].max_nm = 1000
+  expect tuned(wanted, [(0, 480.0)], :nearby).best?.stack.thicknesses_nm() == [500.0]
+}
+
+test "two layers do as well as trying every pair of thicknesses" {
+  wanted = Brief { ..samples.small(), tolerance_nm: each(0, 2, 20) }
+  var least = 1.0
+  for outer in 3..=30 {
+    for inner in 2..=21 {
+      stack = samples.stack_of(wanted, [(0, 5.0 * F64(outer)), (1, 7.5 * F64(inner))])
+      least = min(least, assessment.assess(wanted, stack).worst_reflection())
+    }
+  }
+
+  expect best_of(wanted, [(0, 20.0), (1, 80.0)]).worst_reflection() == least
+}
+
+test "a loose tolerance gives up some ideal performance for a design that survives it" {
+  exact = Brief { ..samples.small(), wavelengths_nm: [550.0], tolerance_nm: 0 }
+  loose = Brief { ..exact, tolerance_nm: 15 }
+  fragile = assessment.assess(loose, best_of(exact, [(0, 20.0), (1, 80.0)]).stack)
+  sturdy = best_of(loose, [(0, 20.0), (1, 80.0)])
+  expect fragile.exact_reflection() < sturdy.exact_reflection()
+  expect sturdy.worst_reflection() < fragile.worst_reflection()
+}
+
+test "stacks whose calculation breaks down are counted and never chosen" {
+  var wanted = samples.small()
+  wanted.materials[0].index = [IndexRow { n: 1.2, k: 1.0 }]
+  wanted.materials[0].max_nm = 1_000_000
+  some_rejected = tuned(wanted, [(0, 28_250.0)], :nearby)
+  expect some_rejected.rejected_count > 0 and some_rejected.best is not none
+
+  wanted.materials[0].min_nm = 500_000
+  expect tuned(wanted, [(0, 900_000.0)]).best is none
+}
