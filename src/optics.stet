@@ -17,7 +17,7 @@ pub data Light { reflected: F64, transmitted: F64 }
 pub port Optics {
   // Shines every ray on every copy of a stack. A copy is a list of thicknesses in nanometers. Each
   // copy's answer has two entries for each ray, the s polarization and then the p.
-  shine(rays: [Ray], copies: [List<F64>]) pure -> List<List<Light>>
+  shine(rays: [Ray], copies: [List<F64>]) readonly -> List<List<Light>>
     require every ray in rays {
       every thicknesses in copies { thicknesses.size == ray.layers.size }
     }

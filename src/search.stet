@@ -1,0 +1,145 @@
+// Chooses sequences of materials. It grows the best stacks a layer at a time, tunes each new one
+// briefly, and gives the most promising a longer tuning.
+import cores
+import random { Rng }
+import ./assessment { Assessment }
+import ./brief { Brief, Material }
+import ./stack { Layer, Stack }
+import ./tuning { Spread }
+
+const parents_per_depth = 4
+const finalists_per_depth = 12
+const fresh_tries_per_depth = 96
+const screening_rounds = 2
+const polishing_rounds = 12
+
+// Layers often help only in pairs, so one or two that bring nothing don't end the search.
+const fruitless_depths_allowed = 3
+
+pub data Findings {
+  ranked: List<Assessment> = [],  // the best thicknesses found for each sequence of materials
+  rejected_count: Int = 0,
+}
+
+data Job { start: Stack, spread: Spread }
+
+spec fn is_ranked(found: [Assessment]) -> Bool {
+  every i in 1..found.size {
+    found[i - 1].worst_reflection() <= found[i].worst_reflection()
+  }
+}
+
+pub fn search(brief: Brief, seed: Int) -> Findings {
+  claim is_ranked(result.ranked)
+
+  var findings = Findings {}, rng = random.new(seed)
+  var parents: List<Stack> = [Stack.bare()], grandparents = List<Stack>()
+  for depth in 1..=brief.max_layers {
+    invariant is_ranked(findings.ranked)
+
+    jobs = jobs_for(grown(brief, parents, grandparents), edit rng)
+    var screened = run(brief, jobs, screening_rounds, edit rng, edit findings.rejected_count)
+    screened.truncate(finalists_per_depth)
+
+    // Polishing starts from a finalist, but is scored on probes, so it may end up worse.
+    finals = screened.map(each => Job { start: each.stack, spread: :nearby })
+    polished = run(brief, finals, polishing_rounds, edit rng, edit findings.rejected_count)
+    found = best_of_each(polished + screened)
+
+    grandparents = parents
+    parents = found.first_items(parents_per_depth).map(each => each.stack)
+    findings.ranked = ranked(findings.ranked + found)
+    best = findings.ranked.first() else break
+    if depth - best.stack.layers.size >= fruitless_depths_allowed { break }
+  }
+
+  findings
+}
+
+// Returns the stacks that add a layer to a parent, or split a grandparent's layer with one.
+fn grown(brief: Brief, parents: [Stack], grandparents: [Stack]) -> List<Stack> {
+  var stacks = List<Stack>()
+  for added in brief.materials.flat_map(material => additions(brief, material)) {
+    for parent in parents {
+      for at in 0..=parent.layers.size {
+        layers = parent.layers[..at] + [added] + parent.layers[at..]
+        if Stack.of(layers) is some(made) { stacks.push(made) }
+      }
+    }
+
+    for parent in grandparents {
+      for at, layer in parent.layers {
+        half = Layer.nearest(layer.material, F64(layer.thickness) / 2.0)
+        layers = parent.layers[..at] + [half, added, half] + parent.layers[at + 1..]
+        if Stack.of(layers) is some(made) { stacks.push(made) }
+      }
+    }
+  }
+
+  stacks
+}
+
+// The layers that disturb a good stack least are a very thin one and a half wave. A quarter wave
+// does most, and is what classic designs are made of.
+fn additions(brief: Brief, material: Material) -> List<Layer> {
+  [0.0, 0.25, 0.5].map(waves => Layer.nearest(material, waves * wave_nm(brief, material)))
+}
+
+// Returns roughly how long a wave of the middle color is inside the material.
+fn wave_nm(brief: Brief, material: Material) -> F64 {
+  middle_nm = brief.wavelengths_nm.sum() / F64(brief.wavelengths_nm.size)
+  middle_nm / material.index[material.index.size / 2].n
+}
+
+// Each stack is tuned from the thicknesses that it inherited. Some also start afresh, in case their
+// parents were in a shallow valley.
+fn jobs_for(take stacks: List<Stack>, edit rng: Rng) -> List<Job> {
+  if stacks.is_empty() { return [] }
+
+  rng.shuffle(edit stacks)
+  var jobs = stacks.map(start => Job { start, spread: :nearby })
+  for i in 0..fresh_tries_per_depth {
+    jobs.push(Job { start: stacks[i % stacks.size], spread: :anywhere })
+  }
+
+  jobs
+}
+
+// Each job has its own random numbers, so the results don't depend on the number of cores.
+fn run(
+  brief: Brief,
+  jobs: [Job],
+  rounds: Int,
+  edit rng: Rng,
+  edit rejected_count: Int,
+) -> List<Assessment> {
+  seed = rng.next()
+  results = cores.map(List.filled_by(jobs.size, i => i), i => {
+    var own_rng = random.stream(seed, i)
+    tuning.tune(brief, jobs[i].start, jobs[i].spread, rounds, edit own_rng)
+  })
+
+  rejected_count += results.sum(each => each.rejected_count)
+  best_of_each(results.filter_map(each => each.best))
+}
+
+// Ranks the stacks, and keeps only the best for each sequence of materials.
+fn best_of_each(take found: List<Assessment>) -> List<Assessment> {
+  var seen = Set<List<Text>>(), kept = List<Assessment>()
+  for each in take ranked(found) {
+    names = each.stack.layers.map(layer => layer.material.name)
+    if seen.has(names) { continue }
+    seen.add(names)
+    kept.push(each)
+  }
+
+  kept
+}
+
+// The sort is stable, so a tie goes to the stack that was found first, which has no more layers.
+fn ranked(take found: List<Assessment>) -> List<Assessment> {
+  claim is_ranked(result)
+
+  found.sort_by(each => each.worst_reflection())
+  found
+}

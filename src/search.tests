@@ -1,0 +1,64 @@
+import ./medium
+import ./samples
+
+fn names(found: Assessment) -> Text {
+  found.stack.layers.map(layer => layer.material.name).join(" ")
+}
+
+// Tries every thickness of these materials, after the layers that are already chosen.
+fn least_worst(wanted: Brief, chosen: List<(Int, F64)>, rest: [Int]) -> F64 {
+  next = rest.first()
+    else return assessment.assess(wanted, samples.stack_of(wanted, chosen)).worst_reflection()
+  material = wanted.materials[next]
+  var least = 1.0, thickness = brief.Nanometers(0)
+  while thickness <= material.max_nm {
+    if thickness >= material.min_nm {
+      least = min(least, least_worst(wanted, chosen + [(next, F64(thickness))], rest[1..]))
+    }
+
+    thickness += material.step_nm
+  }
+
+  least
+}
+
+test "the search finds the best of all the stacks in a small world" {
+  set_time_limit(120s)
+  var wanted = Brief { ..samples.small(), max_layers: 3, tolerance_nm: each(0, 6) }
+  for edit material in wanted.materials { material.step_nm = 15 }
+
+  sequences: List<List<Int>> = [[0], [1], [0, 1], [1, 0], [0, 1, 0], [1, 0, 1]]
+  best = sequences.map(sequence => least_worst(wanted, [], sequence)).sorted()
+  findings = search(wanted, 0)
+  expect findings.ranked.map(each => each.worst_reflection()) == best
+  expect findings.rejected_count == 0
+}
+
+test "each sequence is listed once, within the limit on layers" {
+  expect search(samples.small(), 0).ranked.map(names).sorted()
+    == ["MgF2", "MgF2 ZrO2", "ZrO2", "ZrO2 MgF2"]
+}
+
+test "one material makes one layer, however many are allowed" {
+  var wanted = Brief { ..samples.small(), max_layers: Int.max_value() }
+  wanted.materials = [wanted.materials[0]]
+  expect search(wanted, 0).ranked.map(names) == ["MgF2"]
+}
+
+test "the search ends when more layers stop helping, and a tie goes to the fewest" {
+  set_time_limit(120s)
+
+  // Layers of air reflect nothing in air, so every stack ties.
+  var wanted = Brief { ..samples.small(), max_layers: 1000, glass: [medium.IndexRow { n: 1.0 }] }
+  wanted.wavelengths_nm = [550.0]
+  wanted.angles_deg = [0.0]
+  for edit material in wanted.materials { material.index = wanted.glass }
+  expect search(wanted, 0).ranked.map(each => each.stack.layers.size) == [1, 1, 2, 2, 3, 3, 4, 4]
+}
+
+test "a material whose calculation always breaks down is left out" {
+  var wanted = samples.small()
+  wanted.materials[1].index = [medium.IndexRow { n: 2.0, k: 1e6 }]
+  findings = search(wanted, 0)
+  expect findings.ranked.map(names) == ["MgF2"] and findings.rejected_count > 0
+}
