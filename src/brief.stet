@@ -9,7 +9,10 @@ pub type Tolerance = Nanometers where it >= 0, "must be 0 or more"
 pub type Angle = F64 where 0.0 <= it < 90.0, "must be at least 0 and below 90"
 pub type Percent = F64 where 0.0 <= it <= 100.0, "must be 0 to 100"
 pub type Count = Int where it >= 1
-pub type Name = Text where not it.is_blank(), "can't be blank"
+
+pub type Name = Text
+  where not it.is_blank() and not it.chars.any(c => c < ' ' or c.is_unsafe_to_print()),
+    "can't be blank or have control characters"
 
 pub data Material {
   name: Name,

@@ -38,6 +38,11 @@ test "a brief that contradicts itself is refused" {
     == "the index table of the glass doesn't cover 600 nm"
 }
 
+test "a name that could forge a line of the report is refused" {
+  expect complaint("ZrO2", each(" ", `a\n#1 PASS`, `\u001b[2J`))
+    == `"materials[1].name": can't be blank or have control characters`
+}
+
 test "a misspelled field isn't skipped" {
   expect complaint(`"k"`, `"K"`)
     == `"materials[1].index[0]": line 7: K isn't allowed here. Did you mean k?`

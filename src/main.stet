@@ -1,17 +1,25 @@
-// coating BRIEF
+// coating [--top N] [--seed N] BRIEF
 import cli
 import io
 import system
-import ./brief { Brief }
+import ./assessment
+import ./brief { Brief, Count }
+import ./report
+import ./search
+import ./stack { Stack }
 
 // Searches for antireflection coatings that survive the factory's errors in thickness.
 data Options {
   brief: cli.FileOrDash,  // a JSON file of materials, colors, angles and tolerance, or - for stdin
+  top: Count = 3,         // how many of the best stacks to show
+  seed: Int = 0,          // another seed makes another search, which may find other stacks
 }
 
 Options is cli.Cli { brief as "BRIEF" }
 
 table Exit    | code: u8 {
+  passed      | 0
+  none_passed | 1
   bad_input   | 2
   lost_output | 3
 }
@@ -28,18 +36,23 @@ fn read_brief(file: cli.FileOrDash) -> Brief {
   }
 }
 
-fn run(options: Options) -> u8 {
+fn run(options: Options) -> Exit {
   wanted = read_brief(options.brief)
-  io.write_stdout("Goal: at most {wanted.max_reflection_percent}% reflected\n") catch e {
+  findings = search.search(wanted, options.seed)
+  bare: assessment.Assessment? = assessment.assess(wanted, Stack.bare()) catch _ { none }
+  io.write_stdout(report.text(wanted, bare, findings, options.top)) catch e {
     fail Failure { exit: :lost_output, message: "the report is incomplete: {e}" }
   }
 
-  0
+  has_passed = findings.ranked.any(each => each.passes(wanted.max_reflection_percent))
+  if has_passed { :passed } else { :none_passed }
 }
 
 fn main() -> u8 {
   options = cli.read<Options>("coating") catch e { return cli.report(e) }
-  run(options) catch failure {
-    io.report(failure.exit.code, "coating: {system.unquoted_line(failure.message)}")
+  exit = run(options) catch failure {
+    return io.report(failure.exit.code, "coating: {system.unquoted_line(failure.message)}")
   }
+
+  exit.code
 }

@@ -9,7 +9,8 @@ fn with_tool(scene: fn()) {
 test "a brief is read from a file or from standard input" with scenarios {
   with_tool(() => {
     from_file = run_command("small.json")
-    expect from_file == CommandResult { stdout: "Goal: at most 1% reflected\n" }
+    expect from_file.exit_code == 0 and from_file.stderr == ""
+    expect from_file.stdout.contains("#1 PASS: 2 layers") and from_file.stdout.contains("#3 FAIL")
     expect run_command("-", input: samples.small_json) == from_file
   })
 }
@@ -20,5 +21,34 @@ test "a missing or invalid brief exits with 2" with scenarios {
       == CommandResult { exit_code: 2, stderr: "coating: \"x\": no such file or folder\n" }
     expect run_command("-", input: samples.small_json.replace("ZrO2", "MgF2"))
       == CommandResult { exit_code: 2, stderr: "coating: -: two materials are named MgF2\n" }
+  })
+}
+
+test "when nothing passes, the best stacks are still shown, and it exits with 1" with scenarios {
+  with_tool(() => {
+    strict = samples.small_json.replace(`percent": 1`, `percent": 0.01`)
+    ran = run_command("--top 1 -", input: strict)
+    expect ran.exit_code == 1 and ran.stdout.contains("#1 FAIL") and not ran.stdout.contains("#2")
+    expect ran.stdout.ends_with("Passed: 0 of 4 stacks found.\n")
+  })
+}
+
+test "when every calculation breaks down, no figure is shown" with scenarios {
+  with_tool(() => {
+    ran = run_command("-", input: samples.small_json.replace("1.52", "1e200"))
+    expect ran.exit_code == 1 and not ran.stdout.contains("Bare") and not ran.stdout.contains("#")
+    expect ran.stdout.contains("Passed: 0 of 0 stacks found.\nRejected: ")
+  })
+}
+
+test "a bad option exits with 2" with scenarios {
+  with_tool(() => { expect run_command("--top 0 small.json").exit_code == 2 })
+}
+
+test "a report that can't be written exits with 3" with scenarios {
+  with_tool(() => {
+    process = scenarios.start_command("small.json")
+    process.close_output()
+    expect process.wait_for_exit(10m) == 3
   })
 }

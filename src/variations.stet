@@ -39,8 +39,10 @@ pub fn all_alike(layer_count: Size) -> List<Variation> {
   [List.filled(layer_count, Drift.thin), List.filled(layer_count, Drift.thick)]
 }
 
+pub fn has_every_corner(layer_count: Size) -> Bool { layer_count <= exhaustive_layers }
+
 fn corners(layer_count: Size) -> List<Variation> {
-  if layer_count <= exhaustive_layers {
+  if has_every_corner(layer_count) {
     return List.filled_by(
       1 << layer_count,
       bits => corner(layer_count, i => ((bits >> i) & 1) == 1),

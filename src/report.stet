@@ -1,0 +1,112 @@
+// Chooses which stacks to show, and words the report.
+import unicode
+import ./assessment { Assessment }
+import ./brief { Brief, Count, Percent }
+import ./search { Findings }
+import ./stack { Stack }
+import ./variations
+
+// Returns the positions of the best `top` stacks. If a stack with fewer layers than those passes
+// too, the simplest such one follows, since it's the cheapest to make.
+fn shortlist(ranked: [Assessment], top: Count, limit: Percent) -> List<Int> {
+  var shown = List.filled_by(min(top, ranked.size), i => i)
+  simplest = ranked.find_min_by(each => (not each.passes(limit), each.stack.layers.size))
+  if simplest is some(at) and at >= top and ranked[at].passes(limit) { shown.push(at) }
+  shown
+}
+
+// `bare` is none if even the uncoated glass couldn't be calculated.
+pub fn text(brief: Brief, bare: Assessment?, findings: Findings, top: Count) -> Text {
+  colors = brief.wavelengths_nm.size.with_noun("color", "colors")
+  angles = brief.angles_deg.size.with_noun("angle", "angles")
+  var out = "Goal: at most {brief.max_reflection_percent}% reflected, for {colors} at {angles}, "
+  out += "with each layer off by up to {nanometers(brief.tolerance_nm)}.\n"
+  if bare is some(glass) {
+    out += "Bare glass reflects up to {reflection(glass.worst_reflection())}.\n"
+  }
+
+  for at in shortlist(findings.ranked, top, brief.max_reflection_percent) {
+    remark = if at >= top { " (the simplest that passes)" } else { "" }
+    out += "\n#{at + 1} {headline(brief, findings.ranked[at])}{remark}\n"
+    for line in details(brief, findings.ranked[at]).lines() { out += "  {line}\n" }
+  }
+
+  passing = findings.ranked.count(each => each.passes(brief.max_reflection_percent))
+  out += "\nPassed: {passing} of {findings.ranked.size.with_noun("stack", "stacks")} found.\n"
+  if findings.rejected_count > 0 {
+    rejected = findings.rejected_count.with_noun("candidate", "candidates")
+    out += "Rejected: {rejected} whose calculation created light or overflowed.\n"
+  }
+
+  out
+}
+
+fn headline(brief: Brief, tested: Assessment) -> Text {
+  verdict = if tested.passes(brief.max_reflection_percent) { "PASS" } else { "FAIL" }
+  layers = tested.stack.layers.size.with_noun("layer", "layers")
+  "{verdict}: {layers}, {reflection(tested.worst_reflection())} at worst"
+}
+
+fn details(brief: Brief, tested: Assessment) -> Text {
+  peak = tested.worst().peak
+  sampled = if variations.has_every_corner(tested.stack.layers.size) {
+    ""
+  } else {
+    ", not every corner"
+  }
+
+  var out = layer_table(tested)
+  out += "Variations tested:        {tested.trials.size}{sampled}\n"
+  out += "Worst sampled reflection: {reflection(peak.reflected)} at {light(brief, tested.stack, peak.sample)}\n"
+  out += "With exact thicknesses:   {reflection(tested.exact_reflection())}\n"
+  out += "Least transmission:       {transmission(tested.least_transmission())}\n"
+  out += "Closest control:          {closest_control(brief, tested)}\n"
+  out
+}
+
+fn light(brief: Brief, stack: Stack, sample: Size) -> Text {
+  ray = assessment.rays_for(brief, stack)[sample / 2]
+  if ray.angle_deg == 0.0 { return "{ray.wavelength_nm} nm, head on" }
+
+  polarization = if sample % 2 == 0 { "s" } else { "p" }
+  "{ray.wavelength_nm} nm, {ray.angle_deg} degrees, {polarization}-polarized"
+}
+
+fn layer_table(tested: Assessment) -> Text {
+  var rows: List<List<Text>> = [
+    ["Layer", "Material", "Thickness", "Steps", "Off alone", "In worst case"],
+  ]
+  for i, layer in tested.stack.layers {
+    rows.push([
+      "{i + 1}",
+      layer.material.name,
+      nanometers(layer.thickness),
+      "{layer.thickness.units / layer.material.step_nm.units}",
+      reflection(tested.worst_alone(i)),
+      tested.worst().variation[i].name,
+    ])
+  }
+
+  unicode.format_table(rows, [:right, :left, :right, :right, :right, :left])
+}
+
+fn closest_control(brief: Brief, tested: Assessment) -> Text {
+  if brief.tolerance_nm == 0 { return "none, since the tolerance is 0" }
+
+  critical = tested.critical_layer() else panic("the search finds no empty stacks")
+  "layer {critical + 1} ({tested.stack.layers[critical].material.name})"
+}
+
+fn nanometers(length: brief.Nanometers) -> Text { "{length.text().without_trailing_zeros()} nm" }
+
+// Figures are rounded against the design, so that one that just fails doesn't look as if it
+// passed. This much is ignored first, in thousandths of a percent, or 4% might print as 4.001%.
+const rounding_noise = 1e-9
+
+fn reflection(share: F64) -> Text { percent((share * 1e5 - rounding_noise).ceil()) }
+fn transmission(share: F64) -> Text { percent((share * 1e5 + rounding_noise).floor()) }
+
+// A share that's within numerical tolerance below 0 is shown as 0.
+fn percent(thousandths: F64) -> Text {
+  "{(if thousandths > 0.0 { thousandths / 1000.0 } else { 0.0 }).to_fixed(3)}%"
+}

@@ -1,0 +1,67 @@
+import ./samples
+
+// A stack of two layers, and then a worse one of one layer.
+fn two_stacks(wanted: Brief) -> List<Assessment> {
+  [
+    assessment.assess(wanted, samples.stack_of(wanted, [(0, 125.0), (1, 22.5)])),
+    assessment.assess(wanted, samples.stack_of(wanted, [(0, 100.0)])),
+  ]
+}
+
+test "the report gives each stack's verdict, layers, worst case and critical layer" {
+  wanted = Brief { ..samples.small(), max_reflection_percent: 1.4 }
+  bare = assessment.assess(wanted, Stack.bare())
+  findings = Findings { ranked: two_stacks(wanted), rejected_count: 2 }
+  expect text(wanted, bare, findings, 3) == """
+    Goal: at most 1.4% reflected, for 2 colors at 2 angles, with each layer off by up to 2 nm.
+    Bare glass reflects up to 5.001%.
+
+    #1 PASS: 2 layers, 1.338% at worst
+      Layer  Material  Thickness  Steps  Off alone  In worst case
+          1  MgF2         125 nm     25     1.018%  thick
+          2  ZrO2        22.5 nm      3     1.098%  thick
+      Variations tested:        9
+      Worst sampled reflection: 1.338% at 500 nm, head on
+      With exact thicknesses:   0.807%
+      Least transmission:       98.610%
+      Closest control:          layer 2 (ZrO2)
+
+    #2 FAIL: 1 layer, 1.689% at worst
+      Layer  Material  Thickness  Steps  Off alone  In worst case
+          1  MgF2         100 nm     20     1.689%  thin
+      Variations tested:        3
+      Worst sampled reflection: 1.689% at 600 nm, 20 degrees, s-polarized
+      With exact thicknesses:   1.653%
+      Least transmission:       98.311%
+      Closest control:          layer 1 (MgF2)
+
+    Passed: 1 of 2 stacks found.
+    Rejected: 2 candidates whose calculation created light or overflowed.
+
+    """
+}
+
+test "the simplest stack that passes is shown even if it isn't among the best" {
+  ranked = two_stacks(samples.small())
+  expect shortlist(ranked, 1, 2.0) == [0, 1]
+  expect shortlist(ranked, 1, each(0.0, 1.4)) == [0]
+  expect shortlist(ranked, each(2, 99), 2.0) == [0, 1]
+  expect shortlist([], 3, 2.0) == []
+}
+
+test "a stack whose corners were only sampled says so" {
+  wanted = samples.small()
+  deep = assessment.assess(wanted, samples.stack_of(wanted, List.filled_by(11, i => (i % 2, 30.0))))
+  expect details(wanted, deep).contains(" 1047, not every corner\n")
+}
+
+test "with no tolerance, no layer needs control" {
+  wanted = Brief { ..samples.small(), tolerance_nm: 0 }
+  expect closest_control(wanted, two_stacks(wanted)[0]) == "none, since the tolerance is 0"
+}
+
+test "figures are rounded against the design" {
+  expect reflection(0.0050001) == "0.501%" and transmission(0.9999999) == "99.999%"
+  expect reflection(0.2 * 0.2) == "4.000%" and transmission(1.0 - 0.2 * 0.2) == "96.000%"
+  expect reflection(0.0) == "0.000%" and transmission(-1e-10) == "0.000%"
+}
