@@ -34,8 +34,8 @@ pub fn text(brief: Brief, bare: Assessment?, findings: Findings, top: Count) -> 
   passing = findings.ranked.count(each => each.passes(brief.max_reflection_percent))
   out += "\nPassed: {passing} of {findings.ranked.size.with_noun("stack", "stacks")} found.\n"
   if findings.rejected_count > 0 {
-    rejected = findings.rejected_count.with_noun("candidate", "candidates")
-    out += "Rejected: {rejected} whose calculation created light or overflowed.\n"
+    rejected = findings.rejected_count.with_noun("calculation", "calculations")
+    out += "Rejected: {rejected} that created light or overflowed.\n"
   }
 
   out

@@ -36,7 +36,7 @@ test "the report gives each stack's verdict, layers, worst case and critical lay
       Closest control:          layer 1 (MgF2)
 
     Passed: 1 of 2 stacks found.
-    Rejected: 2 candidates whose calculation created light or overflowed.
+    Rejected: 2 calculations that created light or overflowed.
 
     """
 }

@@ -21,7 +21,7 @@ pub type Spread = nearby | anywhere
 
 pub data Tuned {
   best: Assessment?,    // none if every stack that was tried was rejected
-  rejected_count: Int,  // stacks whose calculation created light
+  rejected_count: Int,  // calculations that created light, even of the same stack
 }
 
 // The wishes aren't rounded, so that small moves can add up, but the score is for rounded ones.
