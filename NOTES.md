@@ -13,3 +13,18 @@
 4. No figure comes from a calculation that created light energy.
 5. The worst reflection that I'm shown is the worst that was sampled, and stacks are ranked by it, so a fragile design never comes before a sturdier one.
 6. The layer that I'm told to watch is the one whose error alone does the most harm.
+
+## Other rules that a user would notice
+- Steps, limits and the tolerance have at most three decimal places. More are refused, not rounded.
+- Steps count from zero thickness. Limits that fall between steps are rounded inward, and a material with no step between its limits is refused.
+- An index table that doesn't cover every wavelength is refused, and so are a negative `k`, an unknown field and two materials with one name.
+- A perturbed copy isn't held to the material's limits. A layer that's thinner than the tolerance is tested as missing.
+- Reflections are printed rounded up and transmissions rounded down, to 0.001%. The verdict uses the unrounded figure.
+- Transmission is reported but has no goal, so an absorbing stack can pass.
+- A calculation that overflows is rejected like one that creates light, as happens for an opaque layer tens of micrometers thick. The report counts the rejections.
+- Each sequence of materials is listed once, with the best thicknesses found. A tie between stacks goes to fewer layers, and a tie for closest control to the outer layer.
+- With a tolerance of 0, no layer is named for closest control.
+- The search starts layers within about half a wave of their minimum, so it seldom proposes much thicker ones, even where the limits allow them.
+- The search stops short of `max_layers` once three more layers in a row have brought no better stack.
+- The same brief and seed give the same report, on any number of cores.
+- Bare glass is shown for comparison, and never counts as a design.

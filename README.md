@@ -1,3 +1,76 @@
 # Lens Coating Chooser
+Searches for stacks of thin layers that suppress a lens's reflections, and ranks them by the worst
+that they do when the factory gets their thicknesses slightly wrong.
 
-Searches for thin coating layers that suppress reflections in a phone camera. See SPEC.md.
+You need Stet and a C compiler. The program needs the folder main.foreign that's built beside it.
+
+    stet build
+    tmp/main --top 1 examples/phone_lens.json
+
+That takes about 10 seconds on four cores, and begins:
+
+    Goal: at most 0.75% reflected, for 13 colors at 3 angles, with each layer off by up to 1 nm.
+    Bare glass reflects up to 6.777%.
+
+    #1 PASS: 6 layers, 0.412% at worst
+      Layer  Material  Thickness  Steps  Off alone  In worst case
+          1  MgF2          73 nm     73     0.351%  thin
+          2  Al2O3         32 nm     16     0.370%  thick
+          3  TiO2       101.5 nm    203     0.347%  thick
+          4  Al2O3         68 nm     34     0.361%  thin
+          5  SiO2         116 nm    116     0.344%  thick
+          6  Al2O3        158 nm     79     0.343%  thick
+      Variations tested:        77
+      Worst sampled reflection: 0.412% at 510 nm, 30 degrees, s-polarized
+      With exact thicknesses:   0.341%
+      Least transmission:       99.252%
+      Closest control:          layer 2 (Al2O3)
+
+Layer 1 faces the air. "Off alone" is the worst reflection when only that layer is off, and the layer
+where it's highest needs the closest control. "In worst case" is the copy that reflected most.
+
+It shows the best three stacks, or `--top N`, and also the passing stack with the fewest layers. The
+search may miss the best design, so try another `--seed N` for a second opinion. It exits with 0 if
+a stack passed, 1 if none did, 2 for bad input and 3 if the report couldn't be written.
+
+## The brief
+The brief is a JSON file, or `-` for standard input. The example's indexes are only illustrative.
+
+| Field | Meaning |
+|-|-|
+| `glass` | The lens's index table |
+| `ambient_n` | The index of what the light arrives through. It's 1 if left out |
+| `materials` | Each has a `name`, an `index` table, a manufacturing `step_nm`, and limits `min_nm` and `max_nm` |
+| `wavelengths_nm`, `angles_deg` | The light to sample. Angles are from the normal, from 0 to below 90 |
+| `tolerance_nm` | How far each layer may be off, either way |
+| `max_reflection_percent` | The most that any sample may reflect in a design that passes |
+| `max_layers` | The deepest stack to try. With the example's materials, 9 takes about 45 seconds |
+
+An index table is rows such as `{"nm": 400, "n": 2.54, "k": 0.002}`, in order of wavelength, and is
+interpolated linearly. `k` is the absorption, and is 0 if left out. `[{"n": 1.38}]` holds for every color.
+
+The variations are the exact stack, each layer alone too thin and too thick, and every corner, where
+all layers are off at once. Above 10 layers, 1,024 corners are sampled. Each is tested at every
+listed color and angle, in both polarizations. Nothing between those samples is tested, so list
+enough of them.
+
+## What's proved
+These hold whatever numbers the C returns.
+- Every layer is a whole number of its material's steps and within its limits, and no two neighbors
+  share a material.
+- A stack's test asks the C about every variation on its list, made from that stack's own rounded
+  thicknesses. Making the list, the copies and the rays is only tested.
+- A stack's worst reflection is the largest that the C answered in that test, and the stack passes
+  exactly when every variation is within the goal.
+- No stack gets a verdict if an answer in its test has reflection plus transmission above 1 + 1e-9.
+  That's checked on every answer, as the program runs.
+- The stacks that were found are in order of their worst reflection.
+- No layer has a higher "Off alone" figure than the one that's named for closest control. Looking up
+  those figures is only tested.
+
+## What's only tested
+- The optics, in src/optics.c, which runs in a sandbox and uses the GNU C library's `csqrt`, `ccos`
+  and `csin`. It's compared with textbook cases, and with another method on generated stacks.
+- That the search finds good stacks. On small briefs it's compared with trying every stack.
+- Reading the brief, choosing the stacks to show, and printing. test/recompute.py works out whole
+  reports' reflections, verdicts and critical layers again from the printed thicknesses.
