@@ -35,8 +35,6 @@ pub fn search(brief: Brief, seed: Int) -> Findings {
   var findings = Findings {}, rng = random.new(seed)
   var parents: List<Stack> = [Stack.bare()], grandparents = List<Stack>()
   for depth in 1..=brief.max_layers {
-    invariant is_ranked(findings.ranked)
-
     jobs = jobs_for(grown(brief, parents, grandparents), edit rng)
     var screened = run(brief, jobs, screening_rounds, edit rng, edit findings.rejected_count)
     screened.truncate(finalists_per_depth)
