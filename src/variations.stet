@@ -2,35 +2,93 @@
 import random
 import ./brief { Tolerance }
 
+part proofs/variations
+
 // Up to this many layers, every corner is tested. A deeper stack gets a sample of the same size.
 const exhaustive_layers = 10
 const sampled_corners = 1 << exhaustive_layers
 
 // How one layer comes out of the factory.
-pub table Drift | sign: F64 | symbol: Str {
-  thin          | -1.0      | "-"
-  exact         | 0.0       | "0"
-  thick         | 1.0       | "+"
+pub table Drift | symbol: Str {
+  thin          | "-"
+  exact         | "0"
+  thick         | "+"
 }
 
 // One drift for each layer.
 pub type Variation = List<Drift>
 
+pub spec fn is_all(variation: [Drift], drift: Drift) -> Bool {
+  every each in variation { each == drift }
+}
+
+pub spec fn is_alone(variation: [Drift], layer: Int, drift: Drift) -> Bool {
+  every i in 0..variation.size {
+    variation[i] == if i == layer { drift } else { Drift.exact }
+  }
+}
+
+pub spec fn is_corner(variation: [Drift], layer_count: Int) -> Bool {
+  variation.size == layer_count and every drift in variation { drift is not :exact }
+}
+
+pub spec fn are_enough_corners(corners: [Variation], layer_count: Int) -> Bool {
+  (every variation in corners { is_corner(variation, layer_count) })
+    and if layer_count <= 10 {
+      corners.size == 1 << max(layer_count, 0) and every wanted: Variation {
+        if is_corner(wanted, layer_count) { corners.has(wanted) }
+      }
+    } else {
+      corners.size == 1024
+        and corners.all_distinct(each => each)
+        and (any variation in corners { is_all(variation, :thin) })
+        and (any variation in corners { is_all(variation, :thick) })
+    }
+}
+
+// What a stack has to be tested on. The numbers here and above are README.md's, and are written
+// out so that a change to a constant can't go unnoticed.
+pub spec fn is_full_test(tested: [Variation], layer_count: Size) -> Bool {
+  tested.size > 2 * layer_count
+    and (every variation in tested { variation.size == layer_count })
+    and is_all(tested[0], :exact)
+    and (every layer in 0..layer_count { is_alone(tested[1 + 2 * layer], layer, :thin) })
+    and (every layer in 0..layer_count { is_alone(tested[2 + 2 * layer], layer, :thick) })
+    and if layer_count > 1 {
+      are_enough_corners(tested[1 + 2 * layer_count..], layer_count)
+    } else {
+      tested.size == 1 + 2 * layer_count
+    }
+}
+
 // Returns the exact stack first, then each layer off by itself, and then the corners, in which
 // every layer is off at once.
 pub fn to_test(layer_count: Size) -> List<Variation> {
+  claim is_full_test(result, layer_count)
+
   var all: List<Variation> = [List.filled(layer_count, Drift.exact)]
   for layer in 0..layer_count {
+    invariant all.size == 1 + 2 * layer and is_all(all[0], :exact)
+    invariant every variation in all { variation.size == layer_count }
+    invariant every done in 0..layer { is_alone(all[1 + 2 * done], done, :thin) }
+    invariant every done in 0..layer { is_alone(all[2 + 2 * done], done, :thick) }
+
     all.push(alone(layer_count, layer, :thin))
     all.push(alone(layer_count, layer, :thick))
   }
 
   // With one layer, the corners are already there.
-  if layer_count > 1 { all.append(corners(layer_count)) }
+  if layer_count > 1 {
+    all.append(corners(layer_count))
+    prove all[1 + 2 * layer_count..] == corners(layer_count)
+  }
+
   all
 }
 
 pub fn alone(layer_count: Size, layer: Int, drift: Drift) -> Variation {
+  claim result.size == layer_count and is_alone(result, layer, drift)
+
   List.filled_by(layer_count, i => if i == layer { drift } else { Drift.exact })
 }
 
@@ -42,20 +100,64 @@ pub fn all_alike(layer_count: Size) -> List<Variation> {
 pub fn has_every_corner(layer_count: Size) -> Bool { layer_count <= exhaustive_layers }
 
 fn corners(layer_count: Size) -> List<Variation> {
-  if has_every_corner(layer_count) {
-    return List.filled_by(
-      1 << layer_count,
-      bits => corner(layer_count, i => ((bits >> i) & 1) == 1),
-    )
+  claim are_enough_corners(result, layer_count)
+
+  if has_every_corner(layer_count) { every_corner(layer_count) } else { some_corners(layer_count) }
+}
+
+fn every_corner(layer_count: Size) -> List<Variation> {
+  require layer_count <= exhaustive_layers
+
+  claim result.size == 1 << layer_count
+  claim every variation in result { is_corner(variation, layer_count) }
+  claim every wanted: Variation {
+    if is_corner(wanted, layer_count) { result.has(wanted) }
   }
 
+  all = List.filled_by(1 << layer_count, bits => numbered_corner(layer_count, bits))
+  prove every wanted: Variation {
+    if is_corner(wanted, layer_count) { all.has(wanted) }
+  } by {
+    number_has_bits(wanted)
+    prove all[number_of(wanted)] == wanted
+  }
+
+  all
+}
+
+fn numbered_corner(layer_count: Size, bits: Int) -> Variation {
+  require layer_count <= exhaustive_layers
+
+  claim is_corner(result, layer_count)
+  claim every i, drift in result { (drift is :thick) == has_bit(bits, i) }
+
+  corner(layer_count, i => ((bits >> i) & 1) == 1)
+}
+
+spec fn has_bit(bits: Int, i: Int) -> Bool { i >= 0 and ((bits >> i) & 1) == 1 }
+
+fn some_corners(layer_count: Size) -> List<Variation> {
+  claim result.size == sampled_corners and result.all_distinct(each => each)
+  claim every variation in result { is_corner(variation, layer_count) }
+  claim any variation in result { is_all(variation, :thin) }
+  claim any variation in result { is_all(variation, :thick) }
+
   // The seed is fixed, so that a stack gets the same verdict in every run.
-  var rng = random.new(0), chosen = Set.of(all_alike(layer_count))
-  while chosen.size < sampled_corners { chosen.add(corner(layer_count, _ => rng.chance(0.5))) }
+  alike = all_alike(layer_count)
+  var rng = random.new(0), chosen = Set.of(alike)
+  while chosen.size < sampled_corners {
+    invariant chosen.size <= sampled_corners and chosen.has(alike[0]) and chosen.has(alike[1])
+    invariant every variation in chosen { is_corner(variation, layer_count) }
+
+    chosen.add(corner(layer_count, _ => rng.chance(0.5)))
+  }
+
   chosen.keys()
 }
 
 fn corner(layer_count: Size, is_thick: fn(Int) -> Bool) -> Variation {
+  claim is_corner(result, layer_count)
+
   List.filled_by(layer_count, i => if is_thick(i) { Drift.thick } else { Drift.thin })
 }
 
@@ -65,8 +167,22 @@ fn corner(layer_count: Size, is_thick: fn(Int) -> Bool) -> Variation {
 pub fn perturbed(thicknesses_nm: [F64], variation: [Drift], tolerance: Tolerance) -> List<F64> {
   require variation.size == thicknesses_nm.size
 
-  List.filled_by(
-    variation.size,
-    i => max(thicknesses_nm[i] + variation[i].sign * F64(tolerance), 0.0),
-  )
+  claim result.size == thicknesses_nm.size
+  claim every i, made in result {
+    match variation[i] {
+      :thin => identical(made, max(thicknesses_nm[i] - F64(tolerance), 0.0))
+      :exact => identical(made, max(thicknesses_nm[i], 0.0))
+      :thick => identical(made, max(thicknesses_nm[i] + F64(tolerance), 0.0))
+    }
+  }
+
+  List.filled_by(variation.size, i => {
+    made_nm = match variation[i] {
+      :thin => thicknesses_nm[i] - F64(tolerance)
+      :exact => thicknesses_nm[i]
+      :thick => thicknesses_nm[i] + F64(tolerance)
+    }
+
+    max(made_nm, 0.0)
+  })
 }
