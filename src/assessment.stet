@@ -12,13 +12,60 @@ pub type Assessment { pub readonly stack: Stack, pub readonly trials: List<Trial
   claim @worst_at < @trials.size
   claim every trial in @trials { trial.peak.reflected <= @trials[@worst_at].peak.reflected }
 
+// The ray has this color and angle, and meets each medium's own index at that color.
+spec fn is_ray(ray: Ray, brief: Brief, stack: Stack, wavelength_nm: F64, angle_deg: F64) -> Bool {
+  identical(ray.wavelength_nm, wavelength_nm)
+    and identical(ray.angle_deg, angle_deg)
+    and identical(ray.ambient_n, brief.ambient_n)
+    and is_index(ray.glass, brief.glass, wavelength_nm)
+    and ray.layers.size == stack.layers.size
+    and every i, layer in stack.layers {
+      is_index(ray.layers[i], layer.material.index, wavelength_nm)
+    }
+}
+
+spec fn is_index(index: Index, rows: IndexTable, wavelength_nm: F64) -> Bool {
+  medium.index_at(rows, wavelength_nm) is some(found) and identical(index, found)
+}
+
 // Returns a ray for each of the brief's colors at each of its angles.
 pub fn rays_for(brief: Brief, stack: Stack) -> List<Ray> {
+  claim result.size == brief.wavelengths_nm.size * brief.angles_deg.size
+  claim every color, wavelength_nm in brief.wavelengths_nm {
+    every angle, angle_deg in brief.angles_deg {
+      is_ray(result[color * brief.angles_deg.size + angle], brief, stack, wavelength_nm, angle_deg)
+    }
+  }
+
   var rays = List<Ray>()
-  for wavelength_nm in brief.wavelengths_nm {
+  spec angle_count = brief.angles_deg.size
+  for color, wavelength_nm in brief.wavelengths_nm {
+    invariant rays.size == color * angle_count
+    invariant every at, ray in rays {
+      is_ray(
+        ray,
+        brief,
+        stack,
+        brief.wavelengths_nm[at / angle_count],
+        brief.angles_deg[at % angle_count],
+      )
+    }
+
     layers = stack.layers.map(layer => covered_index(layer.material.index, wavelength_nm))
     glass = covered_index(brief.glass, wavelength_nm)
-    for angle_deg in brief.angles_deg {
+    for angle, angle_deg in brief.angles_deg {
+      invariant rays.size == color * angle_count + angle
+      invariant every at, ray in rays {
+        is_ray(
+          ray,
+          brief,
+          stack,
+          brief.wavelengths_nm[at / angle_count],
+          brief.angles_deg[at % angle_count],
+        )
+      }
+
+      prove rays.size / angle_count == color and rays.size % angle_count == angle
       rays.push(Ray { wavelength_nm, angle_deg, ambient_n: brief.ambient_n, layers, glass })
     }
   }

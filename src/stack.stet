@@ -46,4 +46,9 @@ pub fn Stack.resized(self, wanted_nm: [F64]) -> Stack {
   }
 }
 
-pub fn Stack.thicknesses_nm(self) -> List<F64> { @layers.map(layer => F64(layer.thickness)) }
+pub fn Stack.thicknesses_nm(self) -> List<F64> {
+  claim result.size == @layers.size
+  claim every i, layer in @layers { identical(result[i], F64(layer.thickness)) }
+
+  @layers.map(layer => F64(layer.thickness))
+}
