@@ -9,6 +9,8 @@ import ./variations { Variation }
 pub data Trial { variation: Variation, peak: Peak }
 
 pub type Assessment { pub readonly stack: Stack, pub readonly trials: List<Trial>, worst_at: Size }
+  claim variations.is_full_test(@trials.map(trial => trial.variation), @stack.layers.size)
+  claim every trial in @trials { not trial.peak.least_transmitted.is_nan() }
   claim @worst_at < @trials.size
   claim every trial in @trials { trial.peak.reflected <= @trials[@worst_at].peak.reflected }
 
@@ -77,6 +79,12 @@ fn covered_index(index: IndexTable, wavelength_nm: F64) -> Index {
   medium.index_at(index, wavelength_nm) else panic("a brief's tables cover its wavelengths")
 }
 
+spec fn are_the_answers(trials: [Trial], calls: [CallOf<Optics.shine>]) -> Bool {
+  trials.size == calls.size and every at, trial in trials {
+    calls[at].result is some([lights]) and energy.is_peak_of(trial.peak, lights)
+  }
+}
+
 // Fails if any copy's calculation creates light.
 pub fn assess(brief: Brief, stack: Stack) -> Assessment {
   // C is asked about each variation of this very stack in turn, and none is skipped.
@@ -95,6 +103,19 @@ pub fn assess(brief: Brief, stack: Stack) -> Assessment {
   }
 
   claim if succeeds { identical(result.stack, stack) }
+
+  // Each trial has the variation that C was asked about, and the figures of that very answer.
+  claim if succeeds {
+    result.trials.map(trial => trial.variation) == variations.to_test(stack.layers.size)
+      and are_the_answers(result.trials, Optics.shine.calls)
+  }
+
+  // A stack is rejected only for an answer that creates light.
+  claim if fails {
+    any Optics.shine(_, _) returned answer {
+      any light in answer[0] { not energy.is_physical(light) }
+    }
+  }
 
   // Nothing that C answered creates light, or is worse than the worst that's reported.
   claim if succeeds {
@@ -117,6 +138,12 @@ pub fn assess(brief: Brief, stack: Stack) -> Assessment {
   var trials = List<Trial>(), worst_at: Size = 0
   for at, variation in variations.to_test(stack.layers.size) {
     invariant trials.size == at and Optics.shine.calls.size == at
+    invariant every i, trial in trials {
+      trial.variation == variations.to_test(stack.layers.size)[i]
+    }
+
+    invariant are_the_answers(trials, Optics.shine.calls)
+    invariant every trial in trials { not trial.peak.least_transmitted.is_nan() }
     invariant worst_at < max(at, 1)
     invariant every trial in trials { trial.peak.reflected <= trials[worst_at].peak.reflected }
     invariant every Optics.shine(_, _) returned answer {
@@ -131,14 +158,31 @@ pub fn assess(brief: Brief, stack: Stack) -> Assessment {
     if trials[at].peak.reflected > trials[worst_at].peak.reflected { worst_at = at }
   }
 
+  prove trials.map(trial => trial.variation) == variations.to_test(stack.layers.size)
   Assessment { stack, trials, worst_at }
 }
 
-pub fn Assessment.worst(self) -> read Trial { @trials[@worst_at] }
+pub fn Assessment.worst(self) -> read Trial {
+  claim any trial in @trials { identical(result, trial) }
+  claim every trial in @trials { trial.peak.reflected <= result.peak.reflected }
+
+  @trials[@worst_at]
+}
+
 pub fn Assessment.worst_reflection(self) -> F64 { @worst().peak.reflected }
-pub fn Assessment.exact_reflection(self) -> F64 { @trials[0].peak.reflected }
+
+pub fn Assessment.exact_reflection(self) -> F64 {
+  claim any trial in @trials {
+    variations.is_all(trial.variation, :exact) and identical(result, trial.peak.reflected)
+  }
+
+  @trials[0].peak.reflected
+}
 
 pub fn Assessment.least_transmission(self) -> F64 {
+  claim any trial in @trials { identical(result, trial.peak.least_transmitted) }
+  claim every trial in @trials { result <= trial.peak.least_transmitted }
+
   @trials.map(trial => trial.peak.least_transmitted).min() else panic("there's always a trial")
 }
 
@@ -150,14 +194,17 @@ pub fn Assessment.passes(self, limit: Percent) -> Bool {
 
 // Returns the worst reflection when this layer is off, either way, and the others are exact.
 pub fn Assessment.worst_alone(self, layer: Int) -> F64 {
-  max(@reflection_alone(layer, :thin), @reflection_alone(layer, :thick))
-}
+  require 0 <= layer < @stack.layers.size
 
-fn Assessment.reflection_alone(self, layer: Int, drift: variations.Drift) -> F64 {
-  variation = variations.alone(@stack.layers.size, layer, drift)
-  trial = @trials.first_where(each => each.variation == variation)
-    else panic("each layer is tested by itself")
-  trial.peak.reflected
+  claim any thin in @trials {
+    any thick in @trials {
+      variations.is_alone(thin.variation, layer, :thin)
+        and variations.is_alone(thick.variation, layer, :thick)
+        and identical(result, max(thin.peak.reflected, thick.peak.reflected))
+    }
+  }
+
+  max(@trials[1 + 2 * layer].peak.reflected, @trials[2 + 2 * layer].peak.reflected)
 }
 
 // Returns the layer that needs the closest control. A tie goes to the outer one.
@@ -166,6 +213,10 @@ pub fn Assessment.critical_layer(self) -> Size? {
   claim if result is some(critical) {
     critical < @stack.layers.size
       and every layer in 0..@stack.layers.size { @worst_alone(layer) <= @worst_alone(critical) }
+  }
+
+  claim if result is some(critical) {
+    every layer in 0..critical { @worst_alone(layer) < @worst_alone(critical) }
   }
 
   if @stack.layers.is_empty() { return none }

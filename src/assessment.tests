@@ -52,3 +52,30 @@ test "one copy that creates light rejects the stack" {
   Optics.shine.answer_next([unsound])
   expect two_layers(wanted) fails energy.CreatedEnergy {}
 }
+
+test "each figure comes from the answer for its own variation" {
+  // The answers are for 00, -0, +0, 0-, 0+, --, +-, -+ and ++.
+  for at, reflected in [0.01, 0.04, 0.02, 0.03, 0.05, 0.06, 0.09, 0.07, 0.08] {
+    var lights = List.filled(8, Light { reflected: 0.0, transmitted: 0.9 })
+    lights[at % 8].reflected = reflected
+    if at == 3 { lights[5].transmitted = 0.5 }
+    Optics.shine.answer_next([lights])
+  }
+
+  tested = two_layers(samples.small())
+  expect Optics.shine.calls[6].args.copies == [[122.0, 13.0]]
+  expect tested.worst().variation == [:thick, :thin] and tested.worst().peak.sample == 6
+  expect tested.exact_reflection() == 0.01 and tested.worst_reflection() == 0.09
+  expect tested.worst_alone(0) == 0.04 and tested.worst_alone(1) == 0.05
+  expect tested.least_transmission() == 0.5 and tested.critical_layer() == 1
+}
+
+test "a tie for closest control goes to the outer layer, and a tie with the goal passes" {
+  for _ in 0..9 {
+    Optics.shine.answer_next([List.filled(8, Light { reflected: 0.25, transmitted: 0.75 })])
+  }
+
+  tested = two_layers(samples.small())
+  expect tested.critical_layer() == 0
+  expect tested.passes(25.0) and not tested.passes(24.999999)
+}

@@ -27,20 +27,36 @@ pub spec fn is_physical(light: Light) -> Bool {
     and light.transmitted >= -1e-9
 }
 
+// The peak has the highest reflection of these lights, its place, and their lowest transmission.
+pub spec fn is_peak_of(peak: Peak, lights: [Light]) -> Bool {
+  peak.sample < lights.size
+    and identical(peak.reflected, lights[peak.sample].reflected)
+    and (every light in lights { light.reflected <= peak.reflected })
+    and (any light in lights { identical(peak.least_transmitted, light.transmitted) })
+    and (every light in lights { peak.least_transmitted <= light.transmitted })
+}
+
 pub fn peak_of(lights: [Light]) -> Peak {
   require lights.size > 0
 
   claim succeeds == every light in lights { is_physical(light) }
-  claim if succeeds {
-    every light in lights { light.reflected <= result.reflected }
-  }
-
-  claim if succeeds {
-    result.sample < lights.size and identical(result.reflected, lights[result.sample].reflected)
-  }
+  claim if succeeds { is_peak_of(result, lights) }
 
   var sample: Size = 0, least_transmitted = F64.infinity()
   for at, light in lights {
+    invariant sample < max(at, 1)
+    invariant every seen in lights[..at] {
+      is_physical(seen)
+        and seen.reflected <= lights[sample].reflected
+        and least_transmitted <= seen.transmitted
+    }
+
+    invariant if at == 0 {
+      least_transmitted == F64.infinity()
+    } else {
+      any seen in lights[..at] { identical(least_transmitted, seen.transmitted) }
+    }
+
     if not conserves_energy(light) { fail CreatedEnergy {} }
     if light.reflected > lights[sample].reflected { sample = at }
     least_transmitted = min(least_transmitted, light.transmitted)
