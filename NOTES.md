@@ -22,7 +22,7 @@
 - Reflections are printed rounded up and transmissions rounded down, to 0.001%. The verdict uses the unrounded figure.
 - Transmission is reported but has no goal, so an absorbing stack can pass.
 - A calculation that overflows is rejected like one that creates light, as happens for an opaque layer tens of micrometers thick. The report counts the rejections.
-- Each sequence of materials is listed once, with the best thicknesses found. A tie between stacks goes to fewer layers, and a tie for closest control to the outer layer.
+- Each sequence of materials that got a full test is ranked and counted once, with the best thicknesses found. A tie between stacks goes to fewer layers, and a tie for closest control to the outer layer.
 - With a tolerance of 0, no layer is named for closest control.
 - The search starts layers within about half a wave of their minimum, so it seldom proposes much thicker ones, even where the limits allow them.
 - The search stops short of `max_layers` once three more layers in a row have brought no better stack.

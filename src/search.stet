@@ -36,11 +36,11 @@ pub fn search(brief: Brief, seed: Int) -> Findings {
   var parents: List<Stack> = [Stack.bare()], grandparents = List<Stack>()
   for depth in 1..=brief.max_layers {
     jobs = jobs_for(grown(brief, parents, grandparents), edit rng)
-    var screened = run(brief, jobs, screening_rounds, edit rng, edit findings.rejected_count)
-    screened.truncate(finalists_per_depth)
+    screened = run(brief, jobs, screening_rounds, edit rng, edit findings.rejected_count)
 
     // Polishing starts from a finalist, but is scored on probes, so it may end up worse.
-    finals = screened.map(each => Job { start: each.stack, spread: :nearby })
+    finals = screened.first_items(finalists_per_depth)
+      .map(each => Job { start: each.stack, spread: :nearby })
     polished = run(brief, finals, polishing_rounds, edit rng, edit findings.rejected_count)
     found = best_of_each(polished + screened)
 

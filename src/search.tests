@@ -62,3 +62,13 @@ test "a material whose calculation always breaks down is left out" {
   findings = search(wanted, 0)
   expect findings.ranked.map(names) == ["MgF2"] and findings.rejected_count > 0
 }
+
+test "a stack that was tested is listed even if it wasn't a finalist" {
+  var wanted = Brief { ..samples.small(), max_layers: 1 }
+  fluoride = wanted.materials[0]
+  wanted.materials = List.filled_by(14, i => {
+    Material { ..fluoride, name: "{i}", index: [medium.IndexRow { n: 1.3 + F64(i) / 100.0 }] }
+  })
+
+  expect search(wanted, 0).ranked.map(names) == List.filled_by(14, i => "{i}")
+}
