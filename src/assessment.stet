@@ -169,7 +169,11 @@ pub fn Assessment.worst(self) -> read Trial {
   @trials[@worst_at]
 }
 
-pub fn Assessment.worst_reflection(self) -> F64 { @worst().peak.reflected }
+pub fn Assessment.worst_reflection(self) -> F64 {
+  claim not result.is_nan()
+
+  @worst().peak.reflected
+}
 
 pub fn Assessment.exact_reflection(self) -> F64 {
   claim any trial in @trials {
@@ -227,4 +231,10 @@ pub fn Assessment.critical_layer(self) -> Size? {
   }
 
   critical
+}
+
+// Nothing is lost by keeping only this one, since it has the same materials and is no worse.
+pub spec fn Assessment.stands_for(self, other: Assessment) -> Bool {
+  @stack.material_names() == other.stack.material_names()
+    and @worst_reflection() <= other.worst_reflection()
 }

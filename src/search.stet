@@ -23,18 +23,52 @@ pub data Findings {
 
 data Job { start: Stack, spread: Spread }
 
-spec fn is_ranked(found: [Assessment]) -> Bool {
-  every i in 1..found.size {
-    found[i - 1].worst_reflection() <= found[i].worst_reflection()
+pub spec fn is_ranked(found: [Assessment]) -> Bool {
+  every later in 0..found.size {
+    every at in 0..later {
+      found[at].worst_reflection() <= found[later].worst_reflection()
+    }
+  }
+}
+
+spec fn covers(kept: [Assessment], found: [Assessment]) -> Bool {
+  every tested in found {
+    any each in kept { each.stands_for(tested) }
+  }
+}
+
+// Every stack that has had a full test is here, or else one of the same materials that's no worse.
+spec fn has_every_test(kept: [Assessment]) -> Bool {
+  every assessment.assess(_, _) returned tested {
+    any each in kept { each.stands_for(tested) }
+  }
+}
+
+spec fn were_tested(kept: [Assessment]) -> Bool {
+  every each in kept {
+    any assessment.assess(_, _) returned tested { identical(each, tested) }
+  }
+}
+
+spec fn are_among(kept: [Assessment], found: [Assessment]) -> Bool {
+  every each in kept {
+    any tested in found { identical(each, tested) }
   }
 }
 
 pub fn search(brief: Brief, seed: Int) -> Findings {
   claim is_ranked(result.ranked)
+  claim has_every_test(result.ranked)
+  claim were_tested(result.ranked)
+  claim before assessment.assess(given, _) { identical(given, brief) }
 
   var findings = Findings {}, rng = random.new(seed)
   var parents: List<Stack> = [Stack.bare()], grandparents = List<Stack>()
   for depth in 1..=brief.max_layers {
+    invariant is_ranked(findings.ranked)
+    invariant has_every_test(findings.ranked)
+    invariant were_tested(findings.ranked)
+
     jobs = jobs_for(grown(brief, parents, grandparents), edit rng)
     screened = run(brief, jobs, screening_rounds, edit rng, edit findings.rejected_count)
 
@@ -111,11 +145,24 @@ fn run(
   edit rng: Rng,
   edit rejected_count: Int,
 ) -> List<Assessment> {
+  claim has_every_test(result)
+  claim were_tested(result)
+
   seed = rng.next()
   results = cores.map(List.filled_by(jobs.size, i => i), i => {
     var own_rng = random.stream(seed, i)
     tuning.tune(brief, jobs[i].start, jobs[i].spread, rounds, edit own_rng)
   })
+
+  prove every assessment.assess(_, _) returned tested {
+    any each in results { each.best is some(kept) and kept.stands_for(tested) }
+  }
+
+  prove every each in results {
+    if each.best is some(kept) {
+      any assessment.assess(_, _) returned tested { identical(kept, tested) }
+    }
+  }
 
   rejected_count += results.sum(each => each.rejected_count)
   best_of_each(results.filter_map(each => each.best))
@@ -123,9 +170,22 @@ fn run(
 
 // Ranks the stacks, and keeps only the best for each sequence of materials.
 fn best_of_each(take found: List<Assessment>) -> List<Assessment> {
+  claim covers(result, old found) and are_among(result, old found)
+
   var seen = Set<List<Text>>(), kept = List<Assessment>()
-  for each in take ranked(found) {
-    names = each.stack.layers.map(layer => layer.material.name)
+  in_order = ranked(found)
+  spec all = in_order
+  for at, each in take in_order {
+    invariant covers(kept, all[..at]) and are_among(kept, all)
+    invariant every known in seen {
+      any first in kept { first.stack.material_names() == known }
+    }
+
+    invariant every first in kept {
+      every later in at..all.size { first.worst_reflection() <= all[later].worst_reflection() }
+    }
+
+    names = each.stack.material_names()
     if seen.has(names) { continue }
     seen.add(names)
     kept.push(each)
@@ -136,7 +196,8 @@ fn best_of_each(take found: List<Assessment>) -> List<Assessment> {
 
 // The sort is stable, so a tie goes to the stack that was found first, which has no more layers.
 fn ranked(take found: List<Assessment>) -> List<Assessment> {
-  claim is_ranked(result)
+  claim is_ranked(result) and is_permutation(result, old found)
+  claim covers(result, old found) and are_among(result, old found)
 
   found.sort_by(each => each.worst_reflection())
   found

@@ -41,6 +41,8 @@ pub fn Stack.of(take layers: List<Layer>) -> Stack? {
 pub fn Stack.resized(self, wanted_nm: [F64]) -> Stack {
   require wanted_nm.size == @layers.size
 
+  claim result.material_names() == @material_names()
+
   Stack {
     layers: List.filled_by(@layers.size, i => Layer.nearest(@layers[i].material, wanted_nm[i])),
   }
@@ -51,4 +53,11 @@ pub fn Stack.thicknesses_nm(self) -> List<F64> {
   claim every i, layer in @layers { identical(result[i], F64(layer.thickness)) }
 
   @layers.map(layer => F64(layer.thickness))
+}
+
+pub fn Stack.material_names(self) -> List<Text> {
+  claim result.size == @layers.size
+  claim every i, layer in @layers { result[i] == layer.material.name }
+
+  @layers.map(layer => layer.material.name)
 }

@@ -36,6 +36,15 @@ data Scorer {
 }
 
 pub fn tune(brief: Brief, start: Stack, spread: Spread, rounds: Int, edit rng: Rng) -> Tuned {
+  claim before assessment.assess(given, _) { identical(given, brief) }
+  claim every assessment.assess(_, _) returned tested {
+    result.best is some(kept) and kept.stands_for(tested)
+  }
+
+  claim if result.best is some(kept) {
+    any assessment.assess(_, _) returned tested { identical(kept, tested) }
+  }
+
   var scorer = Scorer {
     brief,
     start,
@@ -46,6 +55,15 @@ pub fn tune(brief: Brief, start: Stack, spread: Spread, rounds: Int, edit rng: R
   var population = scorer.score(first_wishes(brief, start, spread, edit rng))
   var best: Assessment? = none
   for _ in 0..rounds {
+    invariant every assessment.assess(_, _) returned earlier {
+      best is some(kept) and kept.stands_for(earlier)
+    }
+
+    invariant if best is some(kept) { kept.stack.material_names() == start.material_names() }
+    invariant if best is some(kept) {
+      any assessment.assess(_, _) returned earlier { identical(kept, earlier) }
+    }
+
     for _ in 0..generations_per_round { evolve(edit population, edit scorer, edit rng) }
 
     leader = population.min_by(each => each.score) else panic("the population is never empty")
