@@ -56,10 +56,28 @@ spec fn are_among(kept: [Assessment], found: [Assessment]) -> Bool {
   }
 }
 
+spec fn has_no_repeats(kept: [Assessment]) -> Bool {
+  kept.all_distinct(each => each.stack.material_names())
+}
+
+spec fn is_supplied(brief: Brief, layer: Layer) -> Bool {
+  any material in brief.materials { identical(layer.material, material) }
+}
+
+spec fn is_design(brief: Brief, stack: Stack, depth: Int) -> Bool {
+  stack.layers.size == depth and every layer in stack.layers { is_supplied(brief, layer) }
+}
+
 pub fn search(brief: Brief, seed: Int) -> Findings {
   claim is_ranked(result.ranked)
   claim has_every_test(result.ranked)
   claim were_tested(result.ranked)
+  claim has_no_repeats(result.ranked)
+  claim every each in result.ranked {
+    1 <= each.stack.layers.size <= brief.max_layers
+      and is_design(brief, each.stack, each.stack.layers.size)
+  }
+
   claim before assessment.assess(given, _) { identical(given, brief) }
 
   var findings = Findings {}, rng = random.new(seed)
@@ -68,18 +86,29 @@ pub fn search(brief: Brief, seed: Int) -> Findings {
     invariant is_ranked(findings.ranked)
     invariant has_every_test(findings.ranked)
     invariant were_tested(findings.ranked)
+    invariant has_no_repeats(findings.ranked)
+    invariant every parent in parents { is_design(brief, parent, depth - 1) }
+    invariant every parent in grandparents { is_design(brief, parent, depth - 2) }
+    invariant every each in findings.ranked {
+      1 <= each.stack.layers.size < depth and is_design(brief, each.stack, each.stack.layers.size)
+    }
 
-    jobs = jobs_for(grown(brief, parents, grandparents), edit rng)
+    jobs = jobs_for(grown(brief, parents, grandparents, proof_only(depth)), edit rng)
+    prove every job in jobs { is_design(brief, job.start, depth) }
     screened = run(brief, jobs, screening_rounds, edit rng, edit findings.rejected_count)
+    prove every each in screened { is_design(brief, each.stack, depth) }
 
     // Polishing starts from a finalist, but is scored on probes, so it may end up worse.
     finals = screened.first_items(finalists_per_depth)
       .map(each => Job { start: each.stack, spread: :nearby })
     polished = run(brief, finals, polishing_rounds, edit rng, edit findings.rejected_count)
+    prove every each in polished { is_design(brief, each.stack, depth) }
     found = best_of_each(polished + screened)
+    prove every each in found { is_design(brief, each.stack, depth) }
 
     grandparents = parents
     parents = found.first_items(parents_per_depth).map(each => each.stack)
+    prove has_no_repeats(findings.ranked + found)
     findings.ranked = ranked(findings.ranked + found)
     best = findings.ranked.first() else break
     if depth - best.stack.layers.size >= fruitless_depths_allowed { break }
@@ -89,20 +118,43 @@ pub fn search(brief: Brief, seed: Int) -> Findings {
 }
 
 // Returns the stacks that add a layer to a parent, or split a grandparent's layer with one.
-fn grown(brief: Brief, parents: [Stack], grandparents: [Stack]) -> List<Stack> {
+fn grown(
+  brief: Brief,
+  parents: [Stack],
+  grandparents: [Stack],
+  depth: ProofOnly<Int>,
+) -> List<Stack> {
+  proved require every parent in parents { is_design(brief, parent, depth - 1) }
+  proved require every parent in grandparents { is_design(brief, parent, depth - 2) }
+
+  claim every made in result { is_design(brief, made, depth) }
+
   var stacks = List<Stack>()
   for added in brief.materials.flat_map(material => additions(brief, material)) {
+    invariant every each in stacks { is_design(brief, each, depth) }
+
+    prove is_supplied(brief, added)
     for parent in parents {
+      invariant every each in stacks { is_design(brief, each, depth) }
+
       for at in 0..=parent.layers.size {
+        invariant every each in stacks { is_design(brief, each, depth) }
+
         layers = parent.layers[..at] + [added] + parent.layers[at..]
+        prove every each in layers { is_supplied(brief, each) }
         if Stack.of(layers) is some(made) { stacks.push(made) }
       }
     }
 
     for parent in grandparents {
+      invariant every each in stacks { is_design(brief, each, depth) }
+
       for at, layer in parent.layers {
+        invariant every each in stacks { is_design(brief, each, depth) }
+
         half = Layer.nearest(layer.material, F64(layer.thickness) / 2.0)
         layers = parent.layers[..at] + [half, added, half] + parent.layers[at + 1..]
+        prove every each in layers { is_supplied(brief, each) }
         if Stack.of(layers) is some(made) { stacks.push(made) }
       }
     }
@@ -114,6 +166,8 @@ fn grown(brief: Brief, parents: [Stack], grandparents: [Stack]) -> List<Stack> {
 // The layers that disturb a good stack least are a very thin one and a half wave. A quarter wave
 // does most, and is what classic designs are made of.
 fn additions(brief: Brief, material: Material) -> List<Layer> {
+  claim every layer in result { identical(layer.material, material) }
+
   [0.0, 0.25, 0.5].map(waves => Layer.nearest(material, waves * wave_nm(brief, material)))
 }
 
@@ -126,6 +180,10 @@ fn wave_nm(brief: Brief, material: Material) -> F64 {
 // Each stack is tuned from the thicknesses that it inherited. Some also start afresh, in case their
 // parents were in a shallow valley.
 fn jobs_for(take stacks: List<Stack>, edit rng: Rng) -> List<Job> {
+  claim every job in result {
+    any start in old stacks { identical(job.start, start) }
+  }
+
   if stacks.is_empty() { return [] }
 
   rng.shuffle(edit stacks)
@@ -147,6 +205,9 @@ fn run(
 ) -> List<Assessment> {
   claim has_every_test(result)
   claim were_tested(result)
+  claim every each in result {
+    any job in jobs { each.stack.has_materials_of(job.start) }
+  }
 
   seed = rng.next()
   results = cores.map(List.filled_by(jobs.size, i => i), i => {
@@ -164,6 +225,10 @@ fn run(
     }
   }
 
+  prove every i, each in results {
+    if each.best is some(kept) { kept.stack.has_materials_of(jobs[i].start) }
+  }
+
   rejected_count += results.sum(each => each.rejected_count)
   best_of_each(results.filter_map(each => each.best))
 }
@@ -171,12 +236,15 @@ fn run(
 // Ranks the stacks, and keeps only the best for each sequence of materials.
 fn best_of_each(take found: List<Assessment>) -> List<Assessment> {
   claim covers(result, old found) and are_among(result, old found)
+  claim has_no_repeats(result)
 
   var seen = Set<List<Text>>(), kept = List<Assessment>()
   in_order = ranked(found)
   spec all = in_order
   for at, each in take in_order {
     invariant covers(kept, all[..at]) and are_among(kept, all)
+    invariant has_no_repeats(kept)
+    invariant every first in kept { seen.has(first.stack.material_names()) }
     invariant every known in seen {
       any first in kept { first.stack.material_names() == known }
     }
@@ -198,6 +266,7 @@ fn best_of_each(take found: List<Assessment>) -> List<Assessment> {
 fn ranked(take found: List<Assessment>) -> List<Assessment> {
   claim is_ranked(result) and is_permutation(result, old found)
   claim covers(result, old found) and are_among(result, old found)
+  claim if has_no_repeats(old found) { has_no_repeats(result) }
 
   found.sort_by(each => each.worst_reflection())
   found

@@ -30,6 +30,8 @@ pub fn Stack.bare() -> Stack { Stack { layers: [] } }
 
 // Returns none if two neighbors have the same material.
 pub fn Stack.of(take layers: List<Layer>) -> Stack? {
+  claim if result is some(made) { identical(made.layers, old layers) }
+
   for i in 1..layers.size {
     if layers[i - 1].material.name == layers[i].material.name { return none }
   }
@@ -41,7 +43,7 @@ pub fn Stack.of(take layers: List<Layer>) -> Stack? {
 pub fn Stack.resized(self, wanted_nm: [F64]) -> Stack {
   require wanted_nm.size == @layers.size
 
-  claim result.material_names() == @material_names()
+  claim result.has_materials_of(self) and result.material_names() == @material_names()
 
   Stack {
     layers: List.filled_by(@layers.size, i => Layer.nearest(@layers[i].material, wanted_nm[i])),
@@ -60,4 +62,9 @@ pub fn Stack.material_names(self) -> List<Text> {
   claim every i, layer in @layers { result[i] == layer.material.name }
 
   @layers.map(layer => layer.material.name)
+}
+
+pub spec fn Stack.has_materials_of(self, other: Stack) -> Bool {
+  @layers.size == other.layers.size
+    and every i, layer in @layers { identical(layer.material, other.layers[i].material) }
 }

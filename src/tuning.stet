@@ -41,6 +41,7 @@ pub fn tune(brief: Brief, start: Stack, spread: Spread, rounds: Int, edit rng: R
     result.best is some(kept) and kept.stands_for(tested)
   }
 
+  claim if result.best is some(kept) { kept.stack.has_materials_of(start) }
   claim if result.best is some(kept) {
     any assessment.assess(_, _) returned tested { identical(kept, tested) }
   }
@@ -59,6 +60,7 @@ pub fn tune(brief: Brief, start: Stack, spread: Spread, rounds: Int, edit rng: R
       best is some(kept) and kept.stands_for(earlier)
     }
 
+    invariant if best is some(kept) { kept.stack.has_materials_of(start) }
     invariant if best is some(kept) { kept.stack.material_names() == start.material_names() }
     invariant if best is some(kept) {
       any assessment.assess(_, _) returned earlier { identical(kept, earlier) }
