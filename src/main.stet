@@ -37,6 +37,27 @@ fn read_brief(file: cli.FileOrDash) -> Brief {
 }
 
 fn run(options: Options) -> Exit {
+  claim if succeeds {
+    result == if report.has_said_pass() { Exit.passed } else { Exit.none_passed }
+  }
+
+  claim if succeeds {
+    any report.text returned text { io.printed() == text.bytes }
+  }
+
+  // The report is of the search's own findings, for the brief that was read.
+  claim before search.search(given, seed) {
+    seed == options.seed and last read_brief returned wanted and identical(given, wanted)
+  }
+
+  claim before report.text(given, _, shown, top) {
+    top == options.top
+      and last read_brief returned wanted
+      and identical(given, wanted)
+      and last search.search returned findings
+      and identical(shown, findings)
+  }
+
   wanted = read_brief(options.brief)
   findings = search.search(wanted, options.seed)
   bare: assessment.Assessment? = assessment.assess(wanted, Stack.bare()) catch _ { none }
@@ -49,6 +70,13 @@ fn run(options: Options) -> Exit {
 }
 
 fn main() -> u8 {
+  // Only a whole report ends with 0 or 1, and it's 0 just if a verdict in that report is PASS.
+  claim if run returned _ {
+    result == if report.has_said_pass() { 0 } else { 1 }
+  }
+
+  claim if run failed _ { result == 2 or result == 3 }
+
   options = cli.read<Options>("coating") catch e { return cli.report(e) }
   exit = run(options) catch failure {
     return io.report(failure.exit.code, "coating: {system.unquoted_line(failure.message)}")

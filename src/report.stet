@@ -6,17 +6,70 @@ import ./search { Findings }
 import ./stack { Stack }
 import ./variations
 
+// No stack that passes has fewer layers, or as few and a better rank.
+spec fn is_simplest_pass(ranked: [Assessment], at: Int, limit: Percent) -> Bool {
+  0 <= at < ranked.size and ranked[at].passes(limit) and every rank, other in ranked {
+    if other.passes(limit) {
+      ranked[at].stack.layers.size < other.stack.layers.size
+        or (ranked[at].stack.layers.size == other.stack.layers.size and at <= rank)
+    }
+  }
+}
+
 // Returns the positions of the best `top` stacks. If a stack with fewer layers than those passes
 // too, the simplest such one follows, since it's the cheapest to make.
 fn shortlist(ranked: [Assessment], top: Count, limit: Percent) -> List<Int> {
+  claim min(top, ranked.size) <= result.size <= top + 1
+  claim every i, at in result {
+    at < ranked.size
+      and if i < top { at == i } else { at >= top and is_simplest_pass(ranked, at, limit) }
+  }
+
+  claim if ranked.any(each => each.passes(limit)) {
+    any at in result { is_simplest_pass(ranked, at, limit) }
+  }
+
+  // No stack is hidden that beats one of those that are shown as the best.
+  claim if search.is_ranked(ranked) {
+    every hidden, other in ranked {
+      result.has(hidden) or every at in result.first_items(top) {
+        ranked[at].worst_reflection() <= other.worst_reflection()
+      }
+    }
+  }
+
   var shown = List.filled_by(min(top, ranked.size), i => i)
   simplest = ranked.find_min_by(each => (not each.passes(limit), each.stack.layers.size))
   if simplest is some(at) and at >= top and ranked[at].passes(limit) { shown.push(at) }
+  prove every i in 0..min(top, ranked.size) { shown[i] == i and shown.has(i) }
+  prove if simplest is some(at) and ranked.any(each => each.passes(limit)) {
+    is_simplest_pass(ranked, at, limit) and shown[min(at, top)] == at
+  }
+
   shown
+}
+
+pub spec fn has_said_pass() -> Bool {
+  any headline returned line { line.starts_with("PASS") }
 }
 
 // `bare` is none if even the uncoated glass couldn't be calculated.
 pub fn text(brief: Brief, bare: Assessment?, findings: Findings, top: Count) -> Text {
+  spec shown = shortlist(findings.ranked, top, brief.max_reflection_percent)
+
+  // Each stack on the shortlist gets its headline and its details, in turn.
+  claim headline.calls.size == shown.size and details.calls.size == shown.size
+  claim before headline(given, tested) {
+    identical(given, brief) and identical(tested, findings.ranked[shown[headline.calls.size]])
+  }
+
+  claim before details(given, tested) {
+    identical(given, brief) and identical(tested, findings.ranked[shown[details.calls.size]])
+  }
+
+  claim every headline returned line { result.contains(line) }
+  claim has_said_pass() == findings.ranked.any(each => each.passes(brief.max_reflection_percent))
+
   colors = brief.wavelengths_nm.size.with_noun("color", "colors")
   angles = brief.angles_deg.size.with_noun("angle", "angles")
   var out = "Goal: at most {brief.max_reflection_percent}% reflected, for {colors} at {angles}, "
@@ -25,10 +78,20 @@ pub fn text(brief: Brief, bare: Assessment?, findings: Findings, top: Count) -> 
     out += "Bare glass reflects up to {reflection(glass.worst_reflection())}.\n"
   }
 
-  for at in shortlist(findings.ranked, top, brief.max_reflection_percent) {
+  for count, at in shortlist(findings.ranked, top, brief.max_reflection_percent) {
+    invariant headline.calls.size == count and details.calls.size == count
+    invariant every headline returned said { out.contains(said) }
+    invariant has_said_pass() == any i in 0..count {
+      findings.ranked[shown[i]].passes(brief.max_reflection_percent)
+    }
+
     remark = if at >= top { " (the simplest that passes)" } else { "" }
     out += "\n#{at + 1} {headline(brief, findings.ranked[at])}{remark}\n"
-    for line in details(brief, findings.ranked[at]).lines() { out += "  {line}\n" }
+    for line in details(brief, findings.ranked[at]).lines() {
+      invariant every headline returned said { out.contains(said) }
+
+      out += "  {line}\n"
+    }
   }
 
   passing = findings.ranked.count(each => each.passes(brief.max_reflection_percent))
@@ -42,6 +105,9 @@ pub fn text(brief: Brief, bare: Assessment?, findings: Findings, top: Count) -> 
 }
 
 fn headline(brief: Brief, tested: Assessment) -> Text {
+  claim result.starts_with("PASS")
+    == every trial in tested.trials { trial.peak.reflected <= brief.max_reflection_percent / 100.0 }
+
   verdict = if tested.passes(brief.max_reflection_percent) { "PASS" } else { "FAIL" }
   layers = tested.stack.layers.size.with_noun("layer", "layers")
   "{verdict}: {layers}, {reflection(tested.worst_reflection())} at worst"

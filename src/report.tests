@@ -1,3 +1,4 @@
+import ./optics
 import ./samples
 
 // A stack of two layers, and then a worse one of one layer.
@@ -64,4 +65,33 @@ test "figures are rounded against the design" {
   expect reflection(0.0050001) == "0.501%" and transmission(0.9999999) == "99.999%"
   expect reflection(0.2 * 0.2) == "4.000%" and transmission(1.0 - 0.2 * 0.2) == "96.000%"
   expect reflection(0.0) == "0.000%" and transmission(-1e-10) == "0.000%"
+}
+
+test "the simplest is the best of the passing stacks with the fewest layers" {
+  wanted = samples.small()
+  var ranked = List<Assessment>()
+  for rank, layer_count in [3, 4, 2, 2, 1] {
+    reflected = F64(rank + 1) / 100.0
+    lights = List.filled(8, optics.Light { reflected, transmitted: 0.5 })
+    for _ in variations.to_test(layer_count) { optics.Optics.shine.answer_next([lights]) }
+    layers = List.filled_by(layer_count, i => (i % 2, 30.0))
+    ranked.push(assessment.assess(wanted, samples.stack_of(wanted, layers)))
+  }
+
+  expect shortlist(ranked, 1, 2.5) == [0] and shortlist(ranked, 1, 5.5) == [0, 4]
+  expect shortlist(ranked, 1, 4.5) == [0, 2] and shortlist(ranked, each(2, 3), 4.5) == [0, 1, 2]
+}
+
+test "each sample is named by its own color, angle and polarization" {
+  wanted = Brief { ..samples.small(), wavelengths_nm: [600.0, 500.0], angles_deg: [20.0, 0.0] }
+  expect List.filled_by(8, sample => light(wanted, Stack.bare(), sample)) == [
+    "600 nm, 20 degrees, s-polarized",
+    "600 nm, 20 degrees, p-polarized",
+    "600 nm, head on",
+    "600 nm, head on",
+    "500 nm, 20 degrees, s-polarized",
+    "500 nm, 20 degrees, p-polarized",
+    "500 nm, head on",
+    "500 nm, head on",
+  ]
 }
