@@ -9,9 +9,12 @@ import os
 import pathlib
 import re
 import subprocess
+from collections import namedtuple
 from decimal import Decimal
 
 EXAMPLE = json.loads((pathlib.Path(__file__).parent / "../examples/phone_lens.json").read_text())
+
+Light = namedtuple("Light", "reflected transmitted")
 
 
 def index_at(rows, nm):
@@ -24,18 +27,32 @@ def index_at(rows, nm):
     return only
 
 
-def reflection(brief, materials, thicknesses, nm, degrees, polarization):
+def light(brief, materials, thicknesses, nm, degrees, polarization):
+    """Returns the percentages that are reflected and that enter the glass."""
     tables = [material["index"] for material in materials] + [brief["glass"]]
     media = [brief.get("ambient_n", 1)] + [index_at(table, nm) for table in tables]
     along = media[0] * math.sin(math.radians(degrees))
     normals = [cmath.sqrt(n * n - along * along) for n in media]
     y = normals if polarization == "s" else [n * n / q for n, q in zip(media, normals)]
     r = (y[-2] - y[-1]) / (y[-2] + y[-1])
+    t = 1 + r
     for i in reversed(range(len(materials))):
-        echo = r * cmath.exp(4j * math.pi * normals[i + 1] * max(thicknesses[i], 0) / nm)
+        crossing = cmath.exp(2j * math.pi * normals[i + 1] * max(thicknesses[i], 0) / nm)
+        echo = r * crossing**2
         fresnel = (y[i] - y[i + 1]) / (y[i] + y[i + 1])
         r = (fresnel + echo) / (1 + fresnel * echo)
-    return 100 * abs(r) ** 2
+        t *= crossing * (1 + fresnel) / (1 + fresnel * echo)
+    return Light(100 * abs(r) ** 2, 100 * abs(t) ** 2 * y[-1].real / y[0].real)
+
+
+def worst_of(lights):
+    reflected, transmitted = zip(*lights)
+    return Light(max(reflected), min(transmitted))
+
+
+def worst_sample(brief, materials, thicknesses):
+    samples = itertools.product(brief["wavelengths_nm"], brief["angles_deg"], "sp")
+    return worst_of(light(brief, materials, thicknesses, *sample) for sample in samples)
 
 
 def expect_shown(shown, percent):
@@ -56,28 +73,52 @@ def check_stack(brief, text):
         return [float(row[1]) + sign * brief["tolerance_nm"] for row, sign in zip(rows, signs)]
 
     def peak(signs):
-        samples = itertools.product(brief["wavelengths_nm"], brief["angles_deg"], "sp")
-        return max(reflection(brief, materials, copy(signs), *sample) for sample in samples)
+        return worst_sample(brief, materials, copy(signs))
 
     count = len(rows)
-    exact = peak([0] * count)
-    alone = [max(peak([s * (j == i) for j in range(count)]) for s in (-1, 1)) for i in range(count)]
-    worst = max(exact, *alone, *map(peak, itertools.product((-1, 1), repeat=count)))
+    exact = (0,) * count
+    pairs = [[tuple(s * (j == i) for j in range(count)) for s in (-1, 1)] for i in range(count)]
+    corners = set(itertools.product((-1, 1), repeat=count))
+    singles = {exact, *itertools.chain(*pairs)}
+    peaks = {signs: peak(signs) for signs in singles | corners}
+    named = tuple({"thin": -1, "exact": 0, "thick": 1}[row[4]] for row in rows)
 
-    verdict, headline = re.match(r"#\d+ (\w+): \d+ layers?, (\S+)% at worst", text).groups()
+    tested = re.search(r"Variations tested: +(.+)", text)[1]
+    if count <= 10:
+        assert tested == str(len(peaks)), text
+        known = set(peaks)
+    else:
+        # The report doesn't say which corners it sampled, but these have to be among them, and
+        # there have to be 1,024 that are no worse than the copy that it names.
+        assert tested == f"{len(singles) + 1024}, not every corner", text
+        known = singles | {(-1,) * count, (1,) * count, named}
+        bound = peaks[named].reflected + 1e-9
+        assert sum(peaks[signs].reflected <= bound for signs in corners) >= 1024, text
+    worst, least = worst_of(peaks[signs] for signs in known)
+
+    first_line = re.match(r"#\d+ (\w+): (\d+) layers?, (\S+)% at worst", text)
+    verdict, layers, headline = first_line.groups()
     assert verdict == ("PASS" if worst <= brief["max_reflection_percent"] else "FAIL"), text
+    assert int(layers) == count, text
     expect_shown(headline, worst)
-    expect_shown(re.search(r"exact thicknesses: +(\S+)%", text)[1], exact)
+    expect_shown(re.search(r"exact thicknesses: +(\S+)%", text)[1], peaks[exact].reflected)
+
+    # It's rounded down. The two bounds are about the same figure, unless corners were sampled.
+    transmission = float(re.search(r"Least transmission: +(\S+)%", text)[1])
+    assert worst_of(peaks.values()).transmitted - 0.001 - 1e-9 < transmission <= least + 1e-9, text
+
+    alone = [max(peaks[signs].reflected for signs in pair) for pair in pairs]
     for row, percent in zip(rows, alone):
         expect_shown(row[3], percent)
-    critical = int(re.search(r"Closest control: +layer (\d+)", text)[1])
-    assert alone[critical - 1] >= max(alone) - 1e-9, text
+    critical, name = re.search(r"Closest control: +layer (\d+) \((.+)\)", text).groups()
+    assert alone[int(critical) - 1] >= max(alone) - 1e-9, text
+    assert name == rows[int(critical) - 1][0], text
 
     # The copy, color and angle that are named as the worst really reflect that much.
     where = re.search(r"reflection: (\S+)% at (\S+) nm, (?:head on|(\S+) degrees, (.))", text)
-    signs = [{"thin": -1, "exact": 0, "thick": 1}[row[4]] for row in rows]
     sample = float(where[2]), float(where[3] or 0), where[4] or "s"
-    expect_shown(where[1], reflection(brief, materials, copy(signs), *sample))
+    assert where[1] == headline, text
+    expect_shown(where[1], light(brief, materials, copy(named), *sample).reflected)
     return worst
 
 
@@ -86,17 +127,24 @@ def run(brief, *options):
     return subprocess.run(command, input=json.dumps(brief), capture_output=True, text=True)
 
 
+def stacks_in(report):
+    return [part for part in report.split("\n\n") if part.startswith("#")]
+
+
 def check(brief, exit_code):
-    """Checks a whole report, and returns its best stack's worst reflection."""
+    """Checks a whole report, and returns the best stack's worst reflection and each stack's part."""
     ran = run(brief, "--top", "5")
     assert (ran.returncode, ran.stderr) == (exit_code, ""), ran
-    worsts = [check_stack(brief, part) for part in ran.stdout.split("\n\n") if part.startswith("#")]
+    bare = re.search(r"Bare glass reflects up to (\S+)%", ran.stdout)[1]
+    expect_shown(bare, worst_sample(brief, [], []).reflected)
+    parts = stacks_in(ran.stdout)
+    worsts = [check_stack(brief, part) for part in parts]
     assert len(worsts) >= 4 and all(a <= b + 1e-9 for a, b in zip(worsts, worsts[1:])), worsts
-    return worsts[0]
+    return worsts[0], parts
 
 
 # The best that long searches have found for the example is 0.412%.
-assert check(EXAMPLE, 0) < 0.45
+assert check(EXAMPLE, 0)[0] < 0.45
 
 # Steep light in oil, with a tolerance that can remove a thin layer altogether.
 harsh = {**EXAMPLE, "ambient_n": 1.45, "angles_deg": [50, 78], "tolerance_nm": 12.5}
@@ -106,6 +154,16 @@ check(harsh, 1)
 # Fine sampling: every nanometer of the visible range, at four angles.
 fine = {**EXAMPLE, "wavelengths_nm": list(range(400, 701)), "angles_deg": [0, 10, 20, 30]}
 check({**fine, "materials": EXAMPLE["materials"][::3], "max_layers": 2}, 1)
+
+# Films this thin keep helping as they pile up, so the search passes ten layers, where it starts to
+# sample the corners.
+films = [
+    {"name": "low", "index": [{"n": 1.25}], "step_nm": 1, "min_nm": 12, "max_nm": 15},
+    {"name": "high", "index": [{"n": 1.6, "k": 0.01}], "step_nm": 0.5, "min_nm": 1, "max_nm": 3},
+]
+deep = {**EXAMPLE, "materials": films, "wavelengths_nm": [500, 600], "angles_deg": [20]}
+_, parts = check({**deep, "tolerance_nm": 0.4, "max_layers": 12}, 0)
+assert {10, 11, 12} <= {int(part.split()[2]) for part in parts}, parts
 
 # The cores share the work in no fixed order, which mustn't change the report.
 assert run(harsh, "--seed", "7").stdout == run(harsh, "--seed", "7").stdout
