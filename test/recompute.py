@@ -131,6 +131,10 @@ def stacks_in(report):
     return [part for part in report.split("\n\n") if part.startswith("#")]
 
 
+def layer_count(part):
+    return int(part.split()[2])
+
+
 def check(brief, exit_code):
     """Checks a whole report, and returns the best stack's worst reflection and each stack's part."""
     ran = run(brief, "--top", "5")
@@ -141,6 +145,28 @@ def check(brief, exit_code):
     worsts = [check_stack(brief, part) for part in parts]
     assert len(worsts) >= 4 and all(a <= b + 1e-9 for a, b in zip(worsts, worsts[1:])), worsts
     return worsts[0], parts
+
+
+def check_choice(brief):
+    """Recomputes every stack that was found, and works out which a shorter report has to show.
+    Returns the position of the simplest that passes, if any does."""
+    parts = stacks_in(run(brief, "--top", "1000000").stdout)
+    worsts = [check_stack(brief, part) for part in parts]
+    assert all(a <= b + 1e-9 for a, b in zip(worsts, worsts[1:])), worsts
+    assert all(part.startswith(f"#{at + 1} ") for at, part in enumerate(parts)), parts
+    passing = [at for at, worst in enumerate(worsts) if worst <= brief["max_reflection_percent"]]
+    simplest = min(passing, key=lambda at: layer_count(parts[at]), default=None)
+
+    # These put the simplest far outside the best, just outside them, and just among them.
+    for top in {1, simplest, simplest + 1} if simplest else {1}:
+        expected = parts[:top]
+        if passing and simplest >= top:
+            expected.append(parts[simplest].replace("\n", " (the simplest that passes)\n", 1))
+        ran = run(brief, "--top", str(top))
+        assert stacks_in(ran.stdout) == expected, ran.stdout
+        assert ran.stdout.endswith(f"\nPassed: {len(passing)} of {len(parts)} stacks found.\n"), ran
+        assert ran.returncode == (0 if passing else 1), ran
+    return simplest
 
 
 # The best that long searches have found for the example is 0.412%.
@@ -163,7 +189,12 @@ films = [
 ]
 deep = {**EXAMPLE, "materials": films, "wavelengths_nm": [500, 600], "angles_deg": [20]}
 _, parts = check({**deep, "tolerance_nm": 0.4, "max_layers": 12}, 0)
-assert {10, 11, 12} <= {int(part.split()[2]) for part in parts}, parts
+assert {10, 11, 12} <= set(map(layer_count, parts)), parts
+
+# No stack meets the first goal, and ever simpler ones meet the others.
+few = {**EXAMPLE, "wavelengths_nm": [450, 550, 650], "angles_deg": [20], "max_layers": 3}
+chosen = [check_choice({**few, "max_reflection_percent": goal}) for goal in (0.01, 1.4, 5)]
+assert chosen[0] is None and 1 < chosen[1] < chosen[2], chosen
 
 # The cores share the work in no fixed order, which mustn't change the report.
 assert run(harsh, "--seed", "7").stdout == run(harsh, "--seed", "7").stdout
