@@ -197,4 +197,9 @@ chosen = [check_choice({**few, "max_reflection_percent": goal}) for goal in (0.0
 assert chosen[0] is None and 1 < chosen[1] < chosen[2], chosen
 
 # The cores share the work in no fixed order, which mustn't change the report.
-assert run(harsh, "--seed", "7").stdout == run(harsh, "--seed", "7").stdout
+report = run(harsh, "--seed", "7").stdout
+assert stacks_in(report) and run(harsh, "--seed", "7").stdout == report
+
+# Nor may their number. The program inherits this script's cores.
+os.sched_setaffinity(0, {min(os.sched_getaffinity(0))})
+assert run(harsh, "--seed", "7").stdout == report
