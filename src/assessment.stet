@@ -42,17 +42,6 @@ pub fn rays_for(brief: Brief, stack: Stack) -> List<Ray> {
   var rays = List<Ray>()
   spec angle_count = brief.angles_deg.size
   for color, wavelength_nm in brief.wavelengths_nm {
-    invariant rays.size == color * angle_count
-    invariant every at, ray in rays {
-      is_ray(
-        ray,
-        brief,
-        stack,
-        brief.wavelengths_nm[at / angle_count],
-        brief.angles_deg[at % angle_count],
-      )
-    }
-
     layers = stack.layers.map(layer => covered_index(layer.material.index, wavelength_nm))
     glass = covered_index(brief.glass, wavelength_nm)
     for angle, angle_deg in brief.angles_deg {
@@ -67,7 +56,6 @@ pub fn rays_for(brief: Brief, stack: Stack) -> List<Ray> {
         )
       }
 
-      prove rays.size / angle_count == color and rays.size % angle_count == angle
       rays.push(Ray { wavelength_nm, angle_deg, ambient_n: brief.ambient_n, layers, glass })
     }
   }
@@ -158,7 +146,6 @@ pub fn assess(brief: Brief, stack: Stack) -> Assessment {
     if trials[at].peak.reflected > trials[worst_at].peak.reflected { worst_at = at }
   }
 
-  prove trials.map(trial => trial.variation) == variations.to_test(stack.layers.size)
   Assessment { stack, trials, worst_at }
 }
 

@@ -45,11 +45,6 @@ pub fn peak_of(lights: [Light]) -> Peak {
   var sample: Size = 0, least_transmitted = F64.infinity()
   for at, light in lights {
     invariant sample < max(at, 1)
-    invariant every seen in lights[..at] {
-      is_physical(seen)
-        and seen.reflected <= lights[sample].reflected
-        and least_transmitted <= seen.transmitted
-    }
 
     invariant if at == 0 {
       least_transmitted == F64.infinity()

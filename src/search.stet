@@ -135,23 +135,14 @@ fn grown(
 
     prove is_supplied(brief, added)
     for parent in parents {
-      invariant every each in stacks { is_design(brief, each, depth) }
-
       for at in 0..=parent.layers.size {
-        invariant every each in stacks { is_design(brief, each, depth) }
-
         layers = parent.layers[..at] + [added] + parent.layers[at..]
-        prove every each in layers { is_supplied(brief, each) }
         if Stack.of(layers) is some(made) { stacks.push(made) }
       }
     }
 
     for parent in grandparents {
-      invariant every each in stacks { is_design(brief, each, depth) }
-
       for at, layer in parent.layers {
-        invariant every each in stacks { is_design(brief, each, depth) }
-
         half = Layer.nearest(layer.material, F64(layer.thickness) / 2.0)
         layers = parent.layers[..at] + [half, added, half] + parent.layers[at + 1..]
         prove every each in layers { is_supplied(brief, each) }

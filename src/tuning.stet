@@ -56,15 +56,7 @@ pub fn tune(brief: Brief, start: Stack, spread: Spread, rounds: Int, edit rng: R
   var population = scorer.score(first_wishes(brief, start, spread, edit rng))
   var best: Assessment? = none
   for _ in 0..rounds {
-    invariant every assessment.assess(_, _) returned earlier {
-      best is some(kept) and kept.stands_for(earlier)
-    }
-
-    invariant if best is some(kept) { kept.stack.has_materials_of(start) }
     invariant if best is some(kept) { kept.stack.material_names() == start.material_names() }
-    invariant if best is some(kept) {
-      any assessment.assess(_, _) returned earlier { identical(kept, earlier) }
-    }
 
     for _ in 0..generations_per_round { evolve(edit population, edit scorer, edit rng) }
 

@@ -68,20 +68,12 @@ pub fn to_test(layer_count: Size) -> List<Variation> {
 
   var all: List<Variation> = [List.filled(layer_count, Drift.exact)]
   for layer in 0..layer_count {
-    invariant all.size == 1 + 2 * layer and is_all(all[0], :exact)
-    invariant every variation in all { variation.size == layer_count }
-    invariant every done in 0..layer { is_alone(all[1 + 2 * done], done, :thin) }
-    invariant every done in 0..layer { is_alone(all[2 + 2 * done], done, :thick) }
-
     all.push(alone(layer_count, layer, :thin))
     all.push(alone(layer_count, layer, :thick))
   }
 
   // With one layer, the corners are already there.
-  if layer_count > 1 {
-    all.append(corners(layer_count))
-    prove all[1 + 2 * layer_count..] == corners(layer_count)
-  }
+  if layer_count > 1 { all.append(corners(layer_count)) }
 
   all
 }

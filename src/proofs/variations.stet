@@ -22,7 +22,5 @@ proof fn number_has_bits(variation: [Drift]) {
 
 proof fn bit_of_double(rest: Int, low: Bool, i: Int) {
   require 0 <= rest < 1024, 0 <= i < 10
-  claim has_bit(Int(low) + 2 * rest, i) == if i == 0 { low } else { has_bit(rest, i - 1) } by {
-    cases i
-  }
+  claim has_bit(Int(low) + 2 * rest, i) == if i == 0 { low } else { has_bit(rest, i - 1) }
 }
