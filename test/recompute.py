@@ -200,6 +200,6 @@ assert chosen[0] is None and 1 < chosen[1] < chosen[2], chosen
 report = run(harsh, "--seed", "7").stdout
 assert stacks_in(report) and run(harsh, "--seed", "7").stdout == report
 
-# Nor may their number. The program inherits this script's cores.
-os.sched_setaffinity(0, {min(os.sched_getaffinity(0))})
+# Nor may their number.
+os.environ["STET_CORES"] = "1"
 assert run(harsh, "--seed", "7").stdout == report
