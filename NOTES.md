@@ -13,6 +13,8 @@
 4. No figure comes from a calculation that created light energy.
 5. The worst reflection that I'm shown is the worst that was sampled, and stacks are ranked by it, so a fragile design never comes before a sturdier one.
 6. The layer that I'm told to watch is the one whose error alone does the most harm.
+7. The stacks that I'm shown as the best are the best that got a full test, and the simplest one that passes is always shown.
+8. The exit code agrees with the verdicts that I'm shown.
 
 ## Other rules that a user would notice
 - Steps, limits and the tolerance have at most three decimal places. More are refused, not rounded.

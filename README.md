@@ -55,22 +55,51 @@ listed color and angle, in both polarizations. Nothing between those samples is 
 enough of them.
 
 ## What's proved
-These hold whatever numbers the C returns.
-- Every layer is a whole number of its material's steps and within its limits, and no two neighbors
-  share a material.
-- A stack's test asks the C about every variation on its list, made from that stack's own rounded
-  thicknesses. Making the list, the copies and the rays is only tested.
-- A stack's worst reflection is the largest that the C answered in that test, and the stack passes
-  exactly when every variation is within the goal.
-- No stack gets a verdict if an answer in its test has reflection plus transmission above 1 + 1e-9.
-  That's checked on every answer, as the program runs.
-- The stacks that were found are in order of their worst reflection.
-- No layer has a higher "Off alone" figure than the one that's named for closest control. Looking up
-  those figures is only tested.
+These hold whatever numbers the C returns, in any run that finishes.
+
+**The stacks**
+- Every layer is one of the brief's materials, a whole number of its steps and within its limits. No
+  two neighbors share a material, and a ranked stack has from 1 to `max_layers` layers.
+
+**A stack's full test**
+- It has the exact stack, each layer alone too thin and too thick, and every corner. Above 10 layers
+  it has 1,024 different corners, with all thin and all thick among them. One that wasn't sampled
+  may be worse.
+- For each variation, the C is asked about that stack's own rounded thicknesses, off by the brief's
+  tolerance, at every listed color and angle. Reading an index from its table is only tested.
+- No stack gets a verdict if an answer in its test has reflection plus transmission above 1 + 1e-9,
+  or a share that's negative or isn't a number. That's checked on every answer, as the program runs,
+  and the test rejects a stack for nothing else.
+
+**The figures,** before they're rounded and printed
+- Each variation's figures come from the C's answer for that very variation. The worst reflection is
+  the highest in the whole test, "In worst case" is a variation that has it, and "Least transmission"
+  is the lowest in the whole test.
+- "With exact thicknesses" is the exact copy's worst, and "Off alone" is the worse of the two copies
+  in which only that layer is off. The layer for closest control is the outermost of those with the
+  highest "Off alone".
+- A verdict says PASS exactly when every tested variation is within the goal.
+
+**The ranking and the exit code**
+- Every stack that the search fully tested and didn't reject is ranked, unless one with the same
+  sequence of materials that's no worse is ranked in its place. Nothing else is ranked, and no
+  sequence is there twice. Most thicknesses only get a quick score during tuning, and aren't covered.
+- The ranking is in order of worst reflection. The report has its first `--top` stacks, and the best
+  of the passing stacks with the fewest layers, and no others.
+- Once the report is written, the exit code is 0 if a verdict in it says PASS, and otherwise 1, which
+  means that no ranked stack passes. If the brief is refused or the report is lost, it's 2 or 3.
 
 ## What's only tested
 - The optics, in src/optics.c, which runs in a sandbox and uses the GNU C library's `csqrt`, `ccos`
-  and `csin`. It's compared with textbook cases, and with another method on generated stacks.
+  and `csin`. It's compared with textbook cases, and with another method on generated stacks. That it
+  gives two answers for each ray is checked on every call.
 - That the search finds good stacks. On small briefs it's compared with trying every stack.
-- Reading the brief, choosing the stacks to show, and printing. test/recompute.py works out whole
-  reports' reflections, verdicts and critical layers again from the printed thicknesses.
+- That a tie between stacks goes to fewer layers, and that the number of cores changes nothing.
+- Reading the brief, and interpolating its index tables.
+- Wording the report: rounding each figure and putting it by its label, the thicknesses and counts,
+  bare glass, and naming the worst sample's color, angle and polarization.
+
+test/recompute.py runs the built program, and works out its stacks' figures again from the printed
+thicknesses, for up to 12 layers. Above 10 it can't know which corners were sampled, so it
+recomputes the copy that's named as the worst, and holds the least transmission between two bounds.
+On a small brief it also recomputes every ranked stack, to see that the right ones are shown.
