@@ -84,6 +84,7 @@ These hold whatever numbers the C returns, in any run that finishes.
 - Every stack that the search fully tested and didn't reject is ranked, unless one with the same
   sequence of materials that's no worse is ranked in its place. Nothing else is ranked, and no
   sequence is there twice. Most thicknesses only get a quick score during tuning, and aren't covered.
+- The search tests at least one stack, so the ranking is empty only if every test was rejected.
 - The ranking is in order of worst reflection. The report has its first `--top` stacks, and the best
   of the passing stacks with the fewest layers, and no others.
 - Once the report is written, the exit code is 0 if a verdict in it says PASS, and otherwise 1, which

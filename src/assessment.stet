@@ -157,7 +157,7 @@ pub fn Assessment.worst(self) -> read Trial {
 }
 
 pub fn Assessment.worst_reflection(self) -> F64 {
-  claim not result.is_nan()
+  claim identical(result, @worst().peak.reflected) and not result.is_nan()
 
   @worst().peak.reflected
 }

@@ -75,6 +75,7 @@ fn main() -> u8 {
     result == if report.has_said_pass() { 0 } else { 1 }
   }
 
+  claim cli.read failed _ or run called
   claim if run failed _ { result == 2 or result == 3 }
 
   options = cli.read<Options>("coating") catch e { return cli.report(e) }

@@ -69,6 +69,8 @@ spec fn is_design(brief: Brief, stack: Stack, depth: Int) -> Bool {
 }
 
 pub fn search(brief: Brief, seed: Int) -> Findings {
+  // Some stack is tested, so the ranking is only empty if every test was rejected.
+  claim assessment.assess called
   claim is_ranked(result.ranked)
   claim has_every_test(result.ranked)
   claim were_tested(result.ranked)
@@ -83,6 +85,7 @@ pub fn search(brief: Brief, seed: Int) -> Findings {
   var findings = Findings {}, rng = random.new(seed)
   var parents: List<Stack> = [Stack.bare()], grandparents = List<Stack>()
   for depth in 1..=brief.max_layers {
+    invariant if depth == 1 { parents.size == 1 } else { assessment.assess called }
     invariant is_ranked(findings.ranked)
     invariant has_every_test(findings.ranked)
     invariant were_tested(findings.ranked)
@@ -128,14 +131,23 @@ fn grown(
   proved require every parent in grandparents { is_design(brief, parent, depth - 2) }
 
   claim every made in result { is_design(brief, made, depth) }
+  claim if depth == 1 and parents.size > 0 { result.size > 0 }
 
   var stacks = List<Stack>()
-  for added in brief.materials.flat_map(material => additions(brief, material)) {
+  all_additions = brief.materials.flat_map(material => additions(brief, material))
+  prove additions(brief, brief.materials[0]).size > 0
+  prove all_additions.size > 0
+  for tried, added in all_additions {
+    invariant if depth == 1 and parents.size > 0 and tried > 0 { stacks.size > 0 }
     invariant every each in stacks { is_design(brief, each, depth) }
 
     prove is_supplied(brief, added)
-    for parent in parents {
+    for done, parent in parents {
+      invariant if depth == 1 and done > 0 { stacks.size > 0 }
+
       for at in 0..=parent.layers.size {
+        invariant if depth == 1 and at > 0 { stacks.size > 0 }
+
         layers = parent.layers[..at] + [added] + parent.layers[at..]
         if Stack.of(layers) is some(made) { stacks.push(made) }
       }
@@ -157,6 +169,7 @@ fn grown(
 // The layers that disturb a good stack least are a very thin one and a half wave. A quarter wave
 // does most, and is what classic designs are made of.
 fn additions(brief: Brief, material: Material) -> List<Layer> {
+  claim result.size > 0
   claim every layer in result { identical(layer.material, material) }
 
   [0.0, 0.25, 0.5].map(waves => Layer.nearest(material, waves * wave_nm(brief, material)))
@@ -171,6 +184,7 @@ fn wave_nm(brief: Brief, material: Material) -> F64 {
 // Each stack is tuned from the thicknesses that it inherited. Some also start afresh, in case their
 // parents were in a shallow valley.
 fn jobs_for(take stacks: List<Stack>, edit rng: Rng) -> List<Job> {
+  claim result.size >= (old stacks).size
   claim every job in result {
     any start in old stacks { identical(job.start, start) }
   }
@@ -194,6 +208,7 @@ fn run(
   edit rng: Rng,
   edit rejected_count: Int,
 ) -> List<Assessment> {
+  claim if jobs.size > 0 and rounds > 0 { assessment.assess called }
   claim has_every_test(result)
   claim were_tested(result)
   claim every each in result {

@@ -31,6 +31,9 @@ pub fn Stack.bare() -> Stack { Stack { layers: [] } }
 // Returns none if two neighbors have the same material.
 pub fn Stack.of(take layers: List<Layer>) -> Stack? {
   claim if result is some(made) { identical(made.layers, old layers) }
+  claim (result is none) == any i in 1..(old layers).size {
+    (old layers)[i - 1].material.name == (old layers)[i].material.name
+  }
 
   for i in 1..layers.size {
     if layers[i - 1].material.name == layers[i].material.name { return none }

@@ -36,6 +36,7 @@ data Scorer {
 }
 
 pub fn tune(brief: Brief, start: Stack, spread: Spread, rounds: Int, edit rng: Rng) -> Tuned {
+  claim if rounds > 0 { assessment.assess called }
   claim before assessment.assess(given, _) { identical(given, brief) }
   claim every assessment.assess(_, _) returned tested {
     result.best is some(kept) and kept.stands_for(tested)
@@ -55,7 +56,8 @@ pub fn tune(brief: Brief, start: Stack, spread: Spread, rounds: Int, edit rng: R
 
   var population = scorer.score(first_wishes(brief, start, spread, edit rng))
   var best: Assessment? = none
-  for _ in 0..rounds {
+  for round in 0..rounds {
+    invariant if round > 0 { assessment.assess called }
     invariant if best is some(kept) { kept.stack.material_names() == start.material_names() }
 
     for _ in 0..generations_per_round { evolve(edit population, edit scorer, edit rng) }
