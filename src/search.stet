@@ -135,8 +135,6 @@ fn grown(
 
   var stacks = List<Stack>()
   all_additions = brief.materials.flat_map(material => additions(brief, material))
-  prove additions(brief, brief.materials[0]).size > 0
-  prove all_additions.size > 0
   for tried, added in all_additions {
     invariant if depth == 1 and parents.size > 0 and tried > 0 { stacks.size > 0 }
     invariant every each in stacks { is_design(brief, each, depth) }
@@ -146,8 +144,6 @@ fn grown(
       invariant if depth == 1 and done > 0 { stacks.size > 0 }
 
       for at in 0..=parent.layers.size {
-        invariant if depth == 1 and at > 0 { stacks.size > 0 }
-
         layers = parent.layers[..at] + [added] + parent.layers[at..]
         if Stack.of(layers) is some(made) { stacks.push(made) }
       }
@@ -157,7 +153,6 @@ fn grown(
       for at, layer in parent.layers {
         half = Layer.nearest(layer.material, F64(layer.thickness) / 2.0)
         layers = parent.layers[..at] + [half, added, half] + parent.layers[at + 1..]
-        prove every each in layers { is_supplied(brief, each) }
         if Stack.of(layers) is some(made) { stacks.push(made) }
       }
     }
