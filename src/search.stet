@@ -104,6 +104,9 @@ pub fn search(brief: Brief, seed: Int) -> Findings {
     // Polishing starts from a finalist, but is scored on probes, so it may end up worse.
     finals = screened.first_items(finalists_per_depth)
       .map(each => Job { start: each.stack, spread: :nearby })
+
+    // Without this step, the next one takes a long search.
+    prove every job in finals { is_design(brief, job.start, depth) }
     polished = run(brief, finals, polishing_rounds, edit rng, edit findings.rejected_count)
     prove every each in polished { is_design(brief, each.stack, depth) }
     found = best_of_each(polished + screened)
