@@ -1,5 +1,6 @@
 // Briefs that the tests share.
-import ./brief { Brief }
+import ./brief { Brief, Material }
+import ./medium { IndexRow }
 import ./stack { Layer, Stack }
 
 pub const small_json = """
@@ -23,6 +24,11 @@ pub const small_json = """
 
 pub fn small() -> Brief {
   brief.parse(small_json) catch e { panic("{e.message}") }
+}
+
+// A material that absorbs nothing, and has one index for every color.
+pub fn clear(name: Str, n: F64, max_nm: brief.Thickness = 200) -> Material {
+  Material { name, index: [IndexRow { n }], step_nm: 1, min_nm: 10, max_nm }
 }
 
 // Builds a stack from pairs of a material's position in the brief and a thickness.

@@ -72,3 +72,19 @@ test "a stack that was tested is listed even if it wasn't a finalist" {
 
   expect search(wanted, 0).ranked.map(names) == List.filled_by(14, i => "{i}")
 }
+
+test "five layers are found to pass, though two, three and four do worse than one" {
+  set_time_limit(120s)
+  wanted = Brief {
+    glass: [medium.IndexRow { n: 1.46 }],
+    materials: [samples.clear("low", 1.38, max_nm: 60), samples.clear("high", 2.0, max_nm: 60)],
+    wavelengths_nm: [450.0, 550.0, 650.0],
+    angles_deg: [0.0],
+    tolerance_nm: 1,
+    max_reflection_percent: 1.5,
+    max_layers: 5,
+  }
+
+  passing = search(wanted, 0).ranked.filter(each => each.passes(1.5))
+  expect passing.map(names) == ["low high low high low"]
+}
