@@ -68,6 +68,14 @@ spec fn is_design(brief: Brief, stack: Stack, depth: Int) -> Bool {
   stack.layers.size == depth and every layer in stack.layers { is_supplied(brief, layer) }
 }
 
+spec fn has_two_materials(brief: Brief) -> Bool {
+  brief.materials.size > 1 and brief.materials[0].name != brief.materials[1].name
+}
+
+spec fn has_depth(found: [Assessment], depth: Int) -> Bool {
+  any each in found { each.stack.layers.size == depth }
+}
+
 pub fn search(brief: Brief, seed: Int) -> Findings {
   // Some stack is tested, so the ranking is only empty if every test was rejected.
   claim assessment.assess called
@@ -81,6 +89,12 @@ pub fn search(brief: Brief, seed: Int) -> Findings {
   }
 
   claim before assessment.assess(given, _) { identical(given, brief) }
+
+  // It doesn't find that nothing passes until it has tried every number of layers that's allowed.
+  claim if has_two_materials(brief) and assessment.assess never failed _ {
+    result.ranked.any(each => each.passes(brief.max_reflection_percent))
+      or every depth in 1..=brief.max_layers { has_depth(result.ranked, depth) }
+  }
 
   var findings = Findings {}, rng = random.new(seed)
   var parents: List<Stack> = [Stack.bare()], grandparents = List<Stack>()
