@@ -15,6 +15,7 @@
 6. The layer that I'm told to watch is the one whose error alone does the most harm.
 7. The stacks that I'm shown as the best are the best that got a full test, and the simplest one that passes is always shown.
 8. The exit code agrees with the verdicts that I'm shown.
+9. I'm not told that nothing passes until every number of layers that I allowed has been tried.
 
 ## Other rules that a user would notice
 - Steps, limits and the tolerance have at most three decimal places. More are refused, not rounded.
@@ -27,6 +28,6 @@
 - Each sequence of materials that got a full test is ranked and counted once, with the best thicknesses found. A tie between stacks goes to fewer layers, and a tie for closest control to the outer layer.
 - With a tolerance of 0, no layer is named for closest control.
 - The search starts layers within about half a wave of their minimum, so it seldom proposes much thicker ones, even where the limits allow them.
-- The search stops short of `max_layers` once three more layers in a row have brought no better stack.
+- The search stops short of `max_layers` only once a stack passes and three more layers in a row have brought no better one.
 - The same brief and seed give the same report, on any number of cores.
 - Bare glass is shown for comparison, and never counts as a design.

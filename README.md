@@ -44,7 +44,7 @@ The brief is a JSON file, or `-` for standard input. The example's indexes are o
 | `wavelengths_nm`, `angles_deg` | The light to sample. Angles are from the normal, from 0 to below 90 |
 | `tolerance_nm` | How far each layer may be off, either way |
 | `max_reflection_percent` | The most that any sample may reflect in a design that passes |
-| `max_layers` | The deepest stack to try. With the example's materials, 9 takes about 45 seconds |
+| `max_layers` | The deepest stack to try. While nothing passes, the search goes all the way to it. With the example's materials, 9 takes about 45 seconds |
 
 An index table is rows such as `{"nm": 400, "n": 2.54, "k": 0.002}`, in order of wavelength, and is
 interpolated linearly. `k` is the absorption, and is 0 if left out. `[{"n": 1.38}]` holds for every color.
@@ -85,6 +85,8 @@ These hold whatever numbers the C returns, in any run that finishes.
   sequence of materials that's no worse is ranked in its place. Nothing else is ranked, and no
   sequence is there twice. Most thicknesses only get a quick score during tuning, and aren't covered.
 - The search tests at least one stack, so the ranking is empty only if every test was rejected.
+- If nothing passes, the ranking has a stack with each number of layers up to `max_layers`, provided
+  that there are two materials or more and no test was rejected.
 - The ranking is in order of worst reflection. The report has its first `--top` stacks, and the best
   of the passing stacks with the fewest layers, and no others.
 - Once the report is written, the exit code is 0 if a verdict in it says PASS, and otherwise 1, which

@@ -13,7 +13,8 @@ const fresh_tries_per_depth = 96
 const screening_rounds = 2
 const polishing_rounds = 12
 
-// Layers often help only in pairs, so one or two that bring nothing don't end the search.
+// Once a stack passes, this many layers in a row that bring nothing better end the search. Until
+// then it goes on, since thin films may only help in larger groups.
 const fruitless_depths_allowed = 3
 
 pub data Findings {
@@ -110,6 +111,10 @@ pub fn search(brief: Brief, seed: Int) -> Findings {
       1 <= each.stack.layers.size < depth and is_design(brief, each.stack, each.stack.layers.size)
     }
 
+    invariant if has_two_materials(brief) and assessment.assess never failed _ {
+      parents.size > 0 and every tried in 1..depth { has_depth(findings.ranked, tried) }
+    }
+
     jobs = jobs_for(grown(brief, parents, grandparents, proof_only(depth)), edit rng)
     prove every job in jobs { is_design(brief, job.start, depth) }
     screened = run(brief, jobs, screening_rounds, edit rng, edit findings.rejected_count)
@@ -130,11 +135,18 @@ pub fn search(brief: Brief, seed: Int) -> Findings {
     parents = found.first_items(parents_per_depth).map(each => each.stack)
     prove has_no_repeats(findings.ranked + found)
     findings.ranked = ranked(findings.ranked + found)
+    if parents.is_empty() and grandparents.is_empty() { break }
+
     best = findings.ranked.first() else break
-    if depth - best.stack.layers.size >= fruitless_depths_allowed { break }
+    has_stalled = depth - best.stack.layers.size >= fruitless_depths_allowed
+    if has_stalled and best.passes(brief.max_reflection_percent) { break }
   }
 
   findings
+}
+
+spec fn fits_on(layer: Layer, stack: Stack) -> Bool {
+  stack.layers.is_empty() or stack.layers[0].material.name != layer.material.name
 }
 
 // Returns the stacks that add a layer to a parent, or split a grandparent's layer with one.
@@ -148,19 +160,23 @@ fn grown(
   proved require every parent in grandparents { is_design(brief, parent, depth - 2) }
 
   claim every made in result { is_design(brief, made, depth) }
-  claim if depth == 1 and parents.size > 0 { result.size > 0 }
+  claim if parents.size > 0 and (depth == 1 or has_two_materials(brief)) { result.size > 0 }
 
   var stacks = List<Stack>()
   all_additions = brief.materials.flat_map(material => additions(brief, material))
   for tried, added in all_additions {
-    invariant if depth == 1 and parents.size > 0 and tried > 0 { stacks.size > 0 }
+    invariant stacks.size > 0
+      or parents.is_empty()
+      or every layer in all_additions[..tried] { not fits_on(layer, parents[0]) }
     invariant every each in stacks { is_design(brief, each, depth) }
 
     prove is_supplied(brief, added)
     for done, parent in parents {
-      invariant if depth == 1 and done > 0 { stacks.size > 0 }
+      invariant if done > 0 and fits_on(added, parents[0]) { stacks.size > 0 }
 
       for at in 0..=parent.layers.size {
+        invariant if at > 0 and fits_on(added, parent) { stacks.size > 0 }
+
         layers = parent.layers[..at] + [added] + parent.layers[at..]
         if Stack.of(layers) is some(made) { stacks.push(made) }
       }

@@ -45,7 +45,7 @@ test "one material makes one layer, however many are allowed" {
   expect search(wanted, 0).ranked.map(names) == ["MgF2"]
 }
 
-test "the search ends when more layers stop helping, and a tie goes to the fewest" {
+test "the search ends when more layers stop helping a pass, and a tie goes to the fewest" {
   set_time_limit(120s)
 
   // Layers of air reflect nothing in air, so every stack ties.
@@ -57,7 +57,7 @@ test "the search ends when more layers stop helping, and a tie goes to the fewes
 }
 
 test "a material whose calculation always breaks down is left out" {
-  var wanted = samples.small()
+  var wanted = Brief { ..samples.small(), max_layers: each(2, Int.max_value()) }
   wanted.materials[1].index = [medium.IndexRow { n: 2.0, k: 1e6 }]
   findings = search(wanted, 0)
   expect findings.ranked.map(names) == ["MgF2"] and findings.rejected_count > 0
@@ -86,5 +86,5 @@ test "five layers are found to pass, though two, three and four do worse than on
   }
 
   passing = search(wanted, 0).ranked.filter(each => each.passes(1.5))
-  expect passing.map(names) == ["low high low high low"]
+  expect passing.map(names) == ["high low high low high"]
 }
