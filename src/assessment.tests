@@ -79,3 +79,11 @@ test "a tie for closest control goes to the outer layer, and a tie with the goal
   expect tested.critical_layer() == 0
   expect tested.passes(25.0) and not tested.passes(24.999999)
 }
+
+test "of two layers that mirror each other, the outer one is named for closest control" {
+  var wanted = Brief { ..samples.small(), ambient_n: 1.52 }
+  wanted.materials = [samples.clear("high", 2.3), samples.clear("spacer", 1.52)]
+  nm = F64(each(10..30))
+  tested = assess(wanted, samples.stack_of(wanted, [(0, nm), (1, 10.0), (0, nm)]))
+  expect tested.critical_layer() != 2
+}

@@ -88,3 +88,13 @@ test "five layers are found to pass, though two, three and four do worse than on
   passing = search(wanted, 0).ranked.filter(each => each.passes(1.5))
   expect passing.map(names) == ["high low high low high"]
 }
+
+test "a layer of the glass's own material isn't ranked as an improvement" {
+  wanted = Brief {
+    ..samples.small(),
+    glass: [medium.IndexRow { n: 1.46 }],
+    materials: [samples.clear("MgF2", 1.38), samples.clear("SiO2", 1.46)],
+  }
+
+  expect search(wanted, 0).ranked.first_items(2).map(names) == ["MgF2", "MgF2 SiO2"]
+}
