@@ -1,4 +1,5 @@
 import math { pi }
+import random
 
 fn clear(n: F64) -> Index { Index { n, k: 0.0 } }
 
@@ -8,6 +9,10 @@ fn green_ray(take layers: List<Index>, angle_deg: F64 = 0.0) -> Ray {
 
 fn shine_one(ray: Ray, thicknesses: List<F64>) -> List<Light> {
   Optics.shine([ray], [thicknesses])[0]
+}
+
+fn reflections(ray: Ray, thicknesses: List<F64>) -> List<F64> {
+  shine_one(ray, thicknesses).map(light => light.reflected)
 }
 
 fn is_close(a: F64, b: F64) -> Bool { (a - b).abs() < 1e-10 }
@@ -61,6 +66,30 @@ test "an opaque layer reflects as its bulk does, or gives no number, but never l
 
   expect is_close(shine_one(ray, [30_900.0])[0].reflected, 0.2)
   expect shine_one(ray, [31_200.0])[0].reflected.is_nan()
+}
+
+// The seeds are fixed, because about one tie in 100,000 falls on the edge between two rounded
+// figures, as it would with any rounding.
+test "stacks that light can't tell apart reflect the very same figure" {
+  var rng = random.new(each(0..100))
+  layers = List.filled_by(1 + rng.below(6), _ => clear(1.2 + rng.float()))
+  nm = layers.map(_ => 200.0 * rng.float())
+  extra_nm = nm[0] * rng.float()
+  ray = green_ray(layers, 60.0 * rng.float())
+  expected = reflections(ray, nm)
+
+  // A layer of air on top, a layer of glass below, and one layer made in two parts.
+  expect reflections(Ray { ..ray, layers: [clear(1.0)] + layers }, [extra_nm] + nm) == expected
+  expect reflections(Ray { ..ray, layers: layers + [ray.glass] }, nm + [extra_nm]) == expected
+  expect reflections(
+    Ray { ..ray, layers: [layers[0]] + layers },
+    [extra_nm, nm[0] - extra_nm] + nm[1..],
+  ) == expected
+
+  // With air on both sides, a clear stack reflects the same from either.
+  film = Ray { ..ray, glass: clear(1.0) }
+  expect reflections(Ray { ..film, layers: layers.reversed() }, nm.reversed())
+    == reflections(film, nm)
 }
 
 // The model sums the echoes between Fresnel's interfaces, and shares no formula with the matrices.
