@@ -22,7 +22,7 @@
 - Steps count from zero thickness. Limits that fall between steps are rounded inward, and a material with no step between its limits is refused.
 - An index table that doesn't cover every wavelength is refused, and so are a negative `k`, an unknown field and two materials with one name.
 - A perturbed copy isn't held to the material's limits. A layer that's thinner than the tolerance is tested as missing.
-- Reflections are printed rounded up and transmissions rounded down, to 0.001%. The verdict uses the unrounded figure.
+- Reflections are printed rounded up and transmissions rounded down, to 0.001%. Verdicts, ranks and ties go by the reflection to the nearest 0.000000001%.
 - Transmission is reported but has no goal, so an absorbing stack can pass.
 - A calculation that overflows is rejected like one that creates light, as happens for an opaque layer tens of micrometers thick. The report counts the rejections.
 - Each sequence of materials that got a full test is ranked and counted once, with the best thicknesses found. A tie between stacks goes to fewer layers, and a tie for closest control to the outer layer.

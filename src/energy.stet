@@ -1,7 +1,7 @@
 // Checks the figures that come from C, and boils them down to their worst.
 import ./optics { Light }
 
-// Rounding errors are about a million times smaller than this.
+// The C's rounding is over a hundred times smaller than this.
 const numerical_tolerance = 1e-9
 
 pub data CreatedEnergy {}

@@ -34,6 +34,10 @@ typedef struct {
 
 static double squared_magnitude(double complex z) { return creal(z) * creal(z) + cimag(z) * cimag(z); }
 
+// Rounds to 11 places. Reflections are compared to choose stacks and layers, and without this the
+// arithmetic's own errors would decide between those that are really the same.
+static double without_noise(double share) { return rint(share * 1e11) / 1e11; }
+
 static Medium medium_of(Index index, const Ray *ray) {
   // Snell's law, arranged to stay accurate at grazing angles.
   double ambient_normal = ray->ambient_n * cos(ray->angle_deg * (pi / 180));
@@ -89,7 +93,7 @@ static void solve(const Medium *ambient, Layer *layers, const Medium *glass, F64
     double incoming = squared_magnitude(admittance * first[p] + second[p]);
     // Dividing by a power that overflowed would look like a perfect coating.
     if (isinf(incoming)) incoming = NAN;
-    lights[p].reflected = squared_magnitude(admittance * first[p] - second[p]) / incoming;
+    lights[p].reflected = without_noise(squared_magnitude(admittance * first[p] - second[p]) / incoming);
     lights[p].transmitted = 4 * admittance * creal(glass->admittance[p]) / incoming;
   }
 }
