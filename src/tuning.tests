@@ -57,3 +57,14 @@ test "stacks whose calculation breaks down are counted and never chosen" {
   wanted.materials[0].min_nm = 500_000
   expect tuned(wanted, [(0, 900_000.0)]).best is none
 }
+
+test "a row in the far ultraviolet doesn't make a layer for visible light any thicker" {
+  var wanted = Brief { ..samples.small(), wavelengths_nm: [430.0, 490.0, 550.0, 610.0, 670.0] }
+  wanted.materials[0] = Material { ..wanted.materials[0], min_nm: 150, max_nm: 3000 }
+  visible: List<IndexRow> = [IndexRow { nm: 400.0, n: 1.38 }, IndexRow { nm: 700.0, n: 1.38 }]
+  wanted.materials[0].index = visible
+  expected = best_of(wanted, [(0, 150.0)]).stack.thicknesses_nm()
+
+  wanted.materials[0].index = [IndexRow { nm: 60.0, n: 0.4 }] + visible
+  expect best_of(wanted, [(0, 150.0)]).stack.thicknesses_nm() == expected
+}
