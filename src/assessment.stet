@@ -42,8 +42,8 @@ pub fn rays_for(brief: Brief, stack: Stack) -> List<Ray> {
   var rays = List<Ray>()
   spec angle_count = brief.angles_deg.size
   for color, wavelength_nm in brief.wavelengths_nm {
-    layers = stack.layers.map(layer => covered_index(layer.material.index, wavelength_nm))
-    glass = covered_index(brief.glass, wavelength_nm)
+    layers = stack.layers.map(layer => medium.covered_index(layer.material.index, wavelength_nm))
+    glass = medium.covered_index(brief.glass, wavelength_nm)
     for angle, angle_deg in brief.angles_deg {
       invariant rays.size == color * angle_count + angle
       invariant every at, ray in rays {
@@ -61,10 +61,6 @@ pub fn rays_for(brief: Brief, stack: Stack) -> List<Ray> {
   }
 
   rays
-}
-
-fn covered_index(index: IndexTable, wavelength_nm: F64) -> Index {
-  medium.index_at(index, wavelength_nm) else panic("a brief's tables cover its wavelengths")
 }
 
 spec fn are_the_answers(trials: [Trial], calls: [CallOf<Optics.shine>]) -> Bool {

@@ -40,3 +40,8 @@ pub fn index_at(rows: IndexTable, wavelength_nm: F64) -> Index? {
   share = (wavelength_nm - below_nm) / (above_nm - below_nm)
   Index { n: below.n + share * (above.n - below.n), k: below.k + share * (above.k - below.k) }
 }
+
+// For a table and a wavelength of one brief, which brief.parse has checked against each other.
+pub fn covered_index(rows: IndexTable, wavelength_nm: F64) -> Index {
+  index_at(rows, wavelength_nm) else panic("a brief's tables cover its wavelengths")
+}

@@ -4,6 +4,7 @@ import cores
 import random { Rng }
 import ./assessment { Assessment }
 import ./brief { Brief, Material }
+import ./medium
 import ./stack { Layer, Stack }
 import ./tuning { Spread }
 
@@ -203,10 +204,10 @@ fn additions(brief: Brief, material: Material) -> List<Layer> {
   [0.0, 0.25, 0.5].map(waves => Layer.nearest(material, waves * wave_nm(brief, material)))
 }
 
-// Returns roughly how long a wave of the middle color is inside the material.
+// Returns how long a wave is inside the material, on average over the brief's colors.
 fn wave_nm(brief: Brief, material: Material) -> F64 {
-  middle_nm = brief.wavelengths_nm.sum() / F64(brief.wavelengths_nm.size)
-  middle_nm / material.index[material.index.size / 2].n
+  total_nm = brief.wavelengths_nm.sum(nm => nm / medium.covered_index(material.index, nm).n)
+  total_nm / F64(brief.wavelengths_nm.size)
 }
 
 // Each stack is tuned from the thicknesses that it inherited. Some also start afresh, in case their

@@ -1,4 +1,3 @@
-import ./medium
 import ./samples
 
 fn names(found: Assessment) -> Text {

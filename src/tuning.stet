@@ -9,6 +9,7 @@ import random { Rng }
 import ./assessment { Assessment }
 import ./brief { Brief, Material }
 import ./energy
+import ./medium
 import ./optics { Optics, Ray }
 import ./stack { Stack }
 import ./variations { Variation }
@@ -83,22 +84,29 @@ pub fn tune(brief: Brief, start: Stack, spread: Spread, rounds: Int, edit rng: R
 
 fn first_wishes(brief: Brief, start: Stack, spread: Spread, edit rng: Rng) -> List<List<F64>> {
   longest_nm = brief.wavelengths_nm.max() else panic("a brief has a wavelength")
+  waves_nm =
+    start.layers.map(layer => longest_nm / medium.covered_index(layer.material.index, longest_nm).n)
   var all = List<List<F64>>()
   if spread is :nearby { all.push(start.thicknesses_nm()) }
   while all.size < 12 + 3 * start.layers.size {
-    all.push(start.layers.map(layer => random_wish(layer, spread, longest_nm, edit rng)))
+    all.push(
+      List.filled_by(
+        start.layers.size,
+        i => random_wish(start.layers[i], spread, waves_nm[i], edit rng),
+      )
+    )
   }
 
   all
 }
 
-fn random_wish(layer: stack.Layer, spread: Spread, longest_nm: F64, edit rng: Rng) -> F64 {
+fn random_wish(layer: stack.Layer, spread: Spread, wave_nm: F64, edit rng: Rng) -> F64 {
   material = layer.material
 
   // A layer's effect repeats with each half wave, and the thinnest repeat suits the most colors. A
   // much thicker one could only win by fitting between the sampled wavelengths, so none starts
   // there.
-  period = max(longest_nm / (2.0 * material.index[0].n), 4.0 * F64(material.step_nm))
+  period = max(wave_nm / 2.0, 4.0 * F64(material.step_nm))
   reach = min(period, F64(material.max_nm - material.min_nm))
   match spread {
     :nearby => within_limits(material, F64(layer.thickness) + 0.3 * reach * (rng.float() - 0.5))
