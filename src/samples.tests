@@ -31,6 +31,11 @@ pub fn clear(name: Str, n: F64, max_nm: brief.Thickness = 200) -> Material {
   Material { name, index: [IndexRow { n }], step_nm: 1, min_nm: 10, max_nm }
 }
 
+// A table as fine as a measured one, from 400 nm up in steps of 0.2 nm. Each row takes 32 bytes.
+pub fn measured_table(n: F64, row_count: Int) -> medium.IndexTable {
+  List.filled_by(row_count, i => IndexRow { nm: 400.0 + F64(i) / 5.0, n })
+}
+
 // Builds a stack from pairs of a material's position in the brief and a thickness.
 pub fn stack_of(wanted: Brief, layers: [(Int, F64)]) -> Stack {
   Stack.of(layers.map(((material, nm)) => Layer.nearest(wanted.materials[material], nm)))

@@ -1,3 +1,4 @@
+import sim
 import ./samples
 
 test "a thickness is rounded to the nearest step" {
@@ -25,4 +26,11 @@ test "neighbors can't share a material, though other layers can" {
   stack = Stack.of([low, high, low]) else panic("these alternate")
   expect stack.thicknesses_nm() == [100.0, 30.0, 100.0]
   expect stack.resized([51.0, 51.0, 999.0]).thicknesses_nm() == [50.0, 52.5, 150.0]
+}
+
+test "a stack at new thicknesses doesn't get its own copy of a long index table" {
+  var wanted = samples.small()
+  wanted.materials[0].index = samples.measured_table(1.38, 2000)
+  start = samples.stack_of(wanted, [(0, 100.0)])
+  expect sim.bytes_allocated(() => { expect start.resized([50.0]).layers.size == 1 }) < 2000
 }
