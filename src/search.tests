@@ -1,3 +1,4 @@
+import sim
 import ./samples
 
 fn names(found: Assessment) -> Text {
@@ -118,4 +119,23 @@ test "rows that no color falls among change nothing" (below: FewRows, above: Few
 
 fn row_at(nm: Int, n: u8) -> medium.IndexRow {
   medium.IndexRow { nm: F64(nm), n: 0.1 + F64(n) / 40.0 }
+}
+
+fn bytes_to_search(row_count: Int) -> Int {
+  var wanted = Brief {
+    ..samples.small(),
+    wavelengths_nm: [400.0],
+    angles_deg: [0.0],
+    max_layers: 3,
+  }
+
+  wanted.glass = samples.measured_table(1.52, row_count)
+  wanted.materials[0].index = samples.measured_table(1.38, row_count)
+  wanted.materials[1].index = samples.measured_table(2.1, row_count)
+  sim.bytes_allocated(() => { expect search(wanted, 0).ranked.size == 6 })
+}
+
+test "longer index tables don't cost the search even a byte for each row" {
+  set_time_limit(120s)
+  expect bytes_to_search(2000) - bytes_to_search(2) < 2000
 }
