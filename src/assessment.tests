@@ -32,14 +32,14 @@ test "a design fails if only a corner fails" {
 test "the critical layer is the one whose error does most harm" {
   // An outer layer with the index of air can have any thickness.
   var wanted = samples.small()
-  wanted.materials[0].index = [medium.IndexRow { n: 1.0 }]
+  wanted.materials[0].index = Frozen.of([medium.IndexRow { n: 1.0 }])
   tested = two_layers(wanted)
   expect tested.critical_layer() == 1
   expect tested.worst_alone(0).is_near(tested.exact_reflection(), 1e-12)
 
   // So can an inner layer with the index of the glass.
   wanted = samples.small()
-  wanted.materials[1].index = wanted.glass
+  wanted.materials[1].index = Frozen.of(wanted.glass)
   expect two_layers(wanted).critical_layer() == 0
 }
 

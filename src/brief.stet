@@ -16,7 +16,7 @@ pub type Name = Text
 
 pub data Material {
   name: Name,
-  index: IndexTable,
+  index: Frozen<IndexTable>,  // shared, since every layer of every stack holds its material
   step_nm: Thickness,
   min_nm: Thickness,
   max_nm: Thickness,

@@ -28,7 +28,7 @@ pub fn small() -> Brief {
 
 // A material that absorbs nothing, and has one index for every color.
 pub fn clear(name: Str, n: F64, max_nm: brief.Thickness = 200) -> Material {
-  Material { name, index: [IndexRow { n }], step_nm: 1, min_nm: 10, max_nm }
+  Material { name, index: Frozen.of([IndexRow { n }]), step_nm: 1, min_nm: 10, max_nm }
 }
 
 // A table as fine as a measured one, from 400 nm up in steps of 0.2 nm. Each row takes 32 bytes.

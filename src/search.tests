@@ -52,13 +52,13 @@ test "the search ends when more layers stop helping a pass, and a tie goes to th
   var wanted = Brief { ..samples.small(), max_layers: 1000, glass: [medium.IndexRow { n: 1.0 }] }
   wanted.wavelengths_nm = [550.0]
   wanted.angles_deg = [0.0]
-  for edit material in wanted.materials { material.index = wanted.glass }
+  for edit material in wanted.materials { material.index = Frozen.of(wanted.glass) }
   expect search(wanted, 0).ranked.map(each => each.stack.layers.size) == [1, 1, 2, 2, 3, 3, 4, 4]
 }
 
 test "a material whose calculation always breaks down is left out" {
   var wanted = Brief { ..samples.small(), max_layers: each(2, Int.max_value()) }
-  wanted.materials[1].index = [medium.IndexRow { n: 2.0, k: 1e6 }]
+  wanted.materials[1].index = Frozen.of([medium.IndexRow { n: 2.0, k: 1e6 }])
   findings = search(wanted, 0)
   expect findings.ranked.map(names) == ["MgF2"] and findings.rejected_count > 0
 }
@@ -67,7 +67,11 @@ test "a stack that was tested is listed even if it wasn't a finalist" {
   var wanted = Brief { ..samples.small(), max_layers: 1 }
   fluoride = wanted.materials[0]
   wanted.materials = List.filled_by(14, i => {
-    Material { ..fluoride, name: "{i}", index: [medium.IndexRow { n: 1.3 + F64(i) / 100.0 }] }
+    Material {
+      ..fluoride,
+      name: "{i}",
+      index: Frozen.of([medium.IndexRow { n: 1.3 + F64(i) / 100.0 }]),
+    }
   })
 
   expect search(wanted, 0).ranked.map(names) == List.filled_by(14, i => "{i}")
@@ -112,7 +116,7 @@ test "rows that no color falls among change nothing" (below: FewRows, above: Few
   var rows = List.filled_by(below.size, i => row_at(100 + i, below[i]))
   rows.extend(wanted.materials[0].index)
   for i, n in above { rows.push(row_at(2000 + i, n)) }
-  wanted.materials[0].index = rows
+  wanted.materials[0].index = Frozen.of(rows)
   expect search(wanted, 0).ranked[0].stack.thicknesses_nm()
     == expected.ranked[0].stack.thicknesses_nm()
 }
@@ -130,12 +134,13 @@ fn bytes_to_search(row_count: Int) -> Int {
   }
 
   wanted.glass = samples.measured_table(1.52, row_count)
-  wanted.materials[0].index = samples.measured_table(1.38, row_count)
-  wanted.materials[1].index = samples.measured_table(2.1, row_count)
+  wanted.materials[0].index = Frozen.of(samples.measured_table(1.38, row_count))
+  wanted.materials[1].index = Frozen.of(samples.measured_table(2.1, row_count))
   sim.bytes_allocated(() => { expect search(wanted, 0).ranked.size == 6 })
 }
 
 test "longer index tables don't cost the search even a byte for each row" {
   set_time_limit(120s)
-  expect bytes_to_search(2000) - bytes_to_search(2) < 2000
+  _ = bytes_to_search(2)  // A test's first search allocates extra, whatever its tables.
+  expect bytes_to_search(20_000) - bytes_to_search(2) < 20_000
 }

@@ -30,7 +30,7 @@ test "neighbors can't share a material, though other layers can" {
 
 test "a stack at new thicknesses doesn't get its own copy of a long index table" {
   var wanted = samples.small()
-  wanted.materials[0].index = samples.measured_table(1.38, 2000)
+  wanted.materials[0].index = Frozen.of(samples.measured_table(1.38, 2000))
   start = samples.stack_of(wanted, [(0, 100.0)])
   expect sim.bytes_allocated(() => { expect start.resized([50.0]).layers.size == 1 }) < 2000
 }

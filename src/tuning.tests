@@ -49,7 +49,7 @@ test "a loose tolerance gives up some ideal performance for a design that surviv
 
 test "stacks whose calculation breaks down are counted and never chosen" {
   var wanted = samples.small()
-  wanted.materials[0].index = [IndexRow { n: 1.2, k: 1.0 }]
+  wanted.materials[0].index = Frozen.of([IndexRow { n: 1.2, k: 1.0 }])
   wanted.materials[0].max_nm = 1_000_000
   some_rejected = tuned(wanted, [(0, 28_250.0)], :nearby)
   expect some_rejected.rejected_count > 0 and some_rejected.best is not none
@@ -62,9 +62,9 @@ test "a row in the far ultraviolet doesn't make a layer for visible light any th
   var wanted = Brief { ..samples.small(), wavelengths_nm: [430.0, 490.0, 550.0, 610.0, 670.0] }
   wanted.materials[0] = Material { ..wanted.materials[0], min_nm: 150, max_nm: 3000 }
   visible: List<IndexRow> = [IndexRow { nm: 400.0, n: 1.38 }, IndexRow { nm: 700.0, n: 1.38 }]
-  wanted.materials[0].index = visible
+  wanted.materials[0].index = Frozen.of(visible)
   expected = best_of(wanted, [(0, 150.0)]).stack.thicknesses_nm()
 
-  wanted.materials[0].index = [IndexRow { nm: 60.0, n: 0.4 }] + visible
+  wanted.materials[0].index = Frozen.of([IndexRow { nm: 60.0, n: 0.4 }] + visible)
   expect best_of(wanted, [(0, 150.0)]).stack.thicknesses_nm() == expected
 }
