@@ -54,3 +54,13 @@ test "a damaged brief is read or refused, and never panics" (position: u16, new_
   if new_byte is some(byte) { source[at] = byte } else { source.truncate(at) }
   _ = parse(source) catch e { expect not e.message.is_empty() }
 }
+
+test "two names that the report would print alike are one name" {
+  expect complaint("ZrO2", each("MgF2 ", " MgF2", `MgF2\u00a0`)) == "two materials are named MgF2"
+
+  accents = samples.small_json.replace("MgF2", `c\u00e9rine`).replace("ZrO2", `ce\u0301rine`)
+  expect parse(accents) fails InvalidBrief { message: "two materials are named cérine" }
+
+  // Case shows, and matters in a formula.
+  expect complaint("ZrO2", "MGF2") == "accepted"
+}
