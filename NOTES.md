@@ -20,7 +20,7 @@
 ## Other rules that a user would notice
 - Steps, limits and the tolerance have at most three decimal places. More are refused, not rounded.
 - Steps count from zero thickness. Limits that fall between steps are rounded inward, and a material with no step between its limits is refused.
-- An index table that doesn't cover every wavelength is refused, and so are a negative `k`, an unknown field and two materials with one name.
+- An index table that doesn't cover every wavelength is refused, and so are a negative `k`, an unknown field and two materials with one name. Case tells names apart, but spaces at either end and the way an accent was typed don't.
 - A perturbed copy isn't held to the material's limits. A layer that's thinner than the tolerance is tested as missing.
 - Reflections are printed rounded up and transmissions rounded down, to 0.001%. Verdicts, ranks and ties go by the reflection to the nearest 0.000000001%.
 - Transmission is reported but has no goal, so an absorbing stack can pass.

@@ -1,5 +1,6 @@
 // The designer's brief: the materials, the light and the factory's tolerance.
 import json { Json }
+import unicode
 import ./medium { IndexTable, Positive }
 
 // Thicknesses are exact decimals, so that a step of 0.1 nm never drifts.
@@ -51,11 +52,13 @@ pub fn parse(source: [u8]) -> Brief {
   brief.check_covered("the glass", brief.glass)
   var names = Set<Text>()
   for material in brief.materials {
-    if names.has(material.name) {
-      fail InvalidBrief { message: "two materials are named {material.name}" }
+    // This isn't unicode.name_key, because case matters in a formula.
+    name = unicode.nfc(unicode.trim(material.name))
+    if names.has(name) {
+      fail InvalidBrief { message: "two materials are named {name}" }
     }
 
-    names.add(material.name)
+    names.add(name)
     brief.check_covered(material.name, material.index)
   }
 
