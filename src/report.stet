@@ -68,6 +68,10 @@ pub fn text(brief: Brief, bare: Assessment?, findings: Findings, top: Count) -> 
   }
 
   claim every headline returned line { result.contains(line) }
+  claim every details returned block {
+    every line in block.lines() { result.contains(line) }
+  }
+
   claim has_said_pass() == findings.ranked.any(each => each.passes(brief.max_reflection_percent))
 
   colors = brief.wavelengths_nm.size.with_noun("color", "colors")
@@ -81,17 +85,17 @@ pub fn text(brief: Brief, bare: Assessment?, findings: Findings, top: Count) -> 
   for count, at in shortlist(findings.ranked, top, brief.max_reflection_percent) {
     invariant headline.calls.size == count and details.calls.size == count
     invariant every headline returned said { out.contains(said) }
+    invariant every details returned block {
+      every said in block.lines() { out.contains(said) }
+    }
+
     invariant has_said_pass() == any i in 0..count {
       findings.ranked[shown[i]].passes(brief.max_reflection_percent)
     }
 
     remark = if at >= top { " (the simplest that passes)" } else { "" }
     out += "\n#{at + 1} {headline(brief, findings.ranked[at])}{remark}\n"
-    for line in details(brief, findings.ranked[at]).lines() {
-      invariant every headline returned said { out.contains(said) }
-
-      out += "  {line}\n"
-    }
+    out += indented(details(brief, findings.ranked[at]))
   }
 
   passing = findings.ranked.count(each => each.passes(brief.max_reflection_percent))
@@ -99,6 +103,19 @@ pub fn text(brief: Brief, bare: Assessment?, findings: Findings, top: Count) -> 
   if findings.rejected_count > 0 {
     rejected = findings.rejected_count.with_noun("calculation", "calculations")
     out += "Rejected: {rejected} that created light or overflowed.\n"
+  }
+
+  out
+}
+
+fn indented(block: Str) -> Text {
+  claim every line in block.lines() { result.contains(line) }
+
+  var out = ""
+  for at, line in block.lines() {
+    invariant every done in block.lines()[..at] { out.contains(done) }
+
+    out += "  {line}\n"
   }
 
   out
