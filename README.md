@@ -97,8 +97,10 @@ These hold whatever numbers the C returns, in any run that finishes.
   and `csin`. It's compared with textbook cases, and with another method on generated stacks. That it
   gives two answers for each ray is checked on every call.
 - That the search finds good stacks. On small briefs it's compared with trying every stack.
-- That a tie between stacks goes to fewer layers, and that the number of cores changes nothing.
-- Reading the brief, and interpolating its index tables.
+- That a tie between stacks goes to fewer layers, and that the number of cores changes nothing. The
+  C rounds reflections to 11 places, so that stacks which are the same to light almost always tie.
+- Reading the brief, and interpolating its index tables. Also that a table's unused rows change no
+  result, and that a long table is held in memory only once.
 - Wording the report: rounding each figure and putting it by its label, the thicknesses and counts,
   bare glass, and naming the worst sample's color, angle and polarization.
 
