@@ -103,26 +103,27 @@ test "a layer of the glass's own material isn't ranked as an improvement" {
   expect search(wanted, 0).ranked.first_items(2).map(names) == ["MgF2", "MgF2 SiO2"]
 }
 
-type FewRows = List<u8> where it.size <= 4
-
-test "rows that no color falls among change nothing" (below: FewRows, above: FewRows) {
+test "rows that no color falls among change nothing" {
   set_time_limit(120s)
 
   // With steps this fine, a search that starts anywhere else ends somewhere else.
   var wanted = Brief { ..samples.small(), angles_deg: [0.0], max_layers: 1 }
   wanted.materials = [Material { ..wanted.materials[1], step_nm: 0.001, max_nm: 5000 }]
-  expected = search(wanted, 0)
+  used = wanted.materials[0].index.value
+  expected = search(wanted, 0).ranked[0].stack.thicknesses_nm()
 
-  var rows = List.filled_by(below.size, i => row_at(100 + i, below[i]))
-  rows.extend(wanted.materials[0].index)
-  for i, n in above { rows.push(row_at(2000 + i, n)) }
-  wanted.materials[0].index = Frozen.of(rows)
-  expect search(wanted, 0).ranked[0].stack.thicknesses_nm()
-    == expected.ranked[0].stack.thicknesses_nm()
+  n = each(0.1, 6.5)
+  for below in 0..=4 {
+    for above in 0..=4 {
+      rows = rows_from(100, below, n) + used + rows_from(2000, above, n)
+      wanted.materials[0].index = Frozen.of(rows)
+      expect search(wanted, 0).ranked[0].stack.thicknesses_nm() == expected
+    }
+  }
 }
 
-fn row_at(nm: Int, n: u8) -> medium.IndexRow {
-  medium.IndexRow { nm: F64(nm), n: 0.1 + F64(n) / 40.0 }
+fn rows_from(first_nm: Int, count: Size, n: F64) -> List<medium.IndexRow> {
+  List.filled_by(count, i => medium.IndexRow { nm: F64(first_nm + i), n })
 }
 
 fn bytes_to_search(row_count: Int) -> Int {
