@@ -28,10 +28,14 @@ That takes about 10 seconds on four cores, and begins:
 
 Layer 1 faces the air. "Off alone" is the worst reflection when only that layer is off, and the layer
 where it's highest needs the closest control. "In worst case" is the copy that reflected most.
+Reflection alone decides a verdict, so a PASS promises nothing about transmission.
 
-It shows the best three stacks, or `--top N`, and also the passing stack with the fewest layers. The
-search may miss the best design, so try another `--seed N` for a second opinion. It exits with 0 if
-a stack passed, 1 if none did, 2 for bad input and 3 if the report couldn't be written.
+It shows the best three stacks, or `--top N`, and also the passing stack with the fewest layers. It
+exits with 0 if a stack passed, 1 if none did, 2 for bad input and 3 if the report couldn't be written.
+
+The search favors layers within about half a wave of their minimum thickness, and may stop short of
+`max_layers` once a stack passes. It can miss the best design, so try another `--seed N` for a
+second opinion.
 
 ## The brief
 The brief is a JSON file, or `-` for standard input. The example's indexes are only illustrative.
@@ -52,7 +56,8 @@ interpolated linearly. `k` is the absorption, and is 0 if left out. `[{"n": 1.38
 The variations are the exact stack, each layer alone too thin and too thick, and every corner, where
 all layers are off at once. Above 10 layers, 1,024 corners are sampled. Each is tested at every
 listed color and angle, in both polarizations. Nothing between those samples is tested, so list
-enough of them.
+enough of them. A layer is tested only exact and off by the whole tolerance, which suits a tolerance
+far below a quarter wave.
 
 ## What's proved
 These hold whatever numbers the C returns, in any run that finishes.
