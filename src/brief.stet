@@ -11,6 +11,10 @@ pub type Angle = F64 where 0.0 <= it < 90.0, "must be at least 0 and below 90"
 pub type Percent = F64 where 0.0 <= it <= 100.0, "must be 0 to 100"
 pub type Count = Int where it >= 1
 
+// Each layer doubles the number of corners that a stack has.
+const layer_limit = 12
+pub type Depth = Int where 1 <= it <= layer_limit, "must be 1 to 12"
+
 pub type Name = Text
   where not it.is_blank() and not it.chars.any(c => c < ' ' or c.is_unsafe_to_print()),
     "can't be blank or have control characters"
@@ -37,7 +41,7 @@ pub data Brief {
   angles_deg: Angles,
   tolerance_nm: Tolerance,
   max_reflection_percent: Percent,
-  max_layers: Count,
+  max_layers: Depth,
 }
 
 Brief is Json
@@ -45,7 +49,14 @@ Brief is Json
 pub data InvalidBrief { message: Text }
 
 pub fn parse(source: [u8]) -> Brief {
+  claim if succeeds { 1 <= result.max_layers <= 12 }
+
   brief = json.decode_strict<Brief>(source, accepts_non_finite: false) catch e {
+    // A number such as 1e3, or one too long for an Int, is refused before it gets to Depth's rule.
+    if e.path == "max_layers" and e.cause is :invalid and not e.has_own_message() {
+      fail InvalidBrief { message: "{e} (the limit is {layer_limit})" }
+    }
+
     fail InvalidBrief { message: "{e}" }
   }
 

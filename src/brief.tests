@@ -25,6 +25,20 @@ test "a number out of range is refused, with its place" {
   expect complaint(`"max_layers": 2`, `"max_layers": 0`).starts_with(`"max_layers"`)
 }
 
+fn complaint_at_depth(max_layers: Str) -> Text {
+  complaint(`"max_layers": 2`, `"max_layers": ` + max_layers)
+}
+
+test "max_layers is from 1 to 12" {
+  expect complaint_at_depth("{each(1..=12)}") == "accepted"
+  expect complaint_at_depth(each("0", "13", "1000")) == `"max_layers": must be 1 to 12`
+}
+
+test "the limit on layers is named however a larger number is written" {
+  message = complaint_at_depth(each("99999999999999999999", "1e3", "13.0", "12.5"))
+  expect message.starts_with(`"max_layers": `) and message.ends_with(" (the limit is 12)")
+}
+
 test "a material that the factory can't lay down is refused" {
   expect complaint(`"max_nm": 150`, each(`"max_nm": 14`, `"max_nm": 5`))
     == `"materials[0]": has no whole number of steps from min_nm to max_nm`

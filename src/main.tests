@@ -24,6 +24,14 @@ test "a missing or invalid brief exits with 2" with scenarios {
   })
 }
 
+test "over 12 layers are refused, even if a shallow stack would pass" with scenarios {
+  too_deep = samples.small_json.replace(`layers": 2`, each(`layers": 13`, `layers": 1000`))
+  with_tool(() => {
+    expect run_command("-", input: too_deep)
+      == CommandResult { exit_code: 2, stderr: "coating: -: \"max_layers\": must be 1 to 12\n" }
+  })
+}
+
 test "when nothing passes, the best stacks are still shown, and it exits with 1" with scenarios {
   with_tool(() => {
     strict = samples.small_json.replace(`percent": 1`, `percent": 0.01`)
