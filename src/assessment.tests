@@ -29,6 +29,23 @@ test "a design fails if only a corner fails" {
   expect tested.passes(100.0 * tested.worst_reflection() + 1e-9)
 }
 
+test "eleven layers fail for a corner in which layers 3, 5, 6, 7 and 9 are thick" {
+  wanted = Brief {
+    glass: [medium.IndexRow { n: 1.52 }],
+    materials: [samples.clear("Ta2O5", 2.1), samples.clear("SiO2", 1.46)],
+    wavelengths_nm: List.filled_by(13, i => 400.0 + 50.0 * F64(i)),
+    angles_deg: [0.0],
+    tolerance_nm: 0.5,
+    max_reflection_percent: 2.65,
+    max_layers: 12,
+  }
+
+  nm = [10.0, 60.0, 10.0, 21.0, 40.0, 22.0, 60.0, 33.0, 31.0, 55.0, 10.0]
+  tested = assess(wanted, samples.stack_of(wanted, List.filled_by(11, i => (i % 2, nm[i]))))
+  expect not tested.passes(2.65) and 0.02659 < tested.worst_reflection() <= 0.0266
+  expect tested.worst().variation.map(drift => drift.symbol).join("") == "--+-+++-+--"
+}
+
 test "the critical layer is the one whose error does most harm" {
   // An outer layer with the index of air can have any thickness.
   var wanted = samples.small()
