@@ -155,6 +155,13 @@ pub fn Assessment.worst(self) -> read Trial {
 pub fn Assessment.worst_reflection(self) -> F64 {
   claim identical(result, @worst().peak.reflected) and not result.is_nan()
 
+  // There's no corner that the factory could make and that's worse than this.
+  claim every corner: Variation {
+    if variations.is_corner(corner, @stack.layers.size) {
+      any trial in @trials { trial.variation == corner and trial.peak.reflected <= result }
+    }
+  }
+
   @worst().peak.reflected
 }
 

@@ -50,10 +50,12 @@ test "the simplest stack that passes is shown even if it isn't among the best" {
   expect shortlist([], 3, 2.0) == []
 }
 
-test "a stack whose corners were only sampled says so" {
+test "a deep stack's count of variations has every corner" {
+  (layer_count, count) = each((11, 2071), (12, 4121))
   wanted = samples.small()
-  deep = assessment.assess(wanted, samples.stack_of(wanted, List.filled_by(11, i => (i % 2, 30.0))))
-  expect details(wanted, deep).contains(" 1047, not every corner\n")
+  layers = List.filled_by(layer_count, i => (i % 2, 30.0))
+  deep = assessment.assess(wanted, samples.stack_of(wanted, layers))
+  expect details(wanted, deep).contains("Variations tested:        {count}\n")
 }
 
 test "with no tolerance, no layer needs control" {

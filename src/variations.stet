@@ -32,22 +32,15 @@ pub spec fn is_corner(variation: [Drift], layer_count: Int) -> Bool {
   variation.size == layer_count and every drift in variation { drift is not :exact }
 }
 
-pub spec fn are_enough_corners(corners: [Variation], layer_count: Int) -> Bool {
-  (every variation in corners { is_corner(variation, layer_count) })
-    and if layer_count <= 10 {
-      corners.size == 1 << max(layer_count, 0) and every wanted: Variation {
-        if is_corner(wanted, layer_count) { corners.has(wanted) }
-      }
-    } else {
-      corners.size == 1024
-        and corners.all_distinct(each => each)
-        and (any variation in corners { is_all(variation, :thin) })
-        and (any variation in corners { is_all(variation, :thick) })
+pub spec fn are_all_corners(corners: [Variation], layer_count: Size) -> Bool {
+  corners.size == 1 << layer_count
+    and (every variation in corners { is_corner(variation, layer_count) })
+    and every wanted: Variation {
+      if is_corner(wanted, layer_count) { corners.has(wanted) }
     }
 }
 
-// What a stack has to be tested on. The numbers here and above are README.md's, and are written
-// out so that a change to a constant can't go unnoticed.
+// What a stack has to be tested on, however many layers it has.
 pub spec fn is_full_test(tested: [Variation], layer_count: Size) -> Bool {
   tested.size > 2 * layer_count
     and (every variation in tested { variation.size == layer_count })
@@ -55,7 +48,7 @@ pub spec fn is_full_test(tested: [Variation], layer_count: Size) -> Bool {
     and (every layer in 0..layer_count { is_alone(tested[1 + 2 * layer], layer, :thin) })
     and (every layer in 0..layer_count { is_alone(tested[2 + 2 * layer], layer, :thick) })
     and if layer_count > 1 {
-      are_enough_corners(tested[1 + 2 * layer_count..], layer_count)
+      are_all_corners(tested[1 + 2 * layer_count..], layer_count)
     } else {
       tested.size == 1 + 2 * layer_count
     }
@@ -92,7 +85,7 @@ pub fn all_alike(layer_count: Size) -> List<Variation> {
 pub fn has_every_corner(layer_count: Size) -> Bool { layer_count <= exhaustive_layers }
 
 fn corners(layer_count: Size) -> List<Variation> {
-  claim are_enough_corners(result, layer_count)
+  claim are_all_corners(result, layer_count)
 
   if has_every_corner(layer_count) { every_corner(layer_count) } else { some_corners(layer_count) }
 }

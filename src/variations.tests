@@ -8,18 +8,13 @@ test "small stacks have these variations" {
   expect spelled(2) == ["00", "-0", "+0", "0-", "0+", "--", "+-", "-+", "++"]
 }
 
-test "up to ten layers, every corner is tested once" {
-  layer_count = each(2..=10)
-  tested = spelled(layer_count).filter(signs => not signs.has('0'))
+test "every corner is tested once, however many layers there are" {
+  layer_count = each(2..=12)
+  all = spelled(layer_count)
+  tested = all.filter(signs => not signs.has('0'))
   expect tested.all(signs => signs.size == layer_count)
   expect tested.size == Int.pow(2, layer_count) and Set.of(tested).size == tested.size
-}
-
-test "a deeper stack gets 1,024 different corners, with all thin and all thick among them" {
-  layer_count = each(11, 70)
-  tested = spelled(layer_count)
-  expect tested.size == 1 + 2 * layer_count + 1024 and Set.of(tested).size == tested.size
-  expect tested.has("-".repeat(layer_count)) and tested.has("+".repeat(layer_count))
+  expect all.size == 1 + 2 * layer_count + tested.size and Set.of(all).size == all.size
 }
 
 test "a copy is off by the whole tolerance, and no layer is thinner than nothing" {

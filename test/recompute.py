@@ -83,18 +83,8 @@ def check_stack(brief, text):
     peaks = {signs: peak(signs) for signs in singles | corners}
     named = tuple({"thin": -1, "exact": 0, "thick": 1}[row[4]] for row in rows)
 
-    tested = re.search(r"Variations tested: +(.+)", text)[1]
-    if count <= 10:
-        assert tested == str(len(peaks)), text
-        known = set(peaks)
-    else:
-        # The report doesn't say which corners it sampled, but these have to be among them, and
-        # there have to be 1,024 that are no worse than the copy that it names.
-        assert tested == f"{len(singles) + 1024}, not every corner", text
-        known = singles | {(-1,) * count, (1,) * count, named}
-        bound = peaks[named].reflected + 1e-9
-        assert sum(peaks[signs].reflected <= bound for signs in corners) >= 1024, text
-    worst, least = worst_of(peaks[signs] for signs in known)
+    assert re.search(r"Variations tested: +(.+)", text)[1] == str(len(peaks)), text
+    worst, least = worst_of(peaks.values())
 
     first_line = re.match(r"#\d+ (\w+): (\d+) layers?, (\S+)% at worst", text)
     verdict, layers, headline = first_line.groups()
@@ -103,9 +93,9 @@ def check_stack(brief, text):
     expect_shown(headline, worst)
     expect_shown(re.search(r"exact thicknesses: +(\S+)%", text)[1], peaks[exact].reflected)
 
-    # It's rounded down. The two bounds are about the same figure, unless corners were sampled.
+    # It's rounded down.
     transmission = float(re.search(r"Least transmission: +(\S+)%", text)[1])
-    assert worst_of(peaks.values()).transmitted - 0.001 - 1e-9 < transmission <= least + 1e-9, text
+    assert least - 0.001 - 1e-9 < transmission <= least + 1e-9, text
 
     alone = [max(peaks[signs].reflected for signs in pair) for pair in pairs]
     for row, percent in zip(rows, alone):
@@ -181,8 +171,7 @@ check(harsh, 1)
 fine = {**EXAMPLE, "wavelengths_nm": list(range(400, 701)), "angles_deg": [0, 10, 20, 30]}
 check({**fine, "materials": EXAMPLE["materials"][::3], "max_layers": 2}, 1)
 
-# Films this thin keep helping as they pile up, so the search passes ten layers, where it starts to
-# sample the corners.
+# Films this thin keep helping as they pile up, so the search goes to the most layers allowed.
 films = [
     {"name": "low", "index": [{"n": 1.25}], "step_nm": 1, "min_nm": 12, "max_nm": 15},
     {"name": "high", "index": [{"n": 1.6, "k": 0.01}], "step_nm": 0.5, "min_nm": 1, "max_nm": 3},
