@@ -54,7 +54,7 @@ An index table is rows such as `{"nm": 400, "n": 2.54, "k": 0.002}`, in order of
 interpolated linearly. `k` is the absorption, and is 0 if left out. `[{"n": 1.38}]` holds for every color.
 
 The variations are the exact stack, each layer alone too thin and too thick, and every corner, where
-all layers are off at once. Above 10 layers, 1,024 corners are sampled. Each is tested at every
+all layers are off at once. That makes 2,071 for 11 layers and 4,121 for 12. Each is tested at every
 listed color and angle, in both polarizations. Nothing between those samples is tested, so list
 enough of them. A layer is tested only exact and off by the whole tolerance, which suits a tolerance
 far below a quarter wave.
@@ -67,9 +67,8 @@ These hold whatever numbers the C returns, in any run that finishes.
   two neighbors share a material, and a ranked stack has from 1 to `max_layers` layers.
 
 **A stack's full test**
-- It has the exact stack, each layer alone too thin and too thick, and every corner. Above 10 layers
-  it has 1,024 different corners, with all thin and all thick among them. One that wasn't sampled
-  may be worse.
+- It has the exact stack, each layer alone too thin and too thick, and every corner. That holds
+  however many layers there are, so no corner reflects more than the stack's worst reflection.
 - For each variation, the C is asked about that stack's own rounded thicknesses, off by the brief's
   tolerance, at every listed color and angle. Reading an index from its table is only tested.
 - No stack gets a verdict if an answer in its test has reflection plus transmission above 1 + 1e-9,
@@ -104,12 +103,12 @@ These hold whatever numbers the C returns, in any run that finishes.
 - That the search finds good stacks. On small briefs it's compared with trying every stack.
 - That a tie between stacks goes to fewer layers, and that the number of cores changes nothing. The
   C rounds reflections to 11 places, so that stacks which are the same to light almost always tie.
-- Reading the brief, and interpolating its index tables. Also that a table's unused rows change no
-  result, and that a long table is held in memory only once.
+- Reading the brief, refusing a `max_layers` above 12, and interpolating its index tables. Also that
+  a table's unused rows change no result, and that a long table is held in memory only once.
 - Wording the report: rounding each figure and putting it by its label, the thicknesses and counts,
   bare glass, and naming the worst sample's color, angle and polarization.
 
 test/recompute.py runs the built program, and works out its stacks' figures again from the printed
-thicknesses, for up to 12 layers. Above 10 it can't know which corners were sampled, so it
-recomputes the copy that's named as the worst, and holds the least transmission between two bounds.
-On a small brief it also recomputes every ranked stack, to see that the right ones are shown.
+thicknesses, at every corner, for up to 12 layers. On a small brief it also recomputes every ranked
+stack, to see that the right ones are shown. test/deep_stacks.py compares whole reports for briefs
+that allow 10 to 12 layers.

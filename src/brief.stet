@@ -12,7 +12,7 @@ pub type Percent = F64 where 0.0 <= it <= 100.0, "must be 0 to 100"
 pub type Count = Int where it >= 1
 
 // Each layer doubles the number of corners that a stack has.
-const layer_limit = 12
+pub const layer_limit = 12
 pub type Depth = Int where 1 <= it <= layer_limit, "must be 1 to 12"
 
 pub type Name = Text

@@ -132,14 +132,8 @@ fn headline(brief: Brief, tested: Assessment) -> Text {
 
 fn details(brief: Brief, tested: Assessment) -> Text {
   peak = tested.worst().peak
-  sampled = if variations.has_every_corner(tested.stack.layers.size) {
-    ""
-  } else {
-    ", not every corner"
-  }
-
   var out = layer_table(tested)
-  out += "Variations tested:        {tested.trials.size}{sampled}\n"
+  out += "Variations tested:        {tested.trials.size}\n"
   out += "Worst sampled reflection: {reflection(peak.reflected)} at {light(brief, tested.stack, peak.sample)}\n"
   out += "With exact thicknesses:   {reflection(tested.exact_reflection())}\n"
   out += "Least transmission:       {transmission(tested.least_transmission())}\n"

@@ -1,12 +1,7 @@
 // The perturbed copies on which a stack is tested.
-import random
 import ./brief { Tolerance }
 
 part proofs/variations
-
-// Up to this many layers, every corner is tested. A deeper stack gets a sample of the same size.
-const exhaustive_layers = 10
-const sampled_corners = 1 << exhaustive_layers
 
 // How one layer comes out of the factory.
 pub table Drift | symbol: Str {
@@ -66,7 +61,7 @@ pub fn to_test(layer_count: Size) -> List<Variation> {
   }
 
   // With one layer, the corners are already there.
-  if layer_count > 1 { all.append(corners(layer_count)) }
+  if layer_count > 1 { all.append(every_corner(layer_count)) }
 
   all
 }
@@ -82,22 +77,10 @@ pub fn all_alike(layer_count: Size) -> List<Variation> {
   [List.filled(layer_count, Drift.thin), List.filled(layer_count, Drift.thick)]
 }
 
-pub fn has_every_corner(layer_count: Size) -> Bool { layer_count <= exhaustive_layers }
-
-fn corners(layer_count: Size) -> List<Variation> {
-  claim are_all_corners(result, layer_count)
-
-  if has_every_corner(layer_count) { every_corner(layer_count) } else { some_corners(layer_count) }
-}
-
 fn every_corner(layer_count: Size) -> List<Variation> {
-  require layer_count <= exhaustive_layers
+  require layer_count <= brief.layer_limit
 
-  claim result.size == 1 << layer_count
-  claim every variation in result { is_corner(variation, layer_count) }
-  claim every wanted: Variation {
-    if is_corner(wanted, layer_count) { result.has(wanted) }
-  }
+  claim are_all_corners(result, layer_count)
 
   all = List.filled_by(1 << layer_count, bits => numbered_corner(layer_count, bits))
   prove every wanted: Variation {
@@ -111,40 +94,15 @@ fn every_corner(layer_count: Size) -> List<Variation> {
 }
 
 fn numbered_corner(layer_count: Size, bits: Int) -> Variation {
-  require layer_count <= exhaustive_layers
+  require layer_count <= brief.layer_limit
 
   claim is_corner(result, layer_count)
   claim every i, drift in result { (drift is :thick) == has_bit(bits, i) }
 
-  corner(layer_count, i => ((bits >> i) & 1) == 1)
+  List.filled_by(layer_count, i => if ((bits >> i) & 1) == 1 { Drift.thick } else { Drift.thin })
 }
 
 spec fn has_bit(bits: Int, i: Int) -> Bool { i >= 0 and ((bits >> i) & 1) == 1 }
-
-fn some_corners(layer_count: Size) -> List<Variation> {
-  claim result.size == sampled_corners and result.all_distinct(each => each)
-  claim every variation in result { is_corner(variation, layer_count) }
-  claim any variation in result { is_all(variation, :thin) }
-  claim any variation in result { is_all(variation, :thick) }
-
-  // The seed is fixed, so that a stack gets the same verdict in every run.
-  alike = all_alike(layer_count)
-  var rng = random.new(0), chosen = Set.of(alike)
-  while chosen.size < sampled_corners {
-    invariant chosen.size <= sampled_corners and chosen.has(alike[0]) and chosen.has(alike[1])
-    invariant every variation in chosen { is_corner(variation, layer_count) }
-
-    chosen.add(corner(layer_count, _ => rng.chance(0.5)))
-  }
-
-  chosen.keys()
-}
-
-fn corner(layer_count: Size, is_thick: fn(Int) -> Bool) -> Variation {
-  claim is_corner(result, layer_count)
-
-  List.filled_by(layer_count, i => if is_thick(i) { Drift.thick } else { Drift.thin })
-}
 
 // Returns a copy's thicknesses. They aren't rounded, since errors don't come in whole steps. A
 // layer that's thinner than the tolerance can be missing altogether, but can't be thinner than

@@ -9,7 +9,7 @@ spec fn number_of(variation: [Drift]) -> Int {
 }
 
 proof fn number_has_bits(variation: [Drift]) {
-  require variation.size <= 10
+  require variation.size <= brief.layer_limit
   claim every i, drift in variation { (drift is :thick) == has_bit(number_of(variation), i) }
 
   if variation.size > 0 {
@@ -21,6 +21,6 @@ proof fn number_has_bits(variation: [Drift]) {
 }
 
 proof fn bit_of_double(rest: Int, low: Bool, i: Int) {
-  require 0 <= rest < 1024, 0 <= i < 10
+  require 0 <= rest < 1 << brief.layer_limit, 0 <= i < brief.layer_limit
   claim has_bit(Int(low) + 2 * rest, i) == if i == 0 { low } else { has_bit(rest, i - 1) }
 }
