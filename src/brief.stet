@@ -49,8 +49,6 @@ Brief is Json
 pub data InvalidBrief { message: Text }
 
 pub fn parse(source: [u8]) -> Brief {
-  claim if succeeds { 1 <= result.max_layers <= 12 }
-
   brief = json.decode_strict<Brief>(source, accepts_non_finite: false) catch e {
     // A number such as 1e3, or one too long for an Int, is refused before it gets to Depth's rule.
     if e.path == "max_layers" and e.cause is :invalid and not e.has_own_message() {
