@@ -109,6 +109,6 @@ These hold whatever numbers the C returns, in any run that finishes.
   bare glass, and naming the worst sample's color, angle and polarization.
 
 test/recompute.py runs the built program, and works out its stacks' figures again from the printed
-thicknesses, at every corner, for up to 12 layers. On a small brief it also recomputes every ranked
-stack, to see that the right ones are shown. test/deep_stacks.py compares whole reports for briefs
-that allow 10 to 12 layers.
+thicknesses, at every corner. On a small brief it also recomputes every ranked stack, to see that
+the right ones are shown. test/recompute_deepest.py recomputes stacks of 10 to 12 layers, and
+test/deep_stacks.py compares whole reports for briefs that allow that many.
