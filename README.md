@@ -7,7 +7,7 @@ You need Stet and a C compiler. The program needs the folder main.foreign that's
     stet build
     tmp/main --top 1 examples/phone_lens.json
 
-That takes about 10 seconds on four cores, and begins:
+That takes about 15 seconds on four cores, and begins:
 
     Goal: at most 0.75% reflected, for 13 colors at 3 angles, with each layer off by up to 1 nm.
     Bare glass reflects up to 6.777%.
@@ -48,7 +48,7 @@ The brief is a JSON file, or `-` for standard input. The example's indexes are o
 | `wavelengths_nm`, `angles_deg` | The light to sample. Angles are from the normal, from 0 to below 90 |
 | `tolerance_nm` | How far each layer may be off, either way |
 | `max_reflection_percent` | The most that any sample may reflect in a design that passes |
-| `max_layers` | The deepest stack to try, from 1 to 12. While nothing passes, the search goes all the way to it. With the example's materials, 9 takes about 45 seconds |
+| `max_layers` | The deepest stack to try, from 1 to 12. While nothing passes, the search goes all the way to it. With the example's materials and nothing passing, 9 takes about 80 seconds on four cores, and 12 about 9 minutes |
 
 An index table is rows such as `{"nm": 400, "n": 2.54, "k": 0.002}`, in order of wavelength, and is
 interpolated linearly. `k` is the absorption, and is 0 if left out. `[{"n": 1.38}]` holds for every color.
