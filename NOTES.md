@@ -12,9 +12,15 @@ None.
 6. The layer that I'm told to watch is the one whose error alone does the most harm.
 7. The stacks that I'm shown as the best are the best that got a full test, and the simplest one that passes is always shown.
 8. The exit code agrees with the verdicts that I'm shown.
-9. I'm not told that nothing passes until every number of layers that I allowed has been tried.
+9. A search doesn't tell me that nothing passes until every number of layers that I allowed has been tried.
 10. No stack that I'm shown has a corner that reflects more, at my colors and angles, than the worst that I'm shown for it.
 11. Every stack gets the same kind of test, however many layers it has.
+12. A stack has the same figures and verdict whether I gave it, retuned it or had it found.
+13. Retuning never makes a stack's worst reflection higher, and never moves a layer further than I allowed.
+14. Every stack that I give is ranked or named as rejected, and no thickness of mine is rounded for me.
+15. Retuning keeps my materials, their order and my fixed layers, and keeps my thicknesses unless it finds strictly better ones.
+16. After retuning, no allowed move of one layer by one step lowers the worst reflection.
+17. A retuned stack depends only on itself, the brief, `--retune` and `--seed`.
 
 ## Other rules that a user would notice
 - Reflection alone decides a verdict, and the worse of the s and p polarizations is held to the brief's goal.
@@ -26,8 +32,11 @@ None.
 - An index table that doesn't cover every wavelength is refused, and so are a negative `k`, an unknown field and two materials with one name. Case tells names apart, but spaces at either end and the way an accent was typed don't.
 - A perturbed copy isn't held to the material's limits. A layer that's thinner than the tolerance is tested as missing.
 - Reflections are printed rounded up and transmissions rounded down, to 0.001%. Verdicts, ranks and ties go by the reflection to the nearest 0.000000001%.
-- A calculation that overflows is rejected like one that creates light, as happens for an opaque layer tens of micrometers thick. The report counts the rejections.
-- Each sequence of materials that got a full test is ranked and counted once, with the best thicknesses found. A tie between stacks goes to fewer layers, and a tie for closest control to the outer layer.
+- A calculation that overflows is rejected like one that creates light, as happens for an opaque layer tens of micrometers thick. A search's report counts the rejections. With `--stacks` it names the stacks that were rejected as given, and says nothing of thicknesses that retuning skipped.
+- In a search, each sequence of materials that got a full test is ranked and counted once, with the best thicknesses found. A tie between stacks goes to fewer layers, and a tie for closest control to the outer layer.
 - With a tolerance of 0, no layer is named for closest control.
 - The same brief and seed give the same report, on any number of cores.
 - Bare glass is shown for comparison, and never counts as a design.
+- A layer's `material` is matched to the brief's in the way that names are told apart. The report spells it as the brief does.
+- Only the first mistake in a file of stacks is reported. A stack with no usable name is named by its place in the file.
+- `--retune` is rounded down to whole steps of each material, so a layer whose step is larger doesn't move. Zeros after its third decimal don't count, as in the brief.
