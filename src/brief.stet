@@ -11,6 +11,8 @@ pub type Angle = F64 where 0.0 <= it < 90.0, "must be at least 0 and below 90"
 pub type Percent = F64 where 0.0 <= it <= 100.0, "must be 0 to 100"
 pub type Count = Int where it >= 1
 
+pub fn nanometers(length: Nanometers) -> Text { "{length.text().without_trailing_zeros()} nm" }
+
 // Each layer doubles the number of corners that a stack has.
 pub const layer_limit = 12
 pub type Depth = Int where 1 <= it <= layer_limit, "must be 1 to 12"
@@ -18,6 +20,10 @@ pub type Depth = Int where 1 <= it <= layer_limit, "must be 1 to 12"
 pub type Name = Text
   where not it.is_blank() and not it.chars.any(c => c < ' ' or c.is_unsafe_to_print()),
     "can't be blank or have control characters"
+
+// Two names are one if their keys are. This isn't unicode.name_key, because case matters in a
+// formula.
+pub fn name_key(name: Str) -> Text { unicode.nfc(unicode.trim(name)) }
 
 pub data Material {
   name: Name,
@@ -61,8 +67,7 @@ pub fn parse(source: [u8]) -> Brief {
   brief.check_covered("the glass", brief.glass)
   var names = Set<Text>()
   for material in brief.materials {
-    // This isn't unicode.name_key, because case matters in a formula.
-    name = unicode.nfc(unicode.trim(material.name))
+    name = name_key(material.name)
     if names.has(name) {
       fail InvalidBrief { message: "two materials are named {name}" }
     }

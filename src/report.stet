@@ -1,7 +1,7 @@
 // Chooses which stacks to show, and words the report.
 import unicode
 import ./assessment { Assessment }
-import ./brief { Brief, Count, Percent }
+import ./brief { Brief, Count, Percent, nanometers }
 import ./search { Findings }
 import ./stack { Stack }
 import ./variations
@@ -173,8 +173,6 @@ fn closest_control(brief: Brief, tested: Assessment) -> Text {
   critical = tested.critical_layer() else panic("the search finds no empty stacks")
   "layer {critical + 1} ({tested.stack.layers[critical].material.name})"
 }
-
-fn nanometers(length: brief.Nanometers) -> Text { "{length.text().without_trailing_zeros()} nm" }
 
 // Figures are rounded against the design, so that one that just fails doesn't look as if it
 // passed. This much is ignored first, in thousandths of a percent, or 4% might print as 4.001%.

@@ -26,6 +26,23 @@ pub fn Layer.nearest(material: Material, wanted_nm: F64) -> Layer {
   Layer { material, thickness: nearest_thickness(material, wanted_nm) }
 }
 
+// Returns none if the factory can't make this very thickness.
+pub fn Layer.exactly(material: Material, thickness: Nanometers) -> Layer? {
+  claim (result is not none) == can_be_made(material, thickness)
+  claim if result is some(made) {
+    identical(made.material, material) and made.thickness == thickness
+  }
+
+  if thickness < material.min_nm or thickness > material.max_nm { return none }
+  if thickness % material.step_nm != 0 { return none }
+
+  Layer { material, thickness }
+}
+
+pub spec fn can_be_made(material: Material, thickness: Nanometers) -> Bool {
+  thickness.units % material.step_nm.units == 0 and material.min_nm <= thickness <= material.max_nm
+}
+
 pub fn Stack.bare() -> Stack { Stack { layers: [] } }
 
 // Returns none if two neighbors have the same material.
