@@ -145,6 +145,11 @@ pub fn assess(brief: Brief, stack: Stack) -> Assessment {
   Assessment { stack, trials, worst_at }
 }
 
+// Returns none where `assess` fails.
+pub fn unless_rejected(brief: Brief, stack: Stack) -> Assessment? {
+  assess(brief, stack) catch _ { none }
+}
+
 pub fn Assessment.worst(self) -> read Trial {
   claim any trial in @trials { identical(result, trial) }
   claim every trial in @trials { trial.peak.reflected <= result.peak.reflected }

@@ -1,21 +1,26 @@
-// coating [--top N] [--seed N] BRIEF
+// coating [--top N] [--seed N] [--stacks FILE] BRIEF
 import cli
 import io
 import system
 import ./assessment
 import ./brief { Brief, Count }
+import ./recipes { Recipe }
 import ./report
 import ./search
 import ./stack { Stack }
+import ./standings
 
 // Searches for antireflection coatings that survive the factory's errors in thickness.
 data Options {
   brief: cli.FileOrDash,  // a JSON file of materials, colors, angles and tolerance, or - for stdin
-  top: Count = 3,         // how many of the best stacks to show
-  seed: Int = 0,          // another seed makes another search, which may find other stacks
+  top: Count = 3,  // how many of the best stacks to show
+  seed: Int = 0,  // another seed makes another search, which may find other stacks
+  stacks: cli.FileOrDash?,  // test the stacks in this JSON file, or - for stdin, and don't search
 }
+  where brief.text() != "-" or stacks?.text() != "-",
+    "BRIEF and --stacks can't both be standard input"
 
-Options is cli.Cli { brief as "BRIEF" }
+Options is cli.Cli { brief as "BRIEF", stacks as "--stacks FILE" }
 
 table Exit    | code: u8 {
   passed      | 0
@@ -26,12 +31,22 @@ table Exit    | code: u8 {
 
 data Failure { exit: Exit, message: Text }
 
-fn read_brief(file: cli.FileOrDash) -> Brief {
-  source = io.reader_or_stdin(file.path()).read_all() catch e {
+fn read_source(file: cli.FileOrDash) -> List<u8> {
+  io.reader_or_stdin(file.path()).read_all() catch e {
     fail Failure { exit: :bad_input, message: "{e}" }
   }
+}
 
+fn read_brief(file: cli.FileOrDash) -> Brief {
+  source = read_source(file)
   brief.parse(source) catch e {
+    fail Failure { exit: :bad_input, message: "{file.text()}: {e.message}" }
+  }
+}
+
+fn read_stacks(file: cli.FileOrDash, wanted: Brief) -> List<Recipe> {
+  source = read_source(file)
+  recipes.parse(source, wanted) catch e {
     fail Failure { exit: :bad_input, message: "{file.text()}: {e.message}" }
   }
 }
@@ -42,7 +57,11 @@ fn run(options: Options) -> Exit {
   }
 
   claim if succeeds {
-    any report.text returned text { io.printed() == text.bytes }
+    if options.stacks is none {
+      any report.text returned text { io.printed() == text.bytes }
+    } else {
+      any report.given_text returned text { io.printed() == text.bytes }
+    }
   }
 
   // The report is of the search's own findings, for the brief that was read.
@@ -59,13 +78,24 @@ fn run(options: Options) -> Exit {
   }
 
   wanted = read_brief(options.brief)
-  findings = search.search(wanted, options.seed)
-  bare: assessment.Assessment? = assessment.assess(wanted, Stack.bare()) catch _ { none }
-  io.write_stdout(report.text(wanted, bare, findings, options.top)) catch e {
+  goal = wanted.max_reflection_percent
+  (text, has_passed) = if options.stacks is some(file) {
+    given = standings.of(wanted, read_stacks(file, wanted))
+    bare = assessment.unless_rejected(wanted, Stack.bare())
+    (report.given_text(wanted, bare, given), given.ranked.any(each => each.tested.passes(goal)))
+  } else {
+    findings = search.search(wanted, options.seed)
+    bare = assessment.unless_rejected(wanted, Stack.bare())
+    (
+      report.text(wanted, bare, findings, options.top),
+      findings.ranked.any(each => each.passes(goal)),
+    )
+  }
+
+  io.write_stdout(text) catch e {
     fail Failure { exit: :lost_output, message: "the report is incomplete: {e}" }
   }
 
-  has_passed = findings.ranked.any(each => each.passes(wanted.max_reflection_percent))
   if has_passed { :passed } else { :none_passed }
 }
 

@@ -2,8 +2,11 @@
 import server/scenarios { CommandResult, run_command }
 import ./samples
 
+const line_a = `[{"name": "Line A", "layers": [{"material": "MgF2", "nm": 80}]}]`
+
 fn with_tool(scene: fn()) {
-  scenarios.run(main, autostart: false, files: [("small.json", samples.small_json)], scene)
+  files = [("small.json", samples.small_json.bytes), ("stacks.json", line_a.bytes)]
+  scenarios.run(main, autostart: false, files: files, scene)
 }
 
 test "a brief is read from a file or from standard input" with scenarios {
@@ -55,8 +58,44 @@ test "a bad option exits with 2" with scenarios {
 
 test "a report that can't be written exits with 3" with scenarios {
   with_tool(() => {
-    process = scenarios.start_command("small.json")
+    process = scenarios.start_command(each("small.json", "--stacks stacks.json small.json"))
     process.close_output()
     expect process.wait_for_exit(10m) == 3
+  })
+}
+
+test "stacks are read from a file or from standard input, and replace the search" with scenarios {
+  with_tool(() => {
+    from_file = run_command("--stacks stacks.json small.json")
+    expect from_file.exit_code == 1 and from_file.stderr == ""
+    expect from_file.stdout.ends_with("\nPassed: 0 of 1 stack given.\n")
+    expect run_command("--stacks - small.json", input: line_a) == from_file
+    expect run_command("--stacks stacks.json -", input: samples.small_json) == from_file
+  })
+}
+
+test "missing or invalid stacks exit with 2" with scenarios {
+  with_tool(() => {
+    expect run_command("--stacks x small.json")
+      == CommandResult { exit_code: 2, stderr: "coating: \"x\": no such file or folder\n" }
+    expect run_command("--stacks - small.json", input: line_a.replace("MgF2", "Au"))
+      == CommandResult {
+        exit_code: 2,
+        stderr: "coating: -: stack \"Line A\", layer 1: the brief has no material named Au\n",
+      }
+
+    expect run_command("--stacks - -", input: samples.small_json) == CommandResult {
+      exit_code: 2,
+      stderr: "coating: BRIEF and --stacks can't both be standard input (see --help)\n",
+    }
+  })
+}
+
+test "when every given stack is rejected, they're named, and it exits with 1" with scenarios {
+  with_tool(() => {
+    ran = run_command("--stacks stacks.json -", input: samples.small_json.replace("1.52", "1e200"))
+    expect ran.exit_code == 1
+      and ran.stdout.lines()[1..]
+        == ["", "Passed: 0 of 1 stack given.", "Rejected: Line A created light or overflowed."]
   })
 }

@@ -4,6 +4,7 @@ import ./assessment { Assessment }
 import ./brief { Brief, Count, Percent, nanometers }
 import ./search { Findings }
 import ./stack { Stack }
+import ./standings { Standings }
 import ./variations
 
 // No stack that passes has fewer layers, or as few and a better rank.
@@ -53,7 +54,7 @@ pub spec fn has_said_pass() -> Bool {
   any headline returned line { line.starts_with("PASS") }
 }
 
-// `bare` is none if even the uncoated glass couldn't be calculated.
+// The report of a search.
 pub fn text(brief: Brief, bare: Assessment?, findings: Findings, top: Count) -> Text {
   spec shown = shortlist(findings.ranked, top, brief.max_reflection_percent)
 
@@ -74,14 +75,7 @@ pub fn text(brief: Brief, bare: Assessment?, findings: Findings, top: Count) -> 
 
   claim has_said_pass() == findings.ranked.any(each => each.passes(brief.max_reflection_percent))
 
-  colors = brief.wavelengths_nm.size.with_noun("color", "colors")
-  angles = brief.angles_deg.size.with_noun("angle", "angles")
-  var out = "Goal: at most {brief.max_reflection_percent}% reflected, for {colors} at {angles}, "
-  out += "with each layer off by up to {nanometers(brief.tolerance_nm)}.\n"
-  if bare is some(glass) {
-    out += "Bare glass reflects up to {reflection(glass.worst_reflection())}.\n"
-  }
-
+  var out = introduction(brief, bare)
   for count, at in shortlist(findings.ranked, top, brief.max_reflection_percent) {
     invariant headline.calls.size == count and details.calls.size == count
     invariant every headline returned said { out.contains(said) }
@@ -103,6 +97,35 @@ pub fn text(brief: Brief, bare: Assessment?, findings: Findings, top: Count) -> 
   if findings.rejected_count > 0 {
     rejected = findings.rejected_count.with_noun("calculation", "calculations")
     out += "Rejected: {rejected} that created light or overflowed.\n"
+  }
+
+  out
+}
+
+// The report on the designer's own stacks, which are all shown.
+pub fn given_text(brief: Brief, bare: Assessment?, given: Standings) -> Text {
+  var out = introduction(brief, bare)
+  for at, entry in given.ranked {
+    out += "\n#{at + 1} {headline(brief, entry.tested)} ({entry.name})\n"
+    out += indented(details(brief, entry.tested))
+  }
+
+  passing = given.ranked.count(each => each.tested.passes(brief.max_reflection_percent))
+  count = given.ranked.size + given.rejected.size
+  out += "\nPassed: {passing} of {count.with_noun("stack", "stacks")} given.\n"
+  for name in given.rejected { out += "Rejected: {name} created light or overflowed.\n" }
+
+  out
+}
+
+// `bare` is none if even the uncoated glass couldn't be calculated.
+fn introduction(brief: Brief, bare: Assessment?) -> Text {
+  colors = brief.wavelengths_nm.size.with_noun("color", "colors")
+  angles = brief.angles_deg.size.with_noun("angle", "angles")
+  var out = "Goal: at most {brief.max_reflection_percent}% reflected, for {colors} at {angles}, "
+  out += "with each layer off by up to {nanometers(brief.tolerance_nm)}.\n"
+  if bare is some(glass) {
+    out += "Bare glass reflects up to {reflection(glass.worst_reflection())}.\n"
   }
 
   out
@@ -170,7 +193,7 @@ fn layer_table(tested: Assessment) -> Text {
 fn closest_control(brief: Brief, tested: Assessment) -> Text {
   if brief.tolerance_nm == 0 { return "none, since the tolerance is 0" }
 
-  critical = tested.critical_layer() else panic("the search finds no empty stacks")
+  critical = tested.critical_layer() else panic("no empty stack is found or accepted")
   "layer {critical + 1} ({tested.stack.layers[critical].material.name})"
 }
 

@@ -1,6 +1,7 @@
 // Briefs that the tests share.
 import ./brief { Brief, Material }
 import ./medium { IndexRow }
+import ./recipes { Recipe }
 import ./stack { Layer, Stack }
 
 pub const small_json = """
@@ -40,4 +41,9 @@ pub fn measured_table(n: F64, row_count: Int) -> medium.IndexTable {
 pub fn stack_of(wanted: Brief, layers: [(Int, F64)]) -> Stack {
   Stack.of(layers.map(((material, nm)) => Layer.nearest(wanted.materials[material], nm)))
     else panic("neighbors have to differ")
+}
+
+// The same, with a name and with no layer fixed.
+pub fn recipe(wanted: Brief, name: Str, layers: [(Int, F64)]) -> Recipe {
+  Recipe { name, stack: stack_of(wanted, layers), is_fixed: List.filled(layers.size, false) }
 }

@@ -1,0 +1,31 @@
+import ./medium { IndexRow }
+import ./samples { recipe }
+
+fn ranked_names(standings: Standings) -> List<Text> { standings.ranked.map(each => "{each.name}") }
+
+test "stacks are ranked by worst reflection, then by fewer layers, then in the file's order" {
+  // A layer with the glass's index changes nothing.
+  var wanted = samples.small()
+  wanted.materials[1].index = Frozen.of(wanted.glass)
+  given = [
+    recipe(wanted, "thin", [(0, 60.0)]),
+    recipe(wanted, "padded", [(0, 90.0), (1, 30.0)]),
+    recipe(wanted, "B", [(0, 90.0)]),
+    recipe(wanted, "A", [(0, 90.0)]),
+    recipe(wanted, "best", [(0, 100.0), (1, 30.0)]),
+  ]
+  expect ranked_names(of(wanted, given)) == ["best", "B", "A", "padded", "thin"]
+}
+
+test "rejected stacks are named in the file's order, and the rest are still ranked" {
+  var wanted = samples.small()
+  wanted.materials[1].index = Frozen.of([IndexRow { n: 3.1, k: 3.3 }])
+  wanted.materials[1].max_nm = 60_000
+  given = [
+    recipe(wanted, "Z", [(1, 60_000.0)]),
+    recipe(wanted, "sound", [(0, 100.0)]),
+    recipe(wanted, "A", [(1, 45_000.0)]),
+  ]
+  standings = of(wanted, given)
+  expect ranked_names(standings) == ["sound"] and standings.rejected == ["Z", "A"]
+}
