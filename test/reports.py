@@ -8,10 +8,12 @@ import os
 import pathlib
 import re
 import subprocess
+import tempfile
 from collections import namedtuple
 from decimal import Decimal
 
 EXAMPLE = json.loads((pathlib.Path(__file__).parent / "../examples/phone_lens.json").read_text())
+WIDER = {**EXAMPLE, "wavelengths_nm": list(range(420, 691, 10))}
 
 Light = namedtuple("Light", "reflected transmitted")
 
@@ -116,6 +118,37 @@ def run(brief, *options):
     return subprocess.run(command, input=json.dumps(brief), capture_output=True, text=True)
 
 
+def stack(name, *layers, fixed=()):
+    """Each layer is a material's name and a thickness, and `fixed` has layers' numbers."""
+    written = [{"material": material, "nm": nm} for material, nm in layers]
+    for number in fixed:
+        written[number - 1]["fixed"] = True
+    return {"name": name, "layers": written}
+
+
+EXAMPLE_BEST = stack(
+    "Best", ("MgF2", 73), ("Al2O3", 32), ("TiO2", 101.5), ("Al2O3", 68), ("SiO2", 116), ("Al2O3", 158)
+)
+
+
+def run_given(brief, stacks, *options):
+    with tempfile.NamedTemporaryFile("w") as file:
+        json.dump(stacks, file)
+        file.flush()
+        return run(brief, "--stacks", file.name, *options)
+
+
+def layers_in(part):
+    return [(name, float(nm)) for name, nm in re.findall(r"^ +\d+ +(\S+) +(\S+) nm ", part, re.M)]
+
+
+def check_given_back(brief, parts):
+    """Gives the program the stacks of one of its own reports, which have to get the same figures."""
+    ran = run_given(brief, [stack(f"S{at}", *layers_in(part)) for at, part in enumerate(parts)])
+    expected = [re.sub("at worst.*", f"at worst (S{at})", part, count=1) for at, part in enumerate(parts)]
+    assert parts and stacks_in(ran.stdout) == expected, ran
+
+
 def stacks_in(report):
     return [part for part in report.split("\n\n") if part.startswith("#")]
 
@@ -143,6 +176,7 @@ def check_choice(brief):
     worsts = [check_stack(brief, part) for part in parts]
     assert all(a <= b + 1e-9 for a, b in zip(worsts, worsts[1:])), worsts
     assert all(part.startswith(f"#{at + 1} ") for at, part in enumerate(parts)), parts
+    check_given_back(brief, parts)
     passing = [at for at, worst in enumerate(worsts) if worst <= brief["max_reflection_percent"]]
     simplest = min(passing, key=lambda at: layer_count(parts[at]), default=None)
 

@@ -1,0 +1,126 @@
+#!/usr/bin/env python3
+"""Runs the built program, $PROGRAM, on stacks that the designer gives, and compares whole reports."""
+from reports import EXAMPLE_BEST, WIDER, run_given, stack
+
+
+def material(name, step_nm, min_nm, max_nm, **index):
+    return {"name": name, "index": [index], "step_nm": step_nm, "min_nm": min_nm, "max_nm": max_nm}
+
+
+MATERIALS = [
+    material("MgF2", 1, 10, 150, n=1.38),
+    material("Al2O3", 2, 10, 120, n=1.63),
+    material("TiO2", 0.5, 6, 140, n=2.3),
+]
+
+
+def brief_for(goal, materials=MATERIALS):
+    light = {"wavelengths_nm": [500, 550, 600], "angles_deg": [0, 20]}
+    limits = {"tolerance_nm": 1, "max_reflection_percent": goal, "max_layers": 3}
+    return {"glass": [{"n": 1.52}], "materials": materials, **light, **limits}
+
+
+def expect(ran, exit_code, report):
+    assert (ran.returncode, ran.stdout, ran.stderr) == (exit_code, report, ""), ran.stdout + ran.stderr
+
+
+def expect_refused(ran, message):
+    assert (ran.returncode, ran.stdout) == (2, "") and ran.stderr.endswith(f": {message}\n"), ran
+
+
+# All are shown, whatever --top says, and a tie keeps the file's order.
+line_a = stack("Line A", ("MgF2", 97))
+trial = stack("Trial", ("MgF2", 98), ("Al2O3", 82))
+given = [stack("Old", ("MgF2", 80)), stack("Line B", ("MgF2", 97)), line_a, trial]
+expect(run_given(brief_for(1.6), given, "--top", "1"), 0, """\
+Goal: at most 1.6% reflected, for 3 colors at 2 angles, with each layer off by up to 1 nm.
+Bare glass reflects up to 5.001%.
+
+#1 PASS: 2 layers, 0.945% at worst (Trial)
+  Layer  Material  Thickness  Steps  Off alone  In worst case
+      1  MgF2          98 nm     98     0.922%  thin
+      2  Al2O3         82 nm     41     0.883%  thin
+  Variations tested:        9
+  Worst sampled reflection: 0.945% at 600 nm, 20 degrees, s-polarized
+  With exact thicknesses:   0.860%
+  Least transmission:       99.055%
+  Closest control:          layer 1 (MgF2)
+
+#2 FAIL: 1 layer, 1.730% at worst (Line B)
+  Layer  Material  Thickness  Steps  Off alone  In worst case
+      1  MgF2          97 nm     97     1.730%  thin
+  Variations tested:        3
+  Worst sampled reflection: 1.730% at 600 nm, 20 degrees, s-polarized
+  With exact thicknesses:   1.709%
+  Least transmission:       98.270%
+  Closest control:          layer 1 (MgF2)
+
+#3 FAIL: 1 layer, 1.730% at worst (Line A)
+  Layer  Material  Thickness  Steps  Off alone  In worst case
+      1  MgF2          97 nm     97     1.730%  thin
+  Variations tested:        3
+  Worst sampled reflection: 1.730% at 600 nm, 20 degrees, s-polarized
+  With exact thicknesses:   1.709%
+  Least transmission:       98.270%
+  Closest control:          layer 1 (MgF2)
+
+#4 FAIL: 1 layer, 2.263% at worst (Old)
+  Layer  Material  Thickness  Steps  Off alone  In worst case
+      1  MgF2          80 nm     80     2.263%  thin
+  Variations tested:        3
+  Worst sampled reflection: 2.263% at 600 nm, 20 degrees, s-polarized
+  With exact thicknesses:   2.224%
+  Least transmission:       97.737%
+  Closest control:          layer 1 (MgF2)
+
+Passed: 1 of 4 stacks given.
+""")
+
+expect(run_given(WIDER, [EXAMPLE_BEST]), 1, """\
+Goal: at most 0.75% reflected, for 28 colors at 3 angles, with each layer off by up to 1 nm.
+Bare glass reflects up to 6.794%.
+
+#1 FAIL: 6 layers, 1.199% at worst (Best)
+  Layer  Material  Thickness  Steps  Off alone  In worst case
+      1  MgF2          73 nm     73     0.829%  thick
+      2  Al2O3         32 nm     16     0.779%  thick
+      3  TiO2       101.5 nm    203     0.983%  thick
+      4  Al2O3         68 nm     34     0.749%  thin
+      5  SiO2         116 nm    116     0.773%  thick
+      6  Al2O3        158 nm     79     0.753%  thin
+  Variations tested:        77
+  Worst sampled reflection: 1.199% at 420 nm, head on
+  With exact thicknesses:   0.740%
+  Least transmission:       98.329%
+  Closest control:          layer 3 (TiO2)
+
+Passed: 0 of 1 stack given.
+""")
+
+with_metal = brief_for(1.8, MATERIALS + [material("Cr", 1, 1, 50000, n=3.1, k=3.3)])
+expect(run_given(with_metal, [stack("Mirror", ("Cr", 50000)), line_a]), 0, """\
+Goal: at most 1.8% reflected, for 3 colors at 2 angles, with each layer off by up to 1 nm.
+Bare glass reflects up to 5.001%.
+
+#1 PASS: 1 layer, 1.730% at worst (Line A)
+  Layer  Material  Thickness  Steps  Off alone  In worst case
+      1  MgF2          97 nm     97     1.730%  thin
+  Variations tested:        3
+  Worst sampled reflection: 1.730% at 600 nm, 20 degrees, s-polarized
+  With exact thicknesses:   1.709%
+  Least transmission:       98.270%
+  Closest control:          layer 1 (MgF2)
+
+Passed: 1 of 2 stacks given.
+Rejected: Mirror created light or overflowed.
+""")
+
+expect_refused(
+    run_given(brief_for(1.6), [line_a, stack("Textbook", ("MgF2", 98), ("Al2O3", 83))]),
+    'stack "Textbook", layer 2: '
+    "Al2O3 can't be 83 nm (steps of 2 nm, from 10 nm to 120 nm). The nearest allowed is 84 nm",
+)
+expect_refused(
+    run_given(brief_for(1.6), [stack("Doubled", ("MgF2", 50), ("MgF2", 47))]),
+    'stack "Doubled", layer 2: is MgF2, and so is its neighbor, layer 1',
+)
