@@ -1,9 +1,9 @@
-// coating [--top N] [--seed N] [--stacks FILE] BRIEF
+// coating [--top N] [--seed N] [--stacks FILE [--retune NM]] BRIEF
 import cli
 import io
 import system
 import ./assessment
-import ./brief { Brief, Count }
+import ./brief { Brief, Count, Thickness }
 import ./recipes { Recipe }
 import ./report
 import ./search
@@ -16,11 +16,14 @@ data Options {
   top: Count = 3,  // how many of the best stacks to show
   seed: Int = 0,  // another seed makes another search, which may find other stacks
   stacks: cli.FileOrDash?,  // test the stacks in this JSON file, or - for stdin, and don't search
+  retune: Thickness?,  // improve those stacks, moving each layer by up to NM nanometers
 }
-  where brief.text() != "-" or stacks?.text() != "-",
-    "BRIEF and --stacks can't both be standard input"
+  where retune is none or stacks is not none, "--retune needs --stacks",
+    brief.text() != "-" or stacks?.text() != "-", "BRIEF and --stacks can't both be standard input"
 
-Options is cli.Cli { brief as "BRIEF", stacks as "--stacks FILE" }
+Options is cli.Cli {
+  brief as "BRIEF", stacks as "--stacks FILE", retune as "--retune NM"
+}
 
 table Exit    | code: u8 {
   passed      | 0
@@ -80,7 +83,7 @@ fn run(options: Options) -> Exit {
   wanted = read_brief(options.brief)
   goal = wanted.max_reflection_percent
   (text, has_passed) = if options.stacks is some(file) {
-    given = standings.of(wanted, read_stacks(file, wanted))
+    given = standings.of(wanted, read_stacks(file, wanted), options.retune)
     bare = assessment.unless_rejected(wanted, Stack.bare())
     (report.given_text(wanted, bare, given), given.ranked.any(each => each.tested.passes(goal)))
   } else {

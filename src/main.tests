@@ -99,3 +99,17 @@ test "when every given stack is rejected, they're named, and it exits with 1" wi
         == ["", "Passed: 0 of 1 stack given.", "Rejected: Line A created light or overflowed."]
   })
 }
+
+test "--retune needs --stacks, and a number above 0 with at most three decimals" with scenarios {
+  with_tool(() => {
+    expect run_command("--retune 5 small.json")
+      == CommandResult { exit_code: 2, stderr: "coating: --retune needs --stacks (see --help)\n" }
+    for nm in ["0", "-5", "0.0001", "5.0005", "5nm", "nan", "inf"] {
+      ran = run_command("--stacks stacks.json --retune {nm} small.json")
+      expect ran.exit_code == 2 and ran.stdout == "" and ran.stderr.starts_with("coating: --retune")
+    }
+
+    expect run_command("--stacks stacks.json --retune 0.001 small.json").stdout
+      .contains("(MgF2)\n  Before retuning:          80 nm, 2.303% at worst\n\nPassed")
+  })
+}

@@ -108,6 +108,7 @@ pub fn given_text(brief: Brief, bare: Assessment?, given: Standings) -> Text {
   for at, entry in given.ranked {
     out += "\n#{at + 1} {headline(brief, entry.tested)} ({entry.name})\n"
     out += indented(details(brief, entry.tested))
+    if entry.before is some(before) { out += indented(before_retuning(before)) }
   }
 
   passing = given.ranked.count(each => each.tested.passes(brief.max_reflection_percent))
@@ -162,6 +163,12 @@ fn details(brief: Brief, tested: Assessment) -> Text {
   out += "Least transmission:       {transmission(tested.least_transmission())}\n"
   out += "Closest control:          {closest_control(brief, tested)}\n"
   out
+}
+
+fn before_retuning(given: Assessment) -> Text {
+  thicknesses = given.stack.layers.map(layer => "{layer.thickness.text().without_trailing_zeros()}")
+  worst = reflection(given.worst_reflection())
+  "Before retuning:          {thicknesses.join(", ")} nm, {worst} at worst\n"
 }
 
 fn light(brief: Brief, stack: Stack, sample: Size) -> Text {

@@ -1,6 +1,6 @@
 // Stacks that the factory can make. Only this module can build one, so its claims hold for them
 // all.
-import ./brief { Material, Nanometers }
+import ./brief { Material, Nanometers, Thickness }
 
 pub type Layer { pub readonly material: Material, pub readonly thickness: Nanometers }
   claim @thickness.units % @material.step_nm.units == 0
@@ -68,6 +68,46 @@ pub fn Stack.resized(self, wanted_nm: [F64]) -> Stack {
   Stack {
     layers: List.filled_by(@layers.size, i => Layer.nearest(@layers[i].material, wanted_nm[i])),
   }
+}
+
+// Returns the same stack to light, with each layer's limits narrowed to where it may move. No layer
+// can be outside its limits, so nothing that's made from the result can move further.
+pub fn Stack.confined(self, reach: Thickness, is_fixed: [Bool]) -> Stack {
+  require is_fixed.size == @layers.size
+
+  Stack {
+    layers: List.filled_by(
+      @layers.size,
+      i => @layers[i].confined(if is_fixed[i] { 0 } else { reach }),
+    ),
+  }
+}
+
+fn Layer.confined(self, reach: Nanometers) -> Layer {
+  require reach >= 0
+
+  min_nm = @thickness - min(reach, @thickness - @material.min_nm)
+  max_nm = @thickness + min(reach, @material.max_nm - @thickness)
+  Layer { material: Material { ..@material, min_nm, max_nm }, thickness: @thickness }
+}
+
+// Returns every stack that moves one layer by one step.
+pub fn Stack.one_step_away(self) -> List<Stack> {
+  var all = List<Stack>()
+  for at, layer in @layers {
+    if @moved(at, -layer.material.step_nm) is some(thinner) { all.push(thinner) }
+    if @moved(at, layer.material.step_nm) is some(thicker) { all.push(thicker) }
+  }
+
+  all
+}
+
+// Returns none if the factory can't make that.
+fn Stack.moved(self, at: Int, change: Nanometers) -> Stack? {
+  thickness = try @layers[at].thickness.checked_add(change)
+  var layers = @layers
+  layers[at] = try Layer.exactly(@layers[at].material, thickness)
+  Stack { layers }
 }
 
 pub fn Stack.thicknesses_nm(self) -> List<F64> {

@@ -26,6 +26,7 @@ test "rejected stacks are named in the file's order, and the rest are still rank
     recipe(wanted, "sound", [(0, 100.0)]),
     recipe(wanted, "A", [(1, 45_000.0)]),
   ]
-  standings = of(wanted, given)
+  reach: Thickness? = each(none, 60_000)  // That would reach thicknesses that aren't rejected.
+  standings = of(wanted, given, reach)
   expect ranked_names(standings) == ["sound"] and standings.rejected == ["Z", "A"]
 }

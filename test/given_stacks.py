@@ -124,3 +124,77 @@ expect_refused(
     run_given(brief_for(1.6), [stack("Doubled", ("MgF2", 50), ("MgF2", 47))]),
     'stack "Doubled", layer 2: is MgF2, and so is its neighbor, layer 1',
 )
+
+# Ranks are for the retuned thicknesses, which stop at the last whole step within reach.
+given = [stack("Thin", ("MgF2", 70)), stack("Locked", ("MgF2", 88), fixed=[1]), stack("Near", ("MgF2", 110))]
+expect(run_given(brief_for(1.8), given, "--retune", "12.5"), 0, """\
+Goal: at most 1.8% reflected, for 3 colors at 2 angles, with each layer off by up to 1 nm.
+Bare glass reflects up to 5.001%.
+
+#1 PASS: 1 layer, 1.640% at worst (Near)
+  Layer  Material  Thickness  Steps  Off alone  In worst case
+      1  MgF2         102 nm    102     1.640%  thick
+  Variations tested:        3
+  Worst sampled reflection: 1.640% at 500 nm, 20 degrees, s-polarized
+  With exact thicknesses:   1.622%
+  Least transmission:       98.360%
+  Closest control:          layer 1 (MgF2)
+  Before retuning:          110 nm, 1.849% at worst
+
+#2 FAIL: 1 layer, 1.975% at worst (Locked)
+  Layer  Material  Thickness  Steps  Off alone  In worst case
+      1  MgF2          88 nm     88     1.975%  thin
+  Variations tested:        3
+  Worst sampled reflection: 1.975% at 600 nm, 20 degrees, s-polarized
+  With exact thicknesses:   1.943%
+  Least transmission:       98.025%
+  Closest control:          layer 1 (MgF2)
+  Before retuning:          88 nm, 1.975% at worst
+
+#3 FAIL: 1 layer, 2.186% at worst (Thin)
+  Layer  Material  Thickness  Steps  Off alone  In worst case
+      1  MgF2          82 nm     82     2.186%  thin
+  Variations tested:        3
+  Worst sampled reflection: 2.186% at 600 nm, 20 degrees, s-polarized
+  With exact thicknesses:   2.148%
+  Least transmission:       97.814%
+  Closest control:          layer 1 (MgF2)
+  Before retuning:          70 nm, 2.693% at worst
+
+Passed: 1 of 3 stacks given.
+""")
+
+# A layer stops at its material's limit, and a fixed one is still off by the tolerance.
+limited = brief_for(1.2, [material("MgF2", 1, 10, 120, n=1.38)] + MATERIALS[1:])
+given = [
+    stack("V coat", ("MgF2", 116), ("TiO2", 16)),
+    stack("On a hard coat", ("MgF2", 90), ("Al2O3", 70), fixed=[2]),
+]
+expect(run_given(limited, given, "--retune", "10"), 0, """\
+Goal: at most 1.2% reflected, for 3 colors at 2 angles, with each layer off by up to 1 nm.
+Bare glass reflects up to 5.001%.
+
+#1 PASS: 2 layers, 1.103% at worst (On a hard coat)
+  Layer  Material  Thickness  Steps  Off alone  In worst case
+      1  MgF2         100 nm    100     1.079%  thin
+      2  Al2O3         70 nm     35     1.039%  thin
+  Variations tested:        9
+  Worst sampled reflection: 1.103% at 600 nm, 20 degrees, s-polarized
+  With exact thicknesses:   1.015%
+  Least transmission:       98.897%
+  Closest control:          layer 1 (MgF2)
+  Before retuning:          90, 70 nm, 1.875% at worst
+
+#2 FAIL: 2 layers, 1.331% at worst (V coat)
+  Layer  Material  Thickness  Steps  Off alone  In worst case
+      1  MgF2         120 nm    120     1.324%  thin
+      2  TiO2         7.5 nm     15     1.275%  thick
+  Variations tested:        9
+  Worst sampled reflection: 1.331% at 600 nm, 20 degrees, s-polarized
+  With exact thicknesses:   1.263%
+  Least transmission:       98.669%
+  Closest control:          layer 1 (MgF2)
+  Before retuning:          116, 16 nm, 2.315% at worst
+
+Passed: 1 of 2 stacks given.
+""")

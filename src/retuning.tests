@@ -1,0 +1,64 @@
+import ./medium { IndexRow }
+import ./samples
+
+// Returns the test of a stack whose layers may each move this far.
+fn confined(wanted: Brief, layers: [(Int, F64)], reach: brief.Thickness) -> Assessment {
+  recipe = samples.recipe(wanted, "given", layers)
+  assessment.assess(wanted, recipe.stack.confined(reach, recipe.is_fixed))
+}
+
+fn retuned_nm(wanted: Brief, layers: [(Int, F64)], reach: brief.Thickness) -> List<F64> {
+  retune(wanted, confined(wanted, layers, reach)).stack.thicknesses_nm()
+}
+
+test "a layer moves toward its best thickness, by as many whole steps as it may" {
+  wanted = samples.small()
+  expect retuned_nm(wanted, [(0, 70.0)], 4.999) == [70.0]
+  expect retuned_nm(wanted, [(0, 70.0)], each(10, 14.999)) == [80.0]
+  expect retuned_nm(wanted, [(0, 130.0)], 15) == [115.0]
+  expect retuned_nm(wanted, [(0, 130.0)], 1000) == [100.0]
+}
+
+test "thicknesses stay if others are only as good" {
+  var wanted = samples.small()
+  wanted.materials[0].index = Frozen.of(wanted.glass)
+  expect retuned_nm(wanted, [(0, 70.0)], 50) == [70.0]
+}
+
+test "thicknesses that overflow are skipped" {
+  var wanted = samples.small()
+  wanted.materials[1].index = Frozen.of([IndexRow { n: 3.1, k: 3.3 }])
+  wanted.materials[1].max_nm = 60_000
+  wanted.materials[1].step_nm = 1000
+  expect assessment.unless_rejected(wanted, samples.stack_of(wanted, [(1, 9000.0)])) is none
+
+  [outer, metal] = retuned_nm(wanted, [(0, 30.0), (1, 8000.0)], 5000) else panic("layers stay")
+  expect outer == 85.0 and metal <= 8000.0
+}
+
+test "the result is no worse, is within reach, and can't be bettered by one step" (
+  given_nm: [u8; 3],
+  is_fixed: [Bool; 3],
+  extra_reach: u8,
+) {
+  wanted = samples.small()
+  start = samples.stack_of(wanted, List.filled_by(3, i => (i % 2, F64(given_nm[i]))))
+  reach = brief.Nanometers.units(500 * (1 + Int(extra_reach)))
+  result = retune(wanted, assessment.assess(wanted, start.confined(reach, is_fixed)))
+  expect result.worst_reflection() <= assessment.assess(wanted, start).worst_reflection()
+
+  found_nm = result.stack.thicknesses_nm()
+  expect result.trials == assessment.assess(wanted, start.resized(found_nm)).trials
+  for i, layer in start.layers {
+    allowed_nm = if is_fixed[i] { 0.0 } else { F64(reach) }
+    expect (found_nm[i] - F64(layer.thickness)).abs() <= allowed_nm
+    for steps in [-1.0, 1.0] {
+      var moved_nm = copy found_nm
+      moved_nm[i] += steps * F64(layer.material.step_nm)
+      if (moved_nm[i] - F64(layer.thickness)).abs() > allowed_nm { continue }
+
+      moved = assessment.assess(wanted, start.resized(moved_nm))
+      expect moved.worst_reflection() >= result.worst_reflection()
+    }
+  }
+}
