@@ -83,7 +83,7 @@ fn run(options: Options) -> Exit {
   wanted = read_brief(options.brief)
   goal = wanted.max_reflection_percent
   (text, has_passed) = if options.stacks is some(file) {
-    given = standings.of(wanted, read_stacks(file, wanted), options.retune)
+    given = standings.of(wanted, read_stacks(file, wanted), options.retune, options.seed)
     bare = assessment.unless_rejected(wanted, Stack.bare())
     (report.given_text(wanted, bare, given), given.ranked.any(each => each.tested.passes(goal)))
   } else {

@@ -1,12 +1,33 @@
 // Lowers one stack's worst reflection by changing only its thicknesses. A layer may go anywhere
 // within its material's limits, so narrow those first, by Stack.confined.
 import cores
+import random
 import ./assessment { Assessment }
 import ./brief { Brief }
+import ./tuning { Spread }
 
-pub fn retune(brief: Brief, given: Assessment) -> Assessment {
-  var best = given
+// Each try settles in one valley. Some start near the given thicknesses, and the rest afresh.
+const try_count = 12
+const nearby_try_count = 4
+const rounds_per_try = 6
+
+pub fn retune(brief: Brief, given: Assessment, seed: Int) -> Assessment {
+  if given.stack.one_step_away().is_empty() { return given }
+
+  var best = better_by_tuning(brief, given, seed) else given
   loop { best = better_by_one_step(brief, best) else return best }
+}
+
+// Moves all the layers together. Each try has its own random numbers, which come only from the
+// seed, so neither the number of cores nor any other stack changes the result.
+fn better_by_tuning(brief: Brief, known: Assessment, seed: Int) -> Assessment? {
+  tuned = cores.map(List.filled_by(try_count, i => i), i => {
+    var rng = random.stream(seed, i)
+    spread = if i < nearby_try_count { Spread.nearby } else { Spread.anywhere }
+    tuning.tune(brief, known.stack, spread, rounds_per_try, edit rng).best
+  })
+
+  best_below(known, tuned)
 }
 
 // Returns none if no move of one layer by one step lowers the worst reflection.

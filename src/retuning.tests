@@ -8,7 +8,7 @@ fn confined(wanted: Brief, layers: [(Int, F64)], reach: brief.Thickness) -> Asse
 }
 
 fn retuned_nm(wanted: Brief, layers: [(Int, F64)], reach: brief.Thickness) -> List<F64> {
-  retune(wanted, confined(wanted, layers, reach)).stack.thicknesses_nm()
+  retune(wanted, confined(wanted, layers, reach), 0).stack.thicknesses_nm()
 }
 
 test "a layer moves toward its best thickness, by as many whole steps as it may" {
@@ -17,6 +17,21 @@ test "a layer moves toward its best thickness, by as many whole steps as it may"
   expect retuned_nm(wanted, [(0, 70.0)], each(10, 14.999)) == [80.0]
   expect retuned_nm(wanted, [(0, 130.0)], 15) == [115.0]
   expect retuned_nm(wanted, [(0, 130.0)], 1000) == [100.0]
+}
+
+test "two layers move together where neither can gain alone" {
+  wanted = samples.small()
+  var least = 1.0, stalled = List<Assessment>()
+  for outer in 3..=30 {
+    for inner in 2..=21 {
+      tested = confined(wanted, [(0, 5.0 * F64(outer)), (1, 7.5 * F64(inner))], 1000)
+      least = min(least, tested.worst_reflection())
+      if better_by_one_step(wanted, tested) is none { stalled.push(tested) }
+    }
+  }
+
+  expect stalled.any(given => given.worst_reflection() > least)
+  for given in stalled { expect retune(wanted, given, 0).worst_reflection() == least }
 }
 
 test "thicknesses stay if others are only as good" {
@@ -40,11 +55,12 @@ test "the result is no worse, is within reach, and can't be bettered by one step
   given_nm: [u8; 3],
   is_fixed: [Bool; 3],
   extra_reach: u8,
+  seed: Int,
 ) {
   wanted = samples.small()
   start = samples.stack_of(wanted, List.filled_by(3, i => (i % 2, F64(given_nm[i]))))
   reach = brief.Nanometers.units(500 * (1 + Int(extra_reach)))
-  result = retune(wanted, assessment.assess(wanted, start.confined(reach, is_fixed)))
+  result = retune(wanted, assessment.assess(wanted, start.confined(reach, is_fixed)), seed)
   expect result.worst_reflection() <= assessment.assess(wanted, start).worst_reflection()
 
   found_nm = result.stack.thicknesses_nm()

@@ -18,12 +18,12 @@ pub data Standings {
 }
 
 // With a reach, which is how far a layer may move, each stack is retuned before it's ranked.
-pub fn of(brief: Brief, given: [Recipe], reach: Thickness? = none) -> Standings {
+pub fn of(brief: Brief, given: [Recipe], reach: Thickness? = none, seed: Int = 0) -> Standings {
   tests = cores.map(given, recipe => assessment.unless_rejected(brief, start_of(recipe, reach)))
   var entries = List<Entry>(), rejected = List<Name>()
   for at, outcome in take tests {
     match take outcome {
-      some(tested) => entries.push(entry_for(brief, given[at].name, tested, reach))
+      some(tested) => entries.push(entry_for(brief, given[at].name, tested, reach, seed))
       none => rejected.push(given[at].name)
     }
   }
@@ -37,8 +37,14 @@ fn start_of(recipe: Recipe, reach: Thickness?) -> Stack {
   if reach is some(nm) { recipe.stack.confined(nm, recipe.is_fixed) } else { recipe.stack }
 }
 
-fn entry_for(brief: Brief, name: Name, take tested: Assessment, reach: Thickness?) -> Entry {
+fn entry_for(
+  brief: Brief,
+  name: Name,
+  take tested: Assessment,
+  reach: Thickness?,
+  seed: Int,
+) -> Entry {
   if reach is none { return Entry { name, tested } }
 
-  Entry { name, tested: retuning.retune(brief, tested), before: tested }
+  Entry { name, tested: retuning.retune(brief, tested, seed), before: tested }
 }
