@@ -15,7 +15,12 @@ pub fn retune(brief: Brief, given: Assessment, seed: Int) -> Assessment {
   if given.stack.one_step_away().is_empty() { return given }
 
   var best = better_by_tuning(brief, given, seed) else given
-  loop { best = better_by_one_step(brief, best) else return best }
+  loop {
+    best = tuning.descend(brief, best)
+
+    // That goes by probes, and gives up at a rejected stack, so full tests have the last word.
+    best = better_by_one_step(brief, best) else return best
+  }
 }
 
 // Moves all the layers together. Each try has its own random numbers, which come only from the

@@ -1,4 +1,5 @@
 import ./medium { IndexRow }
+import ./optics { Light, Optics, Ray }
 import ./samples
 
 // Returns the test of a stack whose layers may each move this far.
@@ -49,6 +50,23 @@ test "thicknesses that overflow are skipped" {
 
   [outer, metal] = retuned_nm(wanted, [(0, 30.0), (1, 8000.0)], 5000) else panic("layers stay")
   expect outer == 85.0 and metal <= 8000.0
+}
+
+// One layer reflects least at 101 nm, but creates light at exactly 100 nm, which no probe sees.
+shared type FlawedOptics {}
+
+FlawedOptics is Optics {
+  fn shine(self, rays: [Ray], copies: [List<F64>]) -> List<List<Light>> {
+    copies.map(nm => {
+      transmitted = if nm[0] == 100.0 { 2.0 } else { 0.0 }
+      List.filled(2 * rays.size, Light { reflected: (nm[0] - 101.0).abs() / 1000.0, transmitted })
+    })
+  }
+}
+
+test "the best thicknesses are skipped if only their full test rejects them"
+    with Optics = FlawedOptics {} {
+  expect retuned_nm(samples.small(), [(0, 130.0)], 30) == [105.0]
 }
 
 test "the result is no worse, is within reach, and can't be bettered by one step" (

@@ -105,7 +105,7 @@ pub fn Stack.one_step_away(self) -> List<Stack> {
 // Returns none if the factory can't make that.
 fn Stack.moved(self, at: Int, change: Nanometers) -> Stack? {
   thickness = try @layers[at].thickness.checked_add(change)
-  var layers = @layers
+  var layers = copy @layers
   layers[at] = try Layer.exactly(@layers[at].material, thickness)
   Stack { layers }
 }

@@ -1,4 +1,5 @@
-// Adjusts the thicknesses of one sequence of materials, by differential evolution.
+// Adjusts the thicknesses of one sequence of materials, by differential evolution or by walking
+// downhill.
 //
 // Testing every variation of every candidate would be slow, so candidates are scored on a few
 // probes. After each round the leader gets the full test, and the variation that hurt it most
@@ -16,6 +17,7 @@ import ./variations { Variation }
 
 const generations_per_round = 8
 const crossover_rate = 0.9
+const longest_stride = 4096  // in steps
 
 // Whether to improve on the starting thicknesses, or to look for a different valley.
 pub type Spread = nearby | anywhere
@@ -138,6 +140,68 @@ fn child_of(parent: Candidate, ranked: [Candidate], start: Stack, edit rng: Rng)
 
 fn within_limits(material: Material, wish_nm: F64) -> F64 {
   wish_nm.clamp(F64(material.min_nm), F64(material.max_nm))
+}
+
+// Walks downhill from a stack, and returns the best full test on the way, which may be the first.
+// With fine steps, that's far quicker than giving each step a full test.
+pub fn descend(brief: Brief, known: Assessment) -> Assessment {
+  start = known.stack
+  rays = assessment.rays_for(brief, start)
+  var scorer = Scorer { brief, start, rays, probes: [known.worst().variation] }, best = copy known
+  loop {
+    bottom_nm = scorer.walk_down(best.stack.thicknesses_nm())
+    tested = assessment.assess(brief, start.resized(bottom_nm)) catch _ { return best }
+    if tested.worst_reflection() < best.worst_reflection() { best = tested }
+    if scorer.probes.has(tested.worst().variation) { return best }
+
+    scorer.probes.push(tested.worst().variation)
+  }
+}
+
+// A pattern search, which ends where no single step lowers the score.
+fn Scorer.walk_down(edit self, from_nm: [F64]) -> List<F64> {
+  var trail = @score([copy from_nm]), stride = 1
+  while stride > 0 {
+    next = @score(moves_from(trail, @start, stride)).min_by(each => each.score)
+      else panic("every layer has a move")
+    if next.score < trail[trail.size - 1].score {
+      trail.push(next)
+      stride = min(2 * stride, longest_stride)
+    } else {
+      stride /= 2
+    }
+  }
+
+  trail[trail.size - 1].wishes_nm
+}
+
+// Each layer moves alone, by `stride` steps. That would only zigzag down a narrow valley, so the
+// other moves repeat the last 2, 4, 8 or more at once.
+fn moves_from(trail: [Candidate], start: Stack, stride: Int) -> List<List<F64>> {
+  here = trail[trail.size - 1].wishes_nm
+  var moves = List<List<F64>>()
+  for at, layer in start.layers {
+    for steps in [-stride, stride] {
+      change_nm = F64(steps) * F64(layer.material.step_nm)
+      moves.push(shifted(here, start, i => if i == at { change_nm } else { 0.0 }))
+    }
+  }
+
+  var count = 2
+  while count < trail.size {
+    earlier = trail[trail.size - 1 - count].wishes_nm
+    moves.push(shifted(here, start, i => here[i] - earlier[i]))
+    count *= 2
+  }
+
+  moves
+}
+
+fn shifted(wishes_nm: [F64], start: Stack, change_nm: fn(Int) -> F64) -> List<F64> {
+  List.filled_by(
+    wishes_nm.size,
+    i => within_limits(start.layers[i].material, wishes_nm[i] + change_nm(i)),
+  )
 }
 
 // Scores each set of wishes by its worst reflection over the probes, in one call of the C.

@@ -68,3 +68,17 @@ test "a row in the far ultraviolet doesn't make a layer for visible light any th
   wanted.materials[0].index = Frozen.of([IndexRow { nm: 60.0, n: 0.4 }] + visible)
   expect best_of(wanted, [(0, 150.0)]).stack.thicknesses_nm() == expected
 }
+
+test "a walk down tens of thousands of fine steps takes few calculations" {
+  var wanted = Brief {
+    ..samples.small(),
+    wavelengths_nm: [550.0],
+    angles_deg: [0.0],
+    tolerance_nm: 0,
+  }
+
+  for edit material in wanted.materials { material.step_nm = 0.001 }
+  start = assessment.assess(wanted, samples.stack_of(wanted, [(0, 70.0), (1, 15.0)]))
+  expect start.worst_reflection() > 0.03 and descend(wanted, start).worst_reflection() < 1e-8
+  expect Optics.shine.calls.size < 300
+}
