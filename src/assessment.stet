@@ -147,6 +147,12 @@ pub fn assess(brief: Brief, stack: Stack) -> Assessment {
 
 // Returns none where `assess` fails.
 pub fn unless_rejected(brief: Brief, stack: Stack) -> Assessment? {
+  claim before assess(given, tried) { identical(given, brief) and identical(tried, stack) }
+  claim (result is none) == assess failed _
+  claim if result is some(kept) {
+    identical(kept.stack, stack) and any assess(_, _) returned tested { identical(kept, tested) }
+  }
+
   assess(brief, stack) catch _ { none }
 }
 
@@ -232,4 +238,10 @@ pub fn Assessment.critical_layer(self) -> Size? {
 pub spec fn Assessment.stands_for(self, other: Assessment) -> Bool {
   @stack.material_names() == other.stack.material_names()
     and @worst_reflection() <= other.worst_reflection()
+}
+
+// It's the other, or has the same materials and a strictly lower worst reflection.
+pub spec fn Assessment.keeps_or_betters(self, other: Assessment) -> Bool {
+  identical(self, other)
+    or (@stack.has_materials_of(other.stack) and @worst_reflection() < other.worst_reflection())
 }

@@ -80,6 +80,24 @@ fn run(options: Options) -> Exit {
       and identical(shown, findings)
   }
 
+  // Or it's of the stacks that were read, retuned only as the options say.
+  claim if options.stacks is not none { search.search never called }
+  claim before standings.of(used, stacks, reach, seed) {
+    reach == options.retune
+      and seed == options.seed
+      and last read_brief returned wanted
+      and identical(used, wanted)
+      and last read_stacks returned accepted
+      and identical(stacks, accepted)
+  }
+
+  claim before report.given_text(used, _, shown) {
+    last read_brief returned wanted
+      and identical(used, wanted)
+      and last standings.of returned ranking
+      and identical(shown, ranking)
+  }
+
   wanted = read_brief(options.brief)
   goal = wanted.max_reflection_percent
   (text, has_passed) = if options.stacks is some(file) {

@@ -1,14 +1,23 @@
 // The stacks that the designer already has, read from a file and checked against the brief.
 import json { Node }
 import ./brief { Brief, Name, Nanometers, name_key, nanometers }
-import ./stack { Layer, Stack }
+import ./stack { Layer, Stack, is_supplied }
 
 pub data Recipe { name: Name, stack: Stack, is_fixed: List<Bool> }
   where is_fixed.size == stack.layers.size
 
 pub data InvalidStacks { message: Text }
 
+spec fn is_allowed(brief: Brief, recipe: Recipe) -> Bool {
+  1 <= recipe.stack.layers.size <= brief.max_layers
+    and every layer in recipe.stack.layers { is_supplied(brief, layer) }
+}
+
 pub fn parse(source: [u8], brief: Brief) -> List<Recipe> {
+  claim if succeeds {
+    result.size > 0 and every recipe in result { is_allowed(brief, recipe) }
+  }
+
   // A repeated field is refused later, when it's known which stack has it.
   document = json.parse_with(source, json.Options { allow_duplicates: true }) catch e {
     fail InvalidStacks { message: "{e}" }
@@ -36,6 +45,8 @@ pub fn parse(source: [u8], brief: Brief) -> List<Recipe> {
 }
 
 fn recipe_of(node: Node, place: Str, brief: Brief) -> Recipe {
+  claim if succeeds { is_allowed(brief, result) }
+
   node.deny_unknown_names(["name", "layers"])
   name = node.at("name").decode<Name>()
   var layers = List<Layer>(), is_fixed = List<Bool>()
@@ -60,6 +71,8 @@ fn recipe_of(node: Node, place: Str, brief: Brief) -> Recipe {
 
 // Returns the layer, and whether it's fixed.
 fn layer_of(node: Node, place: Str, brief: Brief) -> (Layer, Bool) {
+  claim if succeeds { is_supplied(brief, result.0) }
+
   node.deny_unknown_names(["material", "nm", "fixed"])
   if node.has_duplicate_names() { fail invalid(place, "has a field twice") }
 

@@ -104,8 +104,35 @@ pub fn text(brief: Brief, bare: Assessment?, findings: Findings, top: Count) -> 
 
 // The report on the designer's own stacks, which are all shown.
 pub fn given_text(brief: Brief, bare: Assessment?, given: Standings) -> Text {
+  // Each ranked stack gets its headline and its details, in turn.
+  claim headline.calls.size == given.ranked.size and details.calls.size == given.ranked.size
+  claim before headline(used, tested) {
+    identical(used, brief) and identical(tested, given.ranked[headline.calls.size].tested)
+  }
+
+  claim before details(used, tested) {
+    identical(used, brief) and identical(tested, given.ranked[details.calls.size].tested)
+  }
+
+  claim every headline returned line { result.contains(line) }
+  claim every details returned block {
+    every line in block.lines() { result.contains(line) }
+  }
+
+  claim has_said_pass()
+    == given.ranked.any(each => each.tested.passes(brief.max_reflection_percent))
+
   var out = introduction(brief, bare)
   for at, entry in given.ranked {
+    invariant headline.calls.size == at and details.calls.size == at
+    invariant every headline returned said { out.contains(said) }
+    invariant every details returned block {
+      every said in block.lines() { out.contains(said) }
+    }
+
+    invariant has_said_pass()
+      == any i in 0..at { given.ranked[i].tested.passes(brief.max_reflection_percent) }
+
     out += "\n#{at + 1} {headline(brief, entry.tested)} ({entry.name})\n"
     out += indented(details(brief, entry.tested))
     if entry.before is some(before) { out += indented(before_retuning(before)) }

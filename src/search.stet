@@ -5,7 +5,7 @@ import random { Rng }
 import ./assessment { Assessment }
 import ./brief { Brief, Material }
 import ./medium
-import ./stack { Layer, Stack }
+import ./stack { Layer, Stack, is_supplied }
 import ./tuning { Spread }
 
 const parents_per_depth = 4
@@ -60,10 +60,6 @@ spec fn are_among(kept: [Assessment], found: [Assessment]) -> Bool {
 
 spec fn has_no_repeats(kept: [Assessment]) -> Bool {
   kept.all_distinct(each => each.stack.material_names())
-}
-
-spec fn is_supplied(brief: Brief, layer: Layer) -> Bool {
-  any material in brief.materials { identical(layer.material, material) }
 }
 
 spec fn is_design(brief: Brief, stack: Stack, depth: Int) -> Bool {

@@ -1,6 +1,6 @@
 // Stacks that the factory can make. Only this module can build one, so its claims hold for them
 // all.
-import ./brief { Material, Nanometers, Thickness }
+import ./brief { Brief, Material, Nanometers, Thickness }
 
 pub type Layer { pub readonly material: Material, pub readonly thickness: Nanometers }
   claim @thickness.units % @material.step_nm.units == 0
@@ -28,7 +28,7 @@ pub fn Layer.nearest(material: Material, wanted_nm: F64) -> Layer {
 
 // Returns none if the factory can't make this very thickness.
 pub fn Layer.exactly(material: Material, thickness: Nanometers) -> Layer? {
-  claim (result is not none) == can_be_made(material, thickness)
+  claim (result is not none) == can_be_made(material, thickness.units)
   claim if result is some(made) {
     identical(made.material, material) and made.thickness == thickness
   }
@@ -39,8 +39,8 @@ pub fn Layer.exactly(material: Material, thickness: Nanometers) -> Layer? {
   Layer { material, thickness }
 }
 
-pub spec fn can_be_made(material: Material, thickness: Nanometers) -> Bool {
-  thickness.units % material.step_nm.units == 0 and material.min_nm <= thickness <= material.max_nm
+pub spec fn can_be_made(material: Material, units: Int) -> Bool {
+  units % material.step_nm.units == 0 and material.min_nm.units <= units <= material.max_nm.units
 }
 
 pub fn Stack.bare() -> Stack { Stack { layers: [] } }
@@ -75,6 +75,11 @@ pub fn Stack.resized(self, wanted_nm: [F64]) -> Stack {
 pub fn Stack.confined(self, reach: Thickness, is_fixed: [Bool]) -> Stack {
   require is_fixed.size == @layers.size
 
+  claim result.layers.size == @layers.size
+  claim every i, layer in @layers {
+    result.layers[i].is_confined(layer, if is_fixed[i] { 0 } else { reach.units })
+  }
+
   Stack {
     layers: List.filled_by(
       @layers.size,
@@ -83,16 +88,48 @@ pub fn Stack.confined(self, reach: Thickness, is_fixed: [Bool]) -> Stack {
   }
 }
 
+// Only the limits differ, and they allow all that's within both the old ones and the reach.
+pub spec fn Layer.is_confined(self, given: Layer, reach_units: Int) -> Bool {
+  @thickness == given.thickness
+    and @material.name == given.material.name
+    and identical(@material.index, given.material.index)
+    and @material.step_nm == given.material.step_nm
+    and @material.min_nm.units == max(given.material.min_nm.units, @thickness.units - reach_units)
+    and @material.max_nm.units == min(given.material.max_nm.units, @thickness.units + reach_units)
+}
+
 fn Layer.confined(self, reach: Nanometers) -> Layer {
   require reach >= 0
+
+  claim result.is_confined(self, reach.units)
 
   min_nm = @thickness - min(reach, @thickness - @material.min_nm)
   max_nm = @thickness + min(reach, @material.max_nm - @thickness)
   Layer { material: Material { ..@material, min_nm, max_nm }, thickness: @thickness }
 }
 
+pub spec fn Stack.is_move_of(self, other: Stack, at: Int, change_units: Int) -> Bool {
+  @has_materials_of(other) and every i, layer in @layers {
+    layer.thickness.units
+      == other.layers[i].thickness.units + if i == at { change_units } else { 0 }
+  }
+}
+
+// The move is among these stacks, unless the factory can't make it.
+pub spec fn has_move(stacks: [Stack], start: Stack, at: Int, change_units: Int) -> Bool {
+  layer = start.layers.get(at) else return true
+  not can_be_made(layer.material, layer.thickness.units + change_units)
+    or any each in stacks { each.is_move_of(start, at, change_units) }
+}
+
 // Returns every stack that moves one layer by one step.
 pub fn Stack.one_step_away(self) -> List<Stack> {
+  claim every each in result { each.has_materials_of(self) }
+  claim every at, layer in @layers {
+    has_move(result, self, at, -layer.material.step_nm.units)
+      and has_move(result, self, at, layer.material.step_nm.units)
+  }
+
   var all = List<Stack>()
   for at, layer in @layers {
     if @moved(at, -layer.material.step_nm) is some(thinner) { all.push(thinner) }
@@ -104,6 +141,12 @@ pub fn Stack.one_step_away(self) -> List<Stack> {
 
 // Returns none if the factory can't make that.
 fn Stack.moved(self, at: Int, change: Nanometers) -> Stack? {
+  require 0 <= at < @layers.size
+
+  claim (result is not none)
+    == can_be_made(@layers[at].material, @layers[at].thickness.units + change.units)
+  claim if result is some(made) { made.is_move_of(self, at, change.units) }
+
   thickness = try @layers[at].thickness.checked_add(change)
   var layers = copy @layers
   layers[at] = try Layer.exactly(@layers[at].material, thickness)
@@ -127,4 +170,8 @@ pub fn Stack.material_names(self) -> List<Text> {
 pub spec fn Stack.has_materials_of(self, other: Stack) -> Bool {
   @layers.size == other.layers.size
     and every i, layer in @layers { identical(layer.material, other.layers[i].material) }
+}
+
+pub spec fn is_supplied(brief: Brief, layer: Layer) -> Bool {
+  any material in brief.materials { identical(layer.material, material) }
 }

@@ -145,10 +145,15 @@ fn within_limits(material: Material, wish_nm: F64) -> F64 {
 // Walks downhill from a stack, and returns the best full test on the way, which may be the first.
 // With fine steps, that's far quicker than giving each step a full test.
 pub fn descend(brief: Brief, known: Assessment) -> Assessment {
+  claim result.keeps_or_betters(known)
+  claim before assessment.assess(given, _) { identical(given, brief) }
+
   start = known.stack
   rays = assessment.rays_for(brief, start)
   var scorer = Scorer { brief, start, rays, probes: [known.worst().variation] }, best = copy known
   loop {
+    invariant best.keeps_or_betters(known)
+
     bottom_nm = scorer.walk_down(best.stack.thicknesses_nm())
     tested = assessment.assess(brief, start.resized(bottom_nm)) catch _ { return best }
     if tested.worst_reflection() < best.worst_reflection() { best = tested }
