@@ -126,6 +126,7 @@ pub fn assess(brief: Brief, stack: Stack) -> Assessment {
       trial.variation == variations.to_test(stack.layers.size)[i]
     }
 
+    // Each trial so far has the figures of its own call.
     invariant are_the_answers(trials, Optics.shine.calls)
     invariant every trial in trials { not trial.peak.least_transmitted.is_nan() }
     invariant worst_at < max(at, 1)

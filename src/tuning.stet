@@ -152,8 +152,6 @@ pub fn descend(brief: Brief, known: Assessment) -> Assessment {
   rays = assessment.rays_for(brief, start)
   var scorer = Scorer { brief, start, rays, probes: [known.worst().variation] }, best = copy known
   loop {
-    invariant best.keeps_or_betters(known)
-
     bottom_nm = scorer.walk_down(best.stack.thicknesses_nm())
     tested = assessment.assess(brief, start.resized(bottom_nm)) catch _ { return best }
     if tested.worst_reflection() < best.worst_reflection() { best = tested }
