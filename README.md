@@ -1,6 +1,7 @@
 # Lens Coating Chooser
 Searches for stacks of thin layers that suppress a lens's reflections, and ranks them by the worst
-that they do when the factory gets their thicknesses slightly wrong.
+that they do when the factory gets their thicknesses slightly wrong. It also tests and retunes
+stacks that you already have.
 
 You need Stet and a C compiler. The program needs the folder main.foreign that's built beside it.
 
@@ -48,7 +49,7 @@ The brief is a JSON file, or `-` for standard input. The example's indexes are o
 | `wavelengths_nm`, `angles_deg` | The light to sample. Angles are from the normal, from 0 to below 90 |
 | `tolerance_nm` | How far each layer may be off, either way |
 | `max_reflection_percent` | The most that any sample may reflect in a design that passes |
-| `max_layers` | The deepest stack to try, from 1 to 12. While nothing passes, the search goes all the way to it. With the example's materials and nothing passing, 9 takes about 80 seconds on four cores, and 12 about 9 minutes |
+| `max_layers` | The deepest stack to try or to accept, from 1 to 12. While nothing passes, the search goes all the way to it. With the example's materials and nothing passing, 9 takes about 80 seconds on four cores, and 12 about 9 minutes |
 
 An index table is rows such as `{"nm": 400, "n": 2.54, "k": 0.002}`, in order of wavelength, and is
 interpolated linearly. `k` is the absorption, and is 0 if left out. `[{"n": 1.38}]` holds for every color.
@@ -58,6 +59,42 @@ all layers are off at once. That makes 2,071 for 11 layers and 4,121 for 12. Eac
 listed color and angle, in both polarizations. Nothing between those samples is tested, so list
 enough of them. A layer is tested only exact and off by the whole tolerance, which suits a tolerance
 far below a quarter wave.
+
+## Testing your own stacks
+`--stacks FILE` replaces the search, and gives each of your stacks the same full test.
+
+    tmp/main --stacks examples/stacks.json examples/phone_lens.json
+
+FILE is JSON, or `-` for standard input unless the brief is too. Layers run from the outside in:
+
+    [{"name": "Line A", "layers": [
+      {"material": "MgF2", "nm": 98},
+      {"material": "Al2O3", "nm": 82, "fixed": true}]}]
+
+Each stack needs its own name, and from 1 to `max_layers` layers of the brief's materials, with no two
+neighbors alike. A thickness that's between steps or outside its limits is refused, and the message
+gives the nearest that's allowed.
+
+All are shown with their names, whatever `--top` says, in order of worst reflection. A tie goes to
+fewer layers, and then to the file's order. A stack whose test creates light or overflows has no rank
+or figures, and is named at the end. Exit code 1 means only that none of yours passed.
+
+## Retuning them
+`--retune NM` lowers each stack's worst reflection by moving each layer up to NM nanometers either
+way, in whole steps within its limits. NM is above 0, with at most three decimals. The materials and
+their order stay. A `fixed` layer doesn't move, but is still off by the tolerance in tests.
+
+    tmp/main --stacks examples/stacks.json --retune 10 examples/phone_lens.json
+
+That takes about a second on four cores, where a stack of 12 layers takes about 15. Figures, verdicts
+and ranks are for the new thicknesses, and each stack's details end with the ones that you gave:
+
+    #1 PASS: 6 layers, 0.423% at worst (Line A)
+      ...
+      Before retuning:          80, 30, 108, 72, 110, 160 nm, 2.257% at worst
+
+Your thicknesses stay unless strictly better ones are found. Layers are moved together as well as
+alone, but **retuning can miss the best thicknesses,** so try another `--seed N` for a second opinion.
 
 ## What's proved
 These hold whatever numbers the C returns, in any run that finishes.
@@ -84,7 +121,7 @@ These hold whatever numbers the C returns, in any run that finishes.
   highest "Off alone".
 - A verdict says PASS exactly when every tested variation is within the goal.
 
-**The ranking and the exit code**
+**A search's ranking**
 - Every stack that the search fully tested and didn't reject is ranked, unless one with the same
   sequence of materials that's no worse is ranked in its place. Nothing else is ranked, and no
   sequence is there twice. Most thicknesses only get a quick score during tuning, and aren't covered.
@@ -93,22 +130,40 @@ These hold whatever numbers the C returns, in any run that finishes.
   that there are two materials or more and no test was rejected.
 - The ranking is in order of worst reflection. The report has its first `--top` stacks, and the best
   of the passing stacks with the fewest layers, and no others.
+
+**Your own stacks,** once they've been read
+- Each is either ranked or listed as rejected, and it's rejected only if its test as given was. The
+  ranking is in order of worst reflection, and the report has every stack in it.
+- Retuning gives back your own thicknesses and figures, or ones whose worst reflection is strictly lower.
+- It keeps your materials and their order, moves no layer by more than NM, and moves no `fixed` layer.
+- It ends only once every allowed move of one layer by one step has had a full test, and was no
+  better or was rejected.
+
+**The exit code**
 - Once the report is written, the exit code is 0 if a verdict in it says PASS, and otherwise 1, which
-  means that no ranked stack passes. If the brief is refused or the report is lost, it's 2 or 3.
+  means that no ranked stack passes. If the input is refused or the report is lost, it's 2 or 3.
 
 ## What's only tested
 - The optics, in src/optics.c, which runs in a sandbox and uses the GNU C library's `csqrt`, `ccos`
   and `csin`. It's compared with textbook cases, and with another method on generated stacks. That it
   gives two answers for each ray is checked on every call.
 - That the search finds good stacks. On small briefs it's compared with trying every stack.
-- That a tie between stacks goes to fewer layers, and that the number of cores changes nothing. The
+- How a tie between stacks is broken, and that the number of cores changes nothing. The
   C rounds reflections to 11 places, so that stacks which are the same to light almost always tie.
+- That retuning finds gains that need several layers to move, and that the file's other stacks don't
+  change a stack's result.
+- That a stack has the same figures whether it's given, retuned or found. All three get the full test
+  that's proved above, but that the C gives the same answer each time is only tested.
+- Reading your stacks: that each gets the name, materials, thicknesses and `fixed` that you wrote, and
+  the messages for bad ones.
 - Reading the brief, refusing a `max_layers` above 12, and interpolating its index tables. Also that
   a table's unused rows change no result, and that a long table is held in memory only once.
 - Wording the report: rounding each figure and putting it by its label, the thicknesses and counts,
-  bare glass, and naming the worst sample's color, angle and polarization.
+  bare glass, your stacks' names, the lines for "Rejected" and "Before retuning", and naming the worst
+  sample's color, angle and polarization.
 
 test/recompute.py runs the built program, and works out its stacks' figures again from the printed
 thicknesses, at every corner. On a small brief it also recomputes every ranked stack, to see that
 the right ones are shown. test/recompute_deepest.py recomputes stacks of 10 to 12 layers, and
 test/deep_stacks.py compares whole reports for briefs that allow that many.
+test/given_stacks.py compares whole reports for given stacks, and test/retune.py recomputes retuned ones.

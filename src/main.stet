@@ -15,7 +15,7 @@ data Options {
   brief: cli.FileOrDash,  // a JSON file of materials, colors, angles and tolerance, or - for stdin
   top: Count = 3,  // how many of the best stacks to show
   seed: Int = 0,  // another seed makes another search, which may find other stacks
-  stacks: cli.FileOrDash?,  // test the stacks in this JSON file, or - for stdin, and don't search
+  stacks: cli.FileOrDash?,  // test the stacks in this JSON file, in place of a search
   retune: Thickness?,  // improve those stacks, moving each layer by up to NM nanometers
 }
   where retune is none or stacks is not none, "--retune needs --stacks",

@@ -1,9 +1,11 @@
 #!/usr/bin/env python3
 """Retunes stacks with the built program, and holds the results to the other optics in reports.py."""
+import json
 import os
+import pathlib
 import re
 
-from reports import EXAMPLE_BEST, WIDER, check_given_back, check_stack, layers_in, run_given, stack, stacks_in
+from reports import EXAMPLE, EXAMPLE_BEST, WIDER, check_given_back, check_stack, layers_in, run_given, stack, stacks_in
 
 
 def retuned(brief, given, reach, *options):
@@ -19,6 +21,11 @@ def retuned(brief, given, reach, *options):
     check_given_back(brief, [details])
     return part
 
+
+# README.md's example.
+example_stacks = json.loads((pathlib.Path(__file__).parent / "../examples/stacks.json").read_text())
+_, line_a = [retuned(EXAMPLE, given, 10) for given in example_stacks]
+assert line_a.startswith("#1 PASS: 6 layers, 0.423% at worst (Line A)\n"), line_a
 
 # Single steps stall at 0.82%, and the best that's known is 0.587%.
 for seed in "012":
