@@ -30,10 +30,19 @@ spec fn is_within(made: Stack, recipe: Recipe, reach_units: Int) -> Bool {
   }
 }
 
+// It's what `retune` returned, having been allowed every move that's within reach.
+spec fn was_retuned(tested: Assessment, recipe: Recipe, reach: Thickness) -> Bool {
+  any retuning.retune(_, start, _) returned best {
+    identical(tested, best)
+      and identical(start.stack, recipe.stack.confined(reach, recipe.is_fixed))
+  }
+}
+
 spec fn is_entry_for(entry: Entry, recipe: Recipe, reach: Thickness?) -> Bool {
   entry.name == recipe.name
     and if reach is some(nm) {
-      entry.before is some(first)
+      was_retuned(entry.tested, recipe, nm)
+        and entry.before is some(first)
         and is_within(first.stack, recipe, 0)
         and is_within(entry.tested.stack, recipe, nm.units)
         and (identical(entry.tested, first)
@@ -72,6 +81,14 @@ pub fn of(brief: Brief, given: [Recipe], reach: Thickness? = none, seed: Int = 0
   }
 
   tests = cores.map(given, recipe => assessment.unless_rejected(brief, start_of(recipe, reach)))
+  prove every i, recipe in given {
+    if tests[i] is some(first) {
+      identical(first.stack, start_of(recipe, reach))
+    } else {
+      was_rejected(recipe)
+    }
+  }
+
   var entries = List<Entry>(), rejected = List<Name>()
   for at, outcome in take tests {
     invariant every entry in entries {
