@@ -91,14 +91,17 @@ pub fn of(brief: Brief, given: [Recipe], reach: Thickness? = none, seed: Int = 0
 
   var entries = List<Entry>(), rejected = List<Name>()
   for at, outcome in take tests {
+    // Nothing is ranked that the designer didn't give.
     invariant every entry in entries {
       any recipe in given { is_entry_for(entry, recipe, reach) }
     }
 
+    // No stack is lost. Without this, the proof takes a long search.
     invariant every recipe in given[..at] {
       rejected.has(recipe.name) or any entry in entries { entry.name == recipe.name }
     }
 
+    // Only its own test rejects a stack.
     invariant every name in rejected {
       any recipe in given { recipe.name == name and was_rejected(recipe) }
     }
