@@ -1,14 +1,14 @@
 # Notes
 
 ## Open questions about the spec
-None.
+- May `--retune` raise a too dark stack's reflection to meet `min_transmission_percent`? The ticket for that goal prefers thicknesses that meet it, but doesn't name rule 13, so rule 13 stands: retuning chooses only among thicknesses that reflect no more than the given ones. So the ticket's "Dim" (105 nm, 1.672%, too dark) stays a FAIL with `--retune 25`, though 94 nm (1.915%) would pass, and a search finds it.
 
 ## Rules that must always hold
 1. The factory can make every stack that I'm shown: each layer is a whole number of its material's steps, and within that material's limits.
 2. The figures that I'm shown are for exactly the thicknesses that I'm shown.
 3. A design passes only if every tested variation passes, at every color and angle that I listed.
 4. No figure comes from a calculation that created light energy.
-5. The worst reflection that I'm shown is the worst that was sampled, and stacks are ranked by it, so a fragile design never comes before a sturdier one.
+5. The worst reflection that I'm shown is the worst that was sampled, and stacks are ranked by it, except that those that are too dark come after all the others. Within each group, a fragile design never comes before a sturdier one.
 6. The layer that I'm told to watch is the one whose error alone does the most harm.
 7. The stacks that I'm shown as the best are the best that got a full test, and the simplest one that passes is always shown.
 8. The exit code agrees with the verdicts that I'm shown.
@@ -18,12 +18,15 @@ None.
 12. A stack has the same figures and verdict whether I gave it, retuned it or had it found.
 13. Retuning never makes a stack's worst reflection higher, and never moves a layer further than I allowed.
 14. Every stack that I give is ranked or named as rejected, and no thickness of mine is rounded for me.
-15. Retuning keeps my materials, their order and my fixed layers, and keeps my thicknesses unless it finds strictly better ones.
-16. After retuning, no allowed move of one layer by one step lowers the worst reflection.
+15. Retuning keeps my materials, their order and my fixed layers, and keeps my thicknesses unless it finds strictly better ones: they reflect less, or meet my goal for transmission where mine don't.
+16. After retuning, no allowed move of one layer by one step lowers the worst reflection. A step that would make a stack too dark isn't allowed.
 17. A retuned stack depends only on itself, the brief, `--retune` and `--seed`.
+18. No stack passes if any tested variation transmits less than my goal, at any color or angle that I listed.
+19. Retuning never turns a PASS into a FAIL.
 
 ## Other rules that a user would notice
-- Reflection alone decides a verdict, and the worse of the s and p polarizations is held to the brief's goal.
+- The worse of the s and p polarizations is held to each of the brief's goals.
+- A `min_transmission_percent` of `null` is the same as leaving it out.
 - The tolerance is in nanometers, either way, for each layer independently. It needn't be a whole step, and a layer is tested only exact and off by all of it.
 - A calculation that creates light rejects only its own stack, and the search goes on.
 - Once a stack passes, the search stops when three more layers in a row have brought no better one.
@@ -31,7 +34,7 @@ None.
 - Steps count from zero thickness. Limits that fall between steps are rounded inward, and a material with no step between its limits is refused.
 - An index table that doesn't cover every wavelength is refused, and so are a negative `k`, an unknown field and two materials with one name. Case tells names apart, but spaces at either end and the way an accent was typed don't.
 - A perturbed copy isn't held to the material's limits. A layer that's thinner than the tolerance is tested as missing.
-- Reflections are printed rounded up and transmissions rounded down, to 0.001%. Verdicts, ranks and ties go by the reflection to the nearest 0.000000001%.
+- Reflections are printed rounded up and transmissions rounded down, to 0.001%. Verdicts, ranks and ties go by the reflection and the transmission to the nearest 0.000000001%.
 - A calculation that overflows is rejected like one that creates light, as happens for an opaque layer tens of micrometers thick. A search's report counts the rejections. With `--stacks` it names the stacks that were rejected as given, and says nothing of thicknesses that retuning skipped.
 - In a search, each sequence of materials that got a full test is ranked and counted once, with the best thicknesses found. A tie between stacks goes to fewer layers, and a tie for closest control to the outer layer.
 - With a tolerance of 0, no layer is named for closest control.
@@ -40,3 +43,4 @@ None.
 - A layer's `material` is matched to the brief's in the way that names are told apart. The report spells it as the brief does.
 - Only the first mistake in a file of stacks is reported. A stack with no usable name is named by its place in the file.
 - `--retune` is rounded down to whole steps of each material, so a layer whose step is larger doesn't move. Zeros after its third decimal don't count, as in the brief.
+- A stack that's already too dark may be retuned to thicknesses that are darker still, if they reflect less.
