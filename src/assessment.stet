@@ -1,5 +1,5 @@
 // Tests a stack's perturbed copies, and gives the verdict. Every reported figure comes from here.
-import ./brief { Brief, Percent }
+import ./brief { Brief }
 import ./energy { Peak }
 import ./medium { Index, IndexTable }
 import ./optics { Light, Optics, Ray }
@@ -192,10 +192,23 @@ pub fn Assessment.least_transmission(self) -> F64 {
   @trials.map(trial => trial.peak.least_transmitted).min() else panic("there's always a trial")
 }
 
-pub fn Assessment.passes(self, limit: Percent) -> Bool {
-  claim result == every trial in @trials { trial.peak.reflected <= limit / 100.0 }
+pub fn Assessment.is_too_dark(self, brief: Brief) -> Bool {
+  brief.min_transmission_percent is not none
+    and @trials.any(trial => brief.is_too_dark(trial.peak.least_transmitted))
+}
 
-  @worst_reflection() <= limit / 100.0
+// Transmission counts to the nearest billionth of a percent.
+pub spec fn meets_goals(peak: Peak, brief: Brief) -> Bool {
+  peak.reflected <= brief.max_reflection_percent / 100.0
+    and if brief.min_transmission_percent is some(goal) {
+      (peak.least_transmitted * 1e11).round() / 1e9 >= goal
+    }
+}
+
+pub fn Assessment.passes(self, brief: Brief) -> Bool {
+  claim result == every trial in @trials { meets_goals(trial.peak, brief) }
+
+  @worst_reflection() <= brief.max_reflection_percent / 100.0 and not @is_too_dark(brief)
 }
 
 // Returns the worst reflection when this layer is off, either way, and the others are exact.

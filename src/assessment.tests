@@ -1,4 +1,4 @@
-import ./samples
+import ./samples { reflecting_at_most }
 
 fn two_layers(wanted: Brief) -> Assessment {
   assess(wanted, samples.stack_of(wanted, [(0, 120.0), (1, 15.0)]))
@@ -25,8 +25,8 @@ test "a design fails if only a corner fails" {
   alone = max(tested.worst_alone(0), tested.worst_alone(1))
   expect tested.exact_reflection() < alone < tested.worst_reflection()
   expect not tested.worst().variation.has(:exact)
-  expect not tested.passes(100.0 * (alone + tested.worst_reflection()) / 2.0)
-  expect tested.passes(100.0 * tested.worst_reflection() + 1e-9)
+  expect not tested.passes(reflecting_at_most(100.0 * (alone + tested.worst_reflection()) / 2.0))
+  expect tested.passes(reflecting_at_most(100.0 * tested.worst_reflection() + 1e-9))
 }
 
 test "eleven layers fail for a corner in which layers 3, 5, 6, 7 and 9 are thick" {
@@ -42,7 +42,7 @@ test "eleven layers fail for a corner in which layers 3, 5, 6, 7 and 9 are thick
 
   nm = [10.0, 60.0, 10.0, 21.0, 40.0, 22.0, 60.0, 33.0, 31.0, 55.0, 10.0]
   tested = assess(wanted, samples.stack_of(wanted, List.filled_by(11, i => (i % 2, nm[i]))))
-  expect not tested.passes(2.65) and 0.02659 < tested.worst_reflection() <= 0.0266
+  expect not tested.passes(wanted) and 0.02659 < tested.worst_reflection() <= 0.0266
   expect tested.worst().variation.map(drift => drift.symbol).join("") == "--+-+++-+--"
 }
 
@@ -94,7 +94,8 @@ test "a tie for closest control goes to the outer layer, and a tie with the goal
 
   tested = two_layers(samples.small())
   expect tested.critical_layer() == 0
-  expect tested.passes(25.0) and not tested.passes(24.999999)
+  expect tested.passes(reflecting_at_most(25.0))
+    and not tested.passes(reflecting_at_most(24.999999))
 }
 
 test "of two layers that mirror each other, the outer one is named for closest control" {
@@ -103,4 +104,34 @@ test "of two layers that mirror each other, the outer one is named for closest c
   nm = F64(each(10..30))
   tested = assess(wanted, samples.stack_of(wanted, [(0, nm), (1, 10.0), (0, nm)]))
   expect tested.critical_layer() != 2
+}
+
+test "one sample of one copy that transmits too little fails the stack" {
+  wanted = Brief { ..samples.small(), min_transmission_percent: 90.0 }
+  (dark_copy, dark_sample) = (each(0..9), each(0..8))
+  for at in 0..9 {
+    var lights = List.filled(8, Light { reflected: 0.0, transmitted: 0.95 })
+    if at == dark_copy { lights[dark_sample].transmitted = 0.899 }
+    Optics.shine.answer_next([lights])
+  }
+
+  tested = two_layers(wanted)
+  expect tested.is_too_dark(wanted) and not tested.passes(wanted)
+  expect tested.passes(Brief { ..wanted, min_transmission_percent: each(none, 0.0, 89.9) })
+}
+
+test "a stack that transmits just the goal passes, whatever the arithmetic's errors" {
+  // A layer with the glass's index changes nothing, however thick it is.
+  (n, percent) = each((1.5, 96.0), (4.0, 64.0), (1.0, 100.0))
+  wanted = Brief {
+    ..reflecting_at_most(100.0),
+    glass: [medium.IndexRow { n }],
+    materials: [samples.clear("glass", n)],
+    angles_deg: [0.0],
+    min_transmission_percent: percent,
+  }
+
+  for nm in 10..60 {
+    expect assess(wanted, samples.stack_of(wanted, [(0, F64(nm))])).passes(wanted)
+  }
 }

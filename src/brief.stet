@@ -47,10 +47,17 @@ pub data Brief {
   angles_deg: Angles,
   tolerance_nm: Tolerance,
   max_reflection_percent: Percent,
+  min_transmission_percent: Percent? = none,
   max_layers: Depth,
 }
 
 Brief is Json
+
+// The share is rounded to 11 places, as the C rounds a reflection, so that the arithmetic's own
+// errors can't fail a stack that just meets the goal.
+pub fn Brief.is_too_dark(self, transmitted: F64) -> Bool {
+  @min_transmission_percent is some(goal) and (transmitted * 1e11).round() / 1e9 < goal
+}
 
 pub data InvalidBrief { message: Text }
 

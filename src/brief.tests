@@ -78,3 +78,29 @@ test "two names that the report would print alike are one name" {
   // Case shows, and matters in a formula.
   expect complaint("ZrO2", "MGF2") == "accepted"
 }
+
+fn complaint_at_goal(percent: Str) -> Text {
+  complaint(`"max_layers"`, `"min_transmission_percent": ` + percent + `, "max_layers"`)
+}
+
+test "the goal for transmission is optional, and is a number from 0 to 100" {
+  expect samples.small().min_transmission_percent is none
+  expect complaint_at_goal(each("0", "96.5", "100", "null")) == "accepted"
+  for percent in ["-0.001", "100.5"] {
+    expect complaint_at_goal(percent) == `"min_transmission_percent": must be 0 to 100`
+  }
+
+  for other in [`"96"`, `"high"`, `""`, `"NaN"`, "true", "[96]", "1e999"] {
+    expect complaint_at_goal(other).starts_with(`"min_transmission_percent": `)
+  }
+}
+
+test "transmission is judged to the nearest billionth of a percent" {
+  for hundredths in 9900..=10_000 {
+    wanted = samples.hazy(F64(hundredths) / 100.0)
+    share = F64(hundredths) / 10_000.0
+    expect not wanted.is_too_dark(share - 4e-12) and wanted.is_too_dark(share - 6e-12)
+  }
+
+  expect not samples.hazy(each(none, 0.0)).is_too_dark(-1e-15)
+}

@@ -99,17 +99,16 @@ fn run(options: Options) -> Exit {
   }
 
   wanted = read_brief(options.brief)
-  goal = wanted.max_reflection_percent
   (text, has_passed) = if options.stacks is some(file) {
     given = standings.of(wanted, read_stacks(file, wanted), options.retune, options.seed)
     bare = assessment.unless_rejected(wanted, Stack.bare())
-    (report.given_text(wanted, bare, given), given.ranked.any(each => each.tested.passes(goal)))
+    (report.given_text(wanted, bare, given), given.ranked.any(each => each.tested.passes(wanted)))
   } else {
     findings = search.search(wanted, options.seed)
     bare = assessment.unless_rejected(wanted, Stack.bare())
     (
       report.text(wanted, bare, findings, options.top),
-      findings.ranked.any(each => each.passes(goal)),
+      findings.ranked.any(each => each.passes(wanted)),
     )
   }
 

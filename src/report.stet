@@ -1,16 +1,16 @@
 // Chooses which stacks to show, and words the report.
 import unicode
 import ./assessment { Assessment }
-import ./brief { Brief, Count, Percent, nanometers }
+import ./brief { Brief, Count, nanometers }
 import ./search { Findings }
 import ./stack { Stack }
 import ./standings { Standings }
 import ./variations
 
 // No stack that passes has fewer layers, or as few and a better rank.
-spec fn is_simplest_pass(ranked: [Assessment], at: Int, limit: Percent) -> Bool {
-  0 <= at < ranked.size and ranked[at].passes(limit) and every rank, other in ranked {
-    if other.passes(limit) {
+spec fn is_simplest_pass(ranked: [Assessment], at: Int, brief: Brief) -> Bool {
+  0 <= at < ranked.size and ranked[at].passes(brief) and every rank, other in ranked {
+    if other.passes(brief) {
       ranked[at].stack.layers.size < other.stack.layers.size
         or (ranked[at].stack.layers.size == other.stack.layers.size and at <= rank)
     }
@@ -19,15 +19,15 @@ spec fn is_simplest_pass(ranked: [Assessment], at: Int, limit: Percent) -> Bool 
 
 // Returns the positions of the best `top` stacks. If a stack with fewer layers than those passes
 // too, the simplest such one follows, since it's the cheapest to make.
-fn shortlist(ranked: [Assessment], top: Count, limit: Percent) -> List<Int> {
+fn shortlist(ranked: [Assessment], top: Count, brief: Brief) -> List<Int> {
   claim min(top, ranked.size) <= result.size <= top + 1
   claim every i, at in result {
     at < ranked.size
-      and if i < top { at == i } else { at >= top and is_simplest_pass(ranked, at, limit) }
+      and if i < top { at == i } else { at >= top and is_simplest_pass(ranked, at, brief) }
   }
 
-  claim if ranked.any(each => each.passes(limit)) {
-    any at in result { is_simplest_pass(ranked, at, limit) }
+  claim if ranked.any(each => each.passes(brief)) {
+    any at in result { is_simplest_pass(ranked, at, brief) }
   }
 
   // No stack is hidden that beats one of those that are shown as the best.
@@ -40,11 +40,11 @@ fn shortlist(ranked: [Assessment], top: Count, limit: Percent) -> List<Int> {
   }
 
   var shown = List.filled_by(min(top, ranked.size), i => i)
-  simplest = ranked.find_min_by(each => (not each.passes(limit), each.stack.layers.size))
-  if simplest is some(at) and at >= top and ranked[at].passes(limit) { shown.push(at) }
+  simplest = ranked.find_min_by(each => (not each.passes(brief), each.stack.layers.size))
+  if simplest is some(at) and at >= top and ranked[at].passes(brief) { shown.push(at) }
   prove every i in 0..min(top, ranked.size) { shown[i] == i and shown.has(i) }
-  prove if simplest is some(at) and ranked.any(each => each.passes(limit)) {
-    is_simplest_pass(ranked, at, limit) and shown[min(at, top)] == at
+  prove if simplest is some(at) and ranked.any(each => each.passes(brief)) {
+    is_simplest_pass(ranked, at, brief) and shown[min(at, top)] == at
   }
 
   shown
@@ -56,7 +56,7 @@ pub spec fn has_said_pass() -> Bool {
 
 // The report of a search.
 pub fn text(brief: Brief, bare: Assessment?, findings: Findings, top: Count) -> Text {
-  spec shown = shortlist(findings.ranked, top, brief.max_reflection_percent)
+  spec shown = shortlist(findings.ranked, top, brief)
 
   // Each stack on the shortlist gets its headline and its details, in turn.
   claim headline.calls.size == shown.size and details.calls.size == shown.size
@@ -73,26 +73,24 @@ pub fn text(brief: Brief, bare: Assessment?, findings: Findings, top: Count) -> 
     every line in block.lines() { result.contains(line) }
   }
 
-  claim has_said_pass() == findings.ranked.any(each => each.passes(brief.max_reflection_percent))
+  claim has_said_pass() == findings.ranked.any(each => each.passes(brief))
 
   var out = introduction(brief, bare)
-  for count, at in shortlist(findings.ranked, top, brief.max_reflection_percent) {
+  for count, at in shortlist(findings.ranked, top, brief) {
     invariant headline.calls.size == count and details.calls.size == count
     invariant every headline returned said { out.contains(said) }
     invariant every details returned block {
       every said in block.lines() { out.contains(said) }
     }
 
-    invariant has_said_pass() == any i in 0..count {
-      findings.ranked[shown[i]].passes(brief.max_reflection_percent)
-    }
+    invariant has_said_pass() == any i in 0..count { findings.ranked[shown[i]].passes(brief) }
 
     remark = if at >= top { " (the simplest that passes)" } else { "" }
     out += "\n#{at + 1} {headline(brief, findings.ranked[at])}{remark}\n"
     out += indented(details(brief, findings.ranked[at]))
   }
 
-  passing = findings.ranked.count(each => each.passes(brief.max_reflection_percent))
+  passing = findings.ranked.count(each => each.passes(brief))
   out += "\nPassed: {passing} of {findings.ranked.size.with_noun("stack", "stacks")} found.\n"
   if findings.rejected_count > 0 {
     rejected = findings.rejected_count.with_noun("calculation", "calculations")
@@ -119,8 +117,7 @@ pub fn given_text(brief: Brief, bare: Assessment?, given: Standings) -> Text {
     every line in block.lines() { result.contains(line) }
   }
 
-  claim has_said_pass()
-    == given.ranked.any(each => each.tested.passes(brief.max_reflection_percent))
+  claim has_said_pass() == given.ranked.any(each => each.tested.passes(brief))
 
   var out = introduction(brief, bare)
   for at, entry in given.ranked {
@@ -130,15 +127,14 @@ pub fn given_text(brief: Brief, bare: Assessment?, given: Standings) -> Text {
       every said in block.lines() { out.contains(said) }
     }
 
-    invariant has_said_pass()
-      == any i in 0..at { given.ranked[i].tested.passes(brief.max_reflection_percent) }
+    invariant has_said_pass() == any i in 0..at { given.ranked[i].tested.passes(brief) }
 
     out += "\n#{at + 1} {headline(brief, entry.tested)} ({entry.name})\n"
     out += indented(details(brief, entry.tested))
     if entry.before is some(before) { out += indented(before_retuning(before)) }
   }
 
-  passing = given.ranked.count(each => each.tested.passes(brief.max_reflection_percent))
+  passing = given.ranked.count(each => each.tested.passes(brief))
   count = given.ranked.size + given.rejected.size
   out += "\nPassed: {passing} of {count.with_noun("stack", "stacks")} given.\n"
   for name in given.rejected { out += "Rejected: {name} created light or overflowed.\n" }
@@ -150,7 +146,9 @@ pub fn given_text(brief: Brief, bare: Assessment?, given: Standings) -> Text {
 fn introduction(brief: Brief, bare: Assessment?) -> Text {
   colors = brief.wavelengths_nm.size.with_noun("color", "colors")
   angles = brief.angles_deg.size.with_noun("angle", "angles")
-  var out = "Goal: at most {brief.max_reflection_percent}% reflected, for {colors} at {angles}, "
+  var out = "Goal: at most {brief.max_reflection_percent}% reflected"
+  if brief.min_transmission_percent is some(goal) { out += " and at least {goal}% transmitted" }
+  out += ", for {colors} at {angles}, "
   out += "with each layer off by up to {nanometers(brief.tolerance_nm)}.\n"
   if bare is some(glass) {
     out += "Bare glass reflects up to {reflection(glass.worst_reflection())}.\n"
@@ -174,20 +172,21 @@ fn indented(block: Str) -> Text {
 
 fn headline(brief: Brief, tested: Assessment) -> Text {
   claim result.starts_with("PASS")
-    == every trial in tested.trials { trial.peak.reflected <= brief.max_reflection_percent / 100.0 }
+    == every trial in tested.trials { assessment.meets_goals(trial.peak, brief) }
 
-  verdict = if tested.passes(brief.max_reflection_percent) { "PASS" } else { "FAIL" }
+  verdict = if tested.passes(brief) { "PASS" } else { "FAIL" }
   layers = tested.stack.layers.size.with_noun("layer", "layers")
   "{verdict}: {layers}, {reflection(tested.worst_reflection())} at worst"
 }
 
 fn details(brief: Brief, tested: Assessment) -> Text {
   peak = tested.worst().peak
+  remark = if tested.is_too_dark(brief) { " (below the goal)" } else { "" }
   var out = layer_table(tested)
   out += "Variations tested:        {tested.trials.size}\n"
   out += "Worst sampled reflection: {reflection(peak.reflected)} at {light(brief, tested.stack, peak.sample)}\n"
   out += "With exact thicknesses:   {reflection(tested.exact_reflection())}\n"
-  out += "Least transmission:       {transmission(tested.least_transmission())}\n"
+  out += "Least transmission:       {transmission(tested.least_transmission())}{remark}\n"
   out += "Closest control:          {closest_control(brief, tested)}\n"
   out
 }

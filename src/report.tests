@@ -1,5 +1,5 @@
 import ./optics
-import ./samples
+import ./samples { reflecting_at_most }
 
 // A stack of two layers, and then a worse one of one layer.
 fn two_stacks(wanted: Brief) -> List<Assessment> {
@@ -44,10 +44,10 @@ test "the report gives each stack's verdict, layers, worst case and critical lay
 
 test "the simplest stack that passes is shown even if it isn't among the best" {
   ranked = two_stacks(samples.small())
-  expect shortlist(ranked, 1, 2.0) == [0, 1]
-  expect shortlist(ranked, 1, each(0.0, 1.4)) == [0]
-  expect shortlist(ranked, each(2, 99), 2.0) == [0, 1]
-  expect shortlist([], 3, 2.0) == []
+  expect shortlist(ranked, 1, reflecting_at_most(2.0)) == [0, 1]
+  expect shortlist(ranked, 1, reflecting_at_most(each(0.0, 1.4))) == [0]
+  expect shortlist(ranked, each(2, 99), reflecting_at_most(2.0)) == [0, 1]
+  expect shortlist([], 3, reflecting_at_most(2.0)) == []
 }
 
 test "a deep stack's count of variations has every corner" {
@@ -80,8 +80,10 @@ test "the simplest is the best of the passing stacks with the fewest layers" {
     ranked.push(assessment.assess(wanted, samples.stack_of(wanted, layers)))
   }
 
-  expect shortlist(ranked, 1, 2.5) == [0] and shortlist(ranked, 1, 5.5) == [0, 4]
-  expect shortlist(ranked, 1, 4.5) == [0, 2] and shortlist(ranked, each(2, 3), 4.5) == [0, 1, 2]
+  expect shortlist(ranked, 1, reflecting_at_most(2.5)) == [0]
+  expect shortlist(ranked, 1, reflecting_at_most(5.5)) == [0, 4]
+  expect shortlist(ranked, 1, reflecting_at_most(4.5)) == [0, 2]
+  expect shortlist(ranked, each(2, 3), reflecting_at_most(4.5)) == [0, 1, 2]
 }
 
 test "each sample is named by its own color, angle and polarization" {
@@ -96,4 +98,14 @@ test "each sample is named by its own color, angle and polarization" {
     "500 nm, head on",
     "500 nm, head on",
   ]
+}
+
+test "a stack that's too dark isn't the simplest that passes" {
+  wanted = samples.hazy(96.0)
+  ranked = [
+    assessment.assess(wanted, samples.stack_of(wanted, [(0, 10.0), (1, 92.0)])),
+    assessment.assess(wanted, samples.stack_of(wanted, [(0, 105.0)])),
+  ]
+  expect shortlist(ranked, 1, wanted) == [0]
+  expect shortlist(ranked, 1, samples.hazy(each(none, 95.0))) == [0, 1]
 }

@@ -27,6 +27,29 @@ pub fn small() -> Brief {
   brief.parse(small_json) catch e { panic("{e.message}") }
 }
 
+pub fn reflecting_at_most(max_reflection_percent: brief.Percent) -> Brief {
+  Brief { ..small(), max_reflection_percent }
+}
+
+// Material 0 absorbs a little. One layer of it reflects least at 105 nm, but transmits 96% only up
+// to 94 nm. Material 1 is the same but clear.
+pub fn hazy(min_transmission_percent: brief.Percent?) -> Brief {
+  Brief {
+    glass: [IndexRow { n: 1.52 }],
+    materials: [absorbing("Hazy", 1.38, 0.01), clear("MgF2", 1.38)],
+    wavelengths_nm: [500.0, 550.0, 600.0],
+    angles_deg: [0.0, 20.0],
+    tolerance_nm: 1,
+    max_reflection_percent: 2.2,
+    min_transmission_percent,
+    max_layers: 1,
+  }
+}
+
+pub fn absorbing(name: Str, n: F64, k: F64) -> Material {
+  Material { ..clear(name, n), index: Frozen.of([IndexRow { n, k }]) }
+}
+
 // A material that absorbs nothing, and has one index for every color.
 pub fn clear(name: Str, n: F64, max_nm: brief.Thickness = 200) -> Material {
   Material { name, index: Frozen.of([IndexRow { n }]), step_nm: 1, min_nm: 10, max_nm }

@@ -90,7 +90,7 @@ pub fn search(brief: Brief, seed: Int) -> Findings {
 
   // It doesn't find that nothing passes until it has tried every number of layers that's allowed.
   claim if has_two_materials(brief) and assessment.assess never failed _ {
-    result.ranked.any(each => each.passes(brief.max_reflection_percent))
+    result.ranked.any(each => each.passes(brief))
       or every depth in 1..=brief.max_layers { has_depth(result.ranked, depth) }
   }
 
@@ -136,7 +136,7 @@ pub fn search(brief: Brief, seed: Int) -> Findings {
 
     best = findings.ranked.first() else break
     has_stalled = depth - best.stack.layers.size >= fruitless_depths_allowed
-    if has_stalled and best.passes(brief.max_reflection_percent) { break }
+    if has_stalled and best.passes(brief) { break }
   }
 
   findings

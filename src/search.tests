@@ -89,7 +89,7 @@ test "five layers are found to pass, though two, three and four do worse than on
     max_layers: 5,
   }
 
-  passing = search(wanted, 0).ranked.filter(each => each.passes(1.5))
+  passing = search(wanted, 0).ranked.filter(each => each.passes(wanted))
   expect passing.map(names) == ["high low high low high"]
 }
 

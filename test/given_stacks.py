@@ -1,11 +1,6 @@
 #!/usr/bin/env python3
 """Runs the built program, $PROGRAM, on stacks that the designer gives, and compares whole reports."""
-from reports import EXAMPLE_BEST, WIDER, run_given, stack
-
-
-def material(name, step_nm, min_nm, max_nm, **index):
-    return {"name": name, "index": [index], "step_nm": step_nm, "min_nm": min_nm, "max_nm": max_nm}
-
+from reports import EXAMPLE_BEST, WIDER, expect, expect_refused, material, run_given, stack
 
 MATERIALS = [
     material("MgF2", 1, 10, 150, n=1.38),
@@ -18,14 +13,6 @@ def brief_for(goal, materials=MATERIALS):
     light = {"wavelengths_nm": [500, 550, 600], "angles_deg": [0, 20]}
     limits = {"tolerance_nm": 1, "max_reflection_percent": goal, "max_layers": 3}
     return {"glass": [{"n": 1.52}], "materials": materials, **light, **limits}
-
-
-def expect(ran, exit_code, report):
-    assert (ran.returncode, ran.stdout, ran.stderr) == (exit_code, report, ""), ran.stdout + ran.stderr
-
-
-def expect_refused(ran, message):
-    assert (ran.returncode, ran.stdout) == (2, "") and ran.stderr.endswith(f": {message}\n"), ran
 
 
 # All are shown, whatever --top says, and a tie keeps the file's order.

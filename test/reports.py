@@ -118,6 +118,18 @@ def run(brief, *options):
     return subprocess.run(command, input=json.dumps(brief), capture_output=True, text=True)
 
 
+def expect(ran, exit_code, report):
+    assert (ran.returncode, ran.stdout, ran.stderr) == (exit_code, report, ""), ran.stdout + ran.stderr
+
+
+def expect_refused(ran, message):
+    assert (ran.returncode, ran.stdout) == (2, "") and ran.stderr.endswith(f": {message}\n"), ran
+
+
+def material(name, step_nm, min_nm, max_nm, **index):
+    return {"name": name, "index": [index], "step_nm": step_nm, "min_nm": min_nm, "max_nm": max_nm}
+
+
 def stack(name, *layers, fixed=()):
     """Each layer is a material's name and a thickness, and `fixed` has layers' numbers."""
     written = [{"material": material, "nm": nm} for material, nm in layers]
