@@ -211,6 +211,20 @@ pub fn Assessment.passes(self, brief: Brief) -> Bool {
   @worst_reflection() <= brief.max_reflection_percent / 100.0 and not @is_too_dark(brief)
 }
 
+// The lower key has the better rank.
+pub fn Assessment.rank_key(self, brief: Brief) -> (Bool, F64) {
+  (@is_too_dark(brief), @worst_reflection())
+}
+
+// Stacks that are too dark come after all the others. Within each group, reflection decides.
+pub spec fn Assessment.is_no_worse(self, other: Assessment, brief: Brief) -> Bool {
+  if @is_too_dark(brief) == other.is_too_dark(brief) {
+    @worst_reflection() <= other.worst_reflection()
+  } else {
+    other.is_too_dark(brief)
+  }
+}
+
 // Returns the worst reflection when this layer is off, either way, and the others are exact.
 pub fn Assessment.worst_alone(self, layer: Int) -> F64 {
   require 0 <= layer < @stack.layers.size

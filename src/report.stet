@@ -31,11 +31,10 @@ fn shortlist(ranked: [Assessment], top: Count, brief: Brief) -> List<Int> {
   }
 
   // No stack is hidden that beats one of those that are shown as the best.
-  claim if search.is_ranked(ranked) {
+  claim if search.is_ranked(brief, ranked) {
     every hidden, other in ranked {
-      result.has(hidden) or every at in result.first_items(top) {
-        ranked[at].worst_reflection() <= other.worst_reflection()
-      }
+      result.has(hidden)
+        or every at in result.first_items(top) { ranked[at].is_no_worse(other, brief) }
     }
   }
 

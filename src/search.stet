@@ -25,11 +25,9 @@ pub data Findings {
 
 data Job { start: Stack, spread: Spread }
 
-pub spec fn is_ranked(found: [Assessment]) -> Bool {
+pub spec fn is_ranked(brief: Brief, found: [Assessment]) -> Bool {
   every later in 0..found.size {
-    every at in 0..later {
-      found[at].worst_reflection() <= found[later].worst_reflection()
-    }
+    every at in 0..later { found[at].is_no_worse(found[later], brief) }
   }
 }
 
@@ -77,7 +75,7 @@ spec fn has_depth(found: [Assessment], depth: Int) -> Bool {
 pub fn search(brief: Brief, seed: Int) -> Findings {
   // Some stack is tested, so the ranking is only empty if every test was rejected.
   claim assessment.assess called
-  claim is_ranked(result.ranked)
+  claim is_ranked(brief, result.ranked)
   claim has_every_test(result.ranked)
   claim were_tested(result.ranked)
   claim has_no_repeats(result.ranked)
@@ -98,7 +96,7 @@ pub fn search(brief: Brief, seed: Int) -> Findings {
   var parents: List<Stack> = [Stack.bare()], grandparents = List<Stack>()
   for depth in 1..=brief.max_layers {
     invariant if depth == 1 { parents.size == 1 } else { assessment.assess called }
-    invariant is_ranked(findings.ranked)
+    invariant is_ranked(brief, findings.ranked)
     invariant has_every_test(findings.ranked)
     invariant were_tested(findings.ranked)
     invariant has_no_repeats(findings.ranked)
@@ -125,13 +123,13 @@ pub fn search(brief: Brief, seed: Int) -> Findings {
     prove every job in finals { is_design(brief, job.start, depth) }
     polished = run(brief, finals, polishing_rounds, edit rng, edit findings.rejected_count)
     prove every each in polished { is_design(brief, each.stack, depth) }
-    found = best_of_each(polished + screened)
+    found = best_of_each(brief, polished + screened)
     prove every each in found { is_design(brief, each.stack, depth) }
 
     grandparents = parents
     parents = found.first_items(parents_per_depth).map(each => each.stack)
     prove has_no_repeats(findings.ranked + found)
-    findings.ranked = ranked(findings.ranked + found)
+    findings.ranked = ranked(brief, findings.ranked + found)
     if parents.is_empty() and grandparents.is_empty() { break }
 
     best = findings.ranked.first() else break
@@ -261,16 +259,16 @@ fn run(
   }
 
   rejected_count += results.sum(each => each.rejected_count)
-  best_of_each(results.filter_map(each => each.best))
+  best_of_each(brief, results.filter_map(each => each.best))
 }
 
 // Ranks the stacks, and keeps only the best for each sequence of materials.
-fn best_of_each(take found: List<Assessment>) -> List<Assessment> {
+fn best_of_each(brief: Brief, take found: List<Assessment>) -> List<Assessment> {
   claim covers(result, old found) and are_among(result, old found)
   claim has_no_repeats(result)
 
   var seen = Set<List<Text>>(), kept = List<Assessment>()
-  in_order = ranked(found)
+  in_order = ranked(brief, found)
   spec all = in_order
   for at, each in take in_order {
     invariant covers(kept, all[..at]) and are_among(kept, all)
@@ -281,7 +279,7 @@ fn best_of_each(take found: List<Assessment>) -> List<Assessment> {
     }
 
     invariant every first in kept {
-      every later in at..all.size { first.worst_reflection() <= all[later].worst_reflection() }
+      every later in at..all.size { first.is_no_worse(all[later], brief) }
     }
 
     names = each.stack.material_names()
@@ -294,11 +292,11 @@ fn best_of_each(take found: List<Assessment>) -> List<Assessment> {
 }
 
 // The sort is stable, so a tie goes to the stack that was found first, which has no more layers.
-fn ranked(take found: List<Assessment>) -> List<Assessment> {
-  claim is_ranked(result) and is_permutation(result, old found)
+fn ranked(brief: Brief, take found: List<Assessment>) -> List<Assessment> {
+  claim is_ranked(brief, result) and is_permutation(result, old found)
   claim covers(result, old found) and are_among(result, old found)
   claim if has_no_repeats(old found) { has_no_repeats(result) }
 
-  found.sort_by(each => each.worst_reflection())
+  found.sort_by(each => each.rank_key(brief))
   found
 }

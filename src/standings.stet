@@ -75,9 +75,7 @@ pub fn of(brief: Brief, given: [Recipe], reach: Thickness? = none, seed: Int = 0
   }
 
   claim every later, worse in result.ranked {
-    every at in 0..later {
-      result.ranked[at].tested.worst_reflection() <= worse.tested.worst_reflection()
-    }
+    every at in 0..later { result.ranked[at].tested.is_no_worse(worse.tested, brief) }
   }
 
   tests = cores.map(given, recipe => assessment.unless_rejected(brief, start_of(recipe, reach)))
@@ -113,7 +111,7 @@ pub fn of(brief: Brief, given: [Recipe], reach: Thickness? = none, seed: Int = 0
   }
 
   // The sort is stable, so a whole tie keeps the file's order.
-  entries.sort_by(each => (each.tested.worst_reflection(), each.tested.stack.layers.size))
+  entries.sort_by(each => (each.tested.rank_key(brief), each.tested.stack.layers.size))
   Standings { ranked: entries, rejected }
 }
 

@@ -30,3 +30,20 @@ test "rejected stacks are named in the file's order, and the rest are still rank
   standings = of(wanted, given, reach)
   expect ranked_names(standings) == ["sound"] and standings.rejected == ["Z", "A"]
 }
+
+test "stacks that are too dark come last, in the same order among themselves" {
+  var wanted = samples.hazy(96.0)
+  wanted.materials.push(samples.clear("glass", 1.52))
+  given = [
+    recipe(wanted, "barely dark", [(0, 95.0)]),
+    recipe(wanted, "padded", [(0, 105.0), (2, 30.0)]),
+    recipe(wanted, "B", [(0, 105.0)]),
+    recipe(wanted, "A", [(0, 105.0)]),
+    recipe(wanted, "shiny", [(1, 60.0)]),
+    recipe(wanted, "pass", [(0, 88.0)]),
+  ]
+  expect ranked_names(of(wanted, given)) == ["pass", "shiny", "B", "A", "padded", "barely dark"]
+
+  wanted.min_transmission_percent = each(none, 0.0, 100.0)
+  expect ranked_names(of(wanted, given)) == ["B", "A", "padded", "barely dark", "pass", "shiny"]
+}

@@ -30,3 +30,100 @@ Bare glass reflects up to 5.001%.
 
 Passed: 0 of 1 stack given.
 """)
+
+# Stacks that are too dark come even after one that reflects too much.
+given = [
+    stack("Dim", ("Hazy", 105)),
+    stack("Thin", ("MgF2", 60)),
+    stack("Dimmer", ("Hazy", 115)),
+    stack("Line A", ("Hazy", 88)),
+]
+expect(run_given(brief_for(2.2, 96, [HAZY, material("MgF2", 1, 10, 150, n=1.38)]), given), 0, """\
+Goal: at most 2.2% reflected and at least 96% transmitted, for 3 colors at 2 angles, with each layer off by up to 1 nm.
+Bare glass reflects up to 5.001%.
+
+#1 PASS: 1 layer, 2.106% at worst (Line A)
+  Layer  Material  Thickness  Steps  Off alone  In worst case
+      1  Hazy          88 nm     88     2.106%  thin
+  Variations tested:        3
+  Worst sampled reflection: 2.106% at 600 nm, 20 degrees, s-polarized
+  With exact thicknesses:   2.072%
+  Least transmission:       96.119%
+  Closest control:          layer 1 (Hazy)
+
+#2 FAIL: 1 layer, 3.166% at worst (Thin)
+  Layer  Material  Thickness  Steps  Off alone  In worst case
+      1  MgF2          60 nm     60     3.166%  thin
+  Variations tested:        3
+  Worst sampled reflection: 3.166% at 600 nm, 20 degrees, s-polarized
+  With exact thicknesses:   3.118%
+  Least transmission:       96.834%
+  Closest control:          layer 1 (MgF2)
+
+#3 FAIL: 1 layer, 1.672% at worst (Dim)
+  Layer  Material  Thickness  Steps  Off alone  In worst case
+      1  Hazy         105 nm    105     1.672%  thick
+  Variations tested:        3
+  Worst sampled reflection: 1.672% at 500 nm, 20 degrees, s-polarized
+  With exact thicknesses:   1.654%
+  Least transmission:       95.628% (below the goal)
+  Closest control:          layer 1 (Hazy)
+
+#4 FAIL: 1 layer, 1.948% at worst (Dimmer)
+  Layer  Material  Thickness  Steps  Off alone  In worst case
+      1  Hazy         115 nm    115     1.948%  thick
+  Variations tested:        3
+  Worst sampled reflection: 1.948% at 500 nm, 20 degrees, s-polarized
+  With exact thicknesses:   1.913%
+  Least transmission:       95.090% (below the goal)
+  Closest control:          layer 1 (Hazy)
+
+Passed: 1 of 4 stacks given.
+""")
+
+# So they do in a search.
+unadjustable = [material("MgF2", 1, 90, 90, n=1.38), material("Dark", 1, 144, 144, n=1.7, k=0.3)]
+expect(run(brief_for(2, 90, unadjustable, max_layers=2), "--top", "4"), 0, """\
+Goal: at most 2% reflected and at least 90% transmitted, for 3 colors at 2 angles, with each layer off by up to 1 nm.
+Bare glass reflects up to 5.001%.
+
+#1 PASS: 1 layer, 1.913% at worst
+  Layer  Material  Thickness  Steps  Off alone  In worst case
+      1  MgF2          90 nm     90     1.913%  thin
+  Variations tested:        3
+  Worst sampled reflection: 1.913% at 600 nm, 20 degrees, s-polarized
+  With exact thicknesses:   1.883%
+  Least transmission:       98.087%
+  Closest control:          layer 1 (MgF2)
+
+#2 FAIL: 2 layers, 1.052% at worst
+  Layer  Material  Thickness  Steps  Off alone  In worst case
+      1  MgF2          90 nm     90     1.020%  thick
+      2  Dark         144 nm    144     0.982%  thin
+  Variations tested:        9
+  Worst sampled reflection: 1.052% at 500 nm, 20 degrees, s-polarized
+  With exact thicknesses:   0.951%
+  Least transmission:       32.871% (below the goal)
+  Closest control:          layer 1 (MgF2)
+
+#3 FAIL: 1 layer, 7.257% at worst
+  Layer  Material  Thickness  Steps  Off alone  In worst case
+      1  Dark         144 nm    144     7.257%  thin
+  Variations tested:        3
+  Worst sampled reflection: 7.257% at 600 nm, 20 degrees, s-polarized
+  With exact thicknesses:   7.211%
+  Least transmission:       30.798% (below the goal)
+  Closest control:          layer 1 (Dark)
+
+#4 FAIL: 2 layers, 8.359% at worst
+  Layer  Material  Thickness  Steps  Off alone  In worst case
+      1  Dark         144 nm    144     8.341%  thin
+      2  MgF2          90 nm     90     8.232%  thin
+  Variations tested:        9
+  Worst sampled reflection: 8.359% at 600 nm, 20 degrees, s-polarized
+  With exact thicknesses:   8.214%
+  Least transmission:       30.633% (below the goal)
+  Closest control:          layer 1 (Dark)
+
+Passed: 1 of 4 stacks found.
+""")
