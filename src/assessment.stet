@@ -185,11 +185,15 @@ pub fn Assessment.exact_reflection(self) -> F64 {
   @trials[0].peak.reflected
 }
 
+pub fn Assessment.darkest(self) -> read Trial {
+  @trials.min_by(trial => trial.peak.least_transmitted) else panic("there's always a trial")
+}
+
 pub fn Assessment.least_transmission(self) -> F64 {
   claim any trial in @trials { identical(result, trial.peak.least_transmitted) }
   claim every trial in @trials { result <= trial.peak.least_transmitted }
 
-  @trials.map(trial => trial.peak.least_transmitted).min() else panic("there's always a trial")
+  @darkest().peak.least_transmitted
 }
 
 pub fn Assessment.is_too_dark(self, brief: Brief) -> Bool {
@@ -263,9 +267,8 @@ pub fn Assessment.critical_layer(self) -> Size? {
 }
 
 // Nothing is lost by keeping only this one, since it has the same materials and is no worse.
-pub spec fn Assessment.stands_for(self, other: Assessment) -> Bool {
-  @stack.material_names() == other.stack.material_names()
-    and @worst_reflection() <= other.worst_reflection()
+pub spec fn Assessment.stands_for(self, other: Assessment, brief: Brief) -> Bool {
+  @stack.material_names() == other.stack.material_names() and @is_no_worse(other, brief)
 }
 
 // It's the other, or has the same materials and a strictly lower worst reflection.

@@ -31,16 +31,16 @@ pub spec fn is_ranked(brief: Brief, found: [Assessment]) -> Bool {
   }
 }
 
-spec fn covers(kept: [Assessment], found: [Assessment]) -> Bool {
+spec fn covers(brief: Brief, kept: [Assessment], found: [Assessment]) -> Bool {
   every tested in found {
-    any each in kept { each.stands_for(tested) }
+    any each in kept { each.stands_for(tested, brief) }
   }
 }
 
 // Every stack that has had a full test is here, or else one of the same materials that's no worse.
-spec fn has_every_test(kept: [Assessment]) -> Bool {
+spec fn has_every_test(brief: Brief, kept: [Assessment]) -> Bool {
   every assessment.assess(_, _) returned tested {
-    any each in kept { each.stands_for(tested) }
+    any each in kept { each.stands_for(tested, brief) }
   }
 }
 
@@ -76,7 +76,7 @@ pub fn search(brief: Brief, seed: Int) -> Findings {
   // Some stack is tested, so the ranking is only empty if every test was rejected.
   claim assessment.assess called
   claim is_ranked(brief, result.ranked)
-  claim has_every_test(result.ranked)
+  claim has_every_test(brief, result.ranked)
   claim were_tested(result.ranked)
   claim has_no_repeats(result.ranked)
   claim every each in result.ranked {
@@ -97,7 +97,7 @@ pub fn search(brief: Brief, seed: Int) -> Findings {
   for depth in 1..=brief.max_layers {
     invariant if depth == 1 { parents.size == 1 } else { assessment.assess called }
     invariant is_ranked(brief, findings.ranked)
-    invariant has_every_test(findings.ranked)
+    invariant has_every_test(brief, findings.ranked)
     invariant were_tested(findings.ranked)
     invariant has_no_repeats(findings.ranked)
     invariant every parent in parents { is_design(brief, parent, depth - 1) }
@@ -232,7 +232,7 @@ fn run(
   edit rejected_count: Int,
 ) -> List<Assessment> {
   claim if jobs.size > 0 and rounds > 0 { assessment.assess called }
-  claim has_every_test(result)
+  claim has_every_test(brief, result)
   claim were_tested(result)
   claim every each in result {
     any job in jobs { each.stack.has_materials_of(job.start) }
@@ -245,7 +245,7 @@ fn run(
   })
 
   prove every assessment.assess(_, _) returned tested {
-    any each in results { each.best is some(kept) and kept.stands_for(tested) }
+    any each in results { each.best is some(kept) and kept.stands_for(tested, brief) }
   }
 
   prove every each in results {
@@ -264,14 +264,14 @@ fn run(
 
 // Ranks the stacks, and keeps only the best for each sequence of materials.
 fn best_of_each(brief: Brief, take found: List<Assessment>) -> List<Assessment> {
-  claim covers(result, old found) and are_among(result, old found)
+  claim covers(brief, result, old found) and are_among(result, old found)
   claim has_no_repeats(result)
 
   var seen = Set<List<Text>>(), kept = List<Assessment>()
   in_order = ranked(brief, found)
   spec all = in_order
   for at, each in take in_order {
-    invariant covers(kept, all[..at]) and are_among(kept, all)
+    invariant covers(brief, kept, all[..at]) and are_among(kept, all)
     invariant has_no_repeats(kept)
     invariant every first in kept { seen.has(first.stack.material_names()) }
     invariant every known in seen {
@@ -294,7 +294,7 @@ fn best_of_each(brief: Brief, take found: List<Assessment>) -> List<Assessment> 
 // The sort is stable, so a tie goes to the stack that was found first, which has no more layers.
 fn ranked(brief: Brief, take found: List<Assessment>) -> List<Assessment> {
   claim is_ranked(brief, result) and is_permutation(result, old found)
-  claim covers(result, old found) and are_among(result, old found)
+  claim covers(brief, result, old found) and are_among(result, old found)
   claim if has_no_repeats(old found) { has_no_repeats(result) }
 
   found.sort_by(each => each.rank_key(brief))

@@ -27,8 +27,11 @@ pub data Tuned {
   rejected_count: Int,  // calculations that created light, even of the same stack
 }
 
+// Whether a candidate is too dark, and its worst reflection. The lower score is the better.
+type Score = (Bool, F64)
+
 // The wishes aren't rounded, so that small moves can add up, but the score is for rounded ones.
-data Candidate { wishes_nm: List<F64>, score: F64 }
+data Candidate { wishes_nm: List<F64>, score: Score }
 
 data Scorer {
   brief: read Brief,
@@ -42,7 +45,7 @@ pub fn tune(brief: Brief, start: Stack, spread: Spread, rounds: Int, edit rng: R
   claim if rounds > 0 { assessment.assess called }
   claim before assessment.assess(given, _) { identical(given, brief) }
   claim every assessment.assess(_, _) returned tested {
-    result.best is some(kept) and kept.stands_for(tested)
+    result.best is some(kept) and kept.stands_for(tested, brief)
   }
 
   claim if result.best is some(kept) { kept.stack.has_materials_of(start) }
@@ -71,14 +74,11 @@ pub fn tune(brief: Brief, start: Stack, spread: Spread, rounds: Int, edit rng: R
       continue
     }
 
-    if not scorer.probes.has(tested.worst().variation) {
-      scorer.probes.push(tested.worst().variation)
+    if scorer.learn_from(tested) {
       population = scorer.score(population.map(each => each.wishes_nm))
     }
 
-    if best is not some(known) or tested.worst_reflection() < known.worst_reflection() {
-      best = tested
-    }
+    if best is not some(known) or tested.rank_key(brief) < known.rank_key(brief) { best = tested }
   }
 
   Tuned { best, rejected_count: scorer.rejected_count }
@@ -155,9 +155,7 @@ pub fn descend(brief: Brief, known: Assessment) -> Assessment {
     bottom_nm = scorer.walk_down(best.stack.thicknesses_nm())
     tested = assessment.assess(brief, start.resized(bottom_nm)) catch _ { return best }
     if tested.worst_reflection() < best.worst_reflection() { best = tested }
-    if scorer.probes.has(tested.worst().variation) { return best }
-
-    scorer.probes.push(tested.worst().variation)
+    if not scorer.learn_from(tested) { return best }
   }
 }
 
@@ -207,7 +205,17 @@ fn shifted(wishes_nm: [F64], start: Stack, change_nm: fn(Int) -> F64) -> List<F6
   )
 }
 
-// Scores each set of wishes by its worst reflection over the probes, in one call of the C.
+// Adds the probes that it takes to score this stack as its full test did. Returns false if there
+// were none to add.
+fn Scorer.learn_from(edit self, tested: Assessment) -> Bool {
+  known_count = @probes.size
+  @probes.push_unique(tested.worst().variation)
+  if tested.is_too_dark(@brief) { @probes.push_unique(tested.darkest().variation) }
+
+  @probes.size > known_count
+}
+
+// Scores each set of wishes by its worst figures over the probes, in one call of the C.
 fn Scorer.score(edit self, take all_wishes: List<List<F64>>) -> List<Candidate> {
   var copies = List<List<F64>>()
   for wishes_nm in all_wishes {
@@ -223,9 +231,9 @@ fn Scorer.score(edit self, take all_wishes: List<List<F64>>) -> List<Candidate> 
   answers = Optics.shine(@rays, copies)
   var scored = List<Candidate>()
   for i, wishes_nm in take all_wishes {
-    score = worst_of(answers[i * @probes.size..(i + 1) * @probes.size]) catch _ {
+    score = @score_of(answers[i * @probes.size..(i + 1) * @probes.size]) catch _ {
       @rejected_count += 1
-      F64.infinity()
+      (true, F64.infinity())
     }
 
     scored.push(Candidate { wishes_nm, score })
@@ -234,8 +242,13 @@ fn Scorer.score(edit self, take all_wishes: List<List<F64>>) -> List<Candidate> 
   scored
 }
 
-fn worst_of(answers: [List<optics.Light>]) -> F64 {
-  var worst = 0.0
-  for lights in answers { worst = max(worst, energy.peak_of(lights).reflected) }
-  worst
+fn Scorer.score_of(self, answers: [List<optics.Light>]) -> Score {
+  var reflected = 0.0, transmitted = F64.infinity()
+  for lights in answers {
+    peak = energy.peak_of(lights)
+    reflected = max(reflected, peak.reflected)
+    transmitted = min(transmitted, peak.least_transmitted)
+  }
+
+  (@brief.is_too_dark(transmitted), reflected)
 }

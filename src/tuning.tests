@@ -82,3 +82,9 @@ test "a walk down tens of thousands of fine steps takes few calculations" {
   expect start.worst_reflection() > 0.03 and descend(wanted, start).worst_reflection() < 1e-8
   expect Optics.shine.calls.size < 300
 }
+
+test "thicknesses that transmit enough are preferred, and otherwise reflection decides" {
+  expect best_of(samples.hazy(96.0), [(0, 20.0)]).stack.thicknesses_nm() == [94.0]
+  expect best_of(samples.hazy(each(none, 95.0, 99.0)), [(0, 20.0)]).stack.thicknesses_nm()
+    == [105.0]
+}

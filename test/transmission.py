@@ -127,3 +127,37 @@ Bare glass reflects up to 5.001%.
 
 Passed: 1 of 4 stacks found.
 """)
+
+# The search gives up some reflection to meet the goal.
+expect(run(brief_for(2.2, 96), "--top", "3"), 0, """\
+Goal: at most 2.2% reflected and at least 96% transmitted, for 3 colors at 2 angles, with each layer off by up to 1 nm.
+Bare glass reflects up to 5.001%.
+
+#1 PASS: 1 layer, 1.915% at worst
+  Layer  Material  Thickness  Steps  Off alone  In worst case
+      1  Hazy          94 nm     94     1.915%  thin
+  Variations tested:        3
+  Worst sampled reflection: 1.915% at 600 nm, 20 degrees, s-polarized
+  With exact thicknesses:   1.886%
+  Least transmission:       96.019%
+  Closest control:          layer 1 (Hazy)
+
+Passed: 1 of 1 stack found.
+""")
+
+# If no thickness meets it, reflection decides.
+expect(run(brief_for(2.2, 99), "--top", "3"), 1, """\
+Goal: at most 2.2% reflected and at least 99% transmitted, for 3 colors at 2 angles, with each layer off by up to 1 nm.
+Bare glass reflects up to 5.001%.
+
+#1 FAIL: 1 layer, 1.672% at worst
+  Layer  Material  Thickness  Steps  Off alone  In worst case
+      1  Hazy         105 nm    105     1.672%  thick
+  Variations tested:        3
+  Worst sampled reflection: 1.672% at 500 nm, 20 degrees, s-polarized
+  With exact thicknesses:   1.654%
+  Least transmission:       95.628% (below the goal)
+  Closest control:          layer 1 (Hazy)
+
+Passed: 0 of 1 stack found.
+""")
