@@ -271,8 +271,20 @@ pub spec fn Assessment.stands_for(self, other: Assessment, brief: Brief) -> Bool
   @stack.material_names() == other.stack.material_names() and @is_no_worse(other, brief)
 }
 
-// It's the other, or has the same materials and a strictly lower worst reflection.
-pub spec fn Assessment.keeps_or_betters(self, other: Assessment) -> Bool {
+// It has a strictly better rank than the other, and reflects no more than the ceiling.
+pub fn Assessment.betters(self, other: Assessment, brief: Brief, ceiling: F64) -> Bool {
+  claim result == (@worst_reflection() <= ceiling and not other.is_no_worse(self, brief))
+
+  @worst_reflection() <= ceiling and @rank_key(brief) < other.rank_key(brief)
+}
+
+// It's the other, or has the same materials and is better.
+pub spec fn Assessment.keeps_or_betters(
+  self,
+  other: Assessment,
+  brief: Brief,
+  ceiling: F64,
+) -> Bool {
   identical(self, other)
-    or (@stack.has_materials_of(other.stack) and @worst_reflection() < other.worst_reflection())
+    or (@stack.has_materials_of(other.stack) and @betters(other, brief, ceiling))
 }

@@ -1,5 +1,5 @@
-// Lowers one stack's worst reflection by changing only its thicknesses. A layer may go anywhere
-// within its material's limits, so narrow those first, by Stack.confined.
+// Improves one stack by changing only its thicknesses. A layer may go anywhere within its
+// material's limits, so narrow those first, by Stack.confined.
 import cores
 import random
 import ./assessment { Assessment }
@@ -12,49 +12,54 @@ const nearby_try_count = 4
 const rounds_per_try = 6
 
 pub fn retune(brief: Brief, given: Assessment, seed: Int) -> Assessment {
-  claim result.keeps_or_betters(given)
+  claim result.keeps_or_betters(given, brief, given.worst_reflection())
   claim before assessment.assess(used, _) { identical(used, brief) }
 
   // It ends only where no single step is better.
   claim result.stack.one_step_away().is_empty()
-    or any better_by_one_step(_, known) returned better {
-      identical(known, result) and better is none
+    or any better_by_one_step(used, known, ceiling) returned better {
+      identical(used, brief)
+        and identical(known, result)
+        and identical(ceiling, given.worst_reflection())
+        and better is none
     }
 
   if given.stack.one_step_away().is_empty() { return given }
 
-  var best = better_by_tuning(brief, given, seed) else given
+  // Retuning never raises the worst reflection, even to meet the goal for transmission.
+  ceiling = given.worst_reflection()
+  var best = better_by_tuning(brief, given, ceiling, seed) else given
   loop {
-    invariant best.keeps_or_betters(given)
+    invariant best.keeps_or_betters(given, brief, ceiling)
 
-    best = tuning.descend(brief, best)
+    best = tuning.descend(brief, best, ceiling)
 
     // That goes by probes, and gives up at a rejected stack, so full tests have the last word.
-    best = better_by_one_step(brief, best) else return best
+    best = better_by_one_step(brief, best, ceiling) else return best
   }
 }
 
 // Moves all the layers together. Each try has its own random numbers, which come only from the
 // seed, so neither the number of cores nor any other stack changes the result.
-fn better_by_tuning(brief: Brief, known: Assessment, seed: Int) -> Assessment? {
-  claim if result is some(found) { found.keeps_or_betters(known) }
+fn better_by_tuning(brief: Brief, known: Assessment, ceiling: F64, seed: Int) -> Assessment? {
+  claim if result is some(found) { found.keeps_or_betters(known, brief, ceiling) }
 
   tuned = cores.map(List.filled_by(try_count, i => i), i => {
     var rng = random.stream(seed, i)
     spread = if i < nearby_try_count { Spread.nearby } else { Spread.anywhere }
-    tuning.tune(brief, known.stack, spread, rounds_per_try, edit rng).best
+    tuning.tune(brief, known.stack, spread, rounds_per_try, edit rng, ceiling).best
   })
 
-  best_below(known, tuned)
+  best_gain(brief, known, ceiling, tuned)
 }
 
-// Returns none if no move of one layer by one step lowers the worst reflection.
-fn better_by_one_step(brief: Brief, known: Assessment) -> Assessment? {
-  claim if result is some(found) { found.keeps_or_betters(known) }
+// Returns none if no move of one layer by one step is better.
+fn better_by_one_step(brief: Brief, known: Assessment, ceiling: F64) -> Assessment? {
+  claim if result is some(found) { found.keeps_or_betters(known, brief, ceiling) }
   claim if result is none {
     every moved in known.stack.one_step_away() {
       any assessment.unless_rejected(_, tried) returned outcome {
-        identical(tried, moved) and not is_below(outcome, known)
+        identical(tried, moved) and not is_gain(outcome, known, brief, ceiling)
       }
     }
   }
@@ -67,35 +72,36 @@ fn better_by_one_step(brief: Brief, known: Assessment) -> Assessment? {
     }
   }
 
-  best_below(known, tests)
+  best_gain(brief, known, ceiling, tests)
 }
 
-spec fn is_below(outcome: Assessment?, known: Assessment) -> Bool {
-  outcome is some(tested) and tested.worst_reflection() < known.worst_reflection()
+spec fn is_gain(outcome: Assessment?, known: Assessment, brief: Brief, ceiling: F64) -> Bool {
+  outcome is some(tested) and tested.betters(known, brief, ceiling)
 }
 
-// Returns the best of the tries, if that's strictly better than what's known.
-fn best_below(known: Assessment, take tries: List<Assessment?>) -> Assessment? {
+// Returns the best of the tries that better what's known.
+fn best_gain(
+  brief: Brief,
+  known: Assessment,
+  ceiling: F64,
+  take tries: List<Assessment?>,
+) -> Assessment? {
   claim if result is none {
-    every each in old tries { not is_below(each, known) }
+    every each in old tries { not is_gain(each, known, brief, ceiling) }
   } else {
-    is_below(result, known) and any each in old tries { identical(each, result) }
+    is_gain(result, known, brief, ceiling) and any each in old tries { identical(each, result) }
   }
 
-  var best: Assessment? = none, least = known.worst_reflection()
+  var best: Assessment? = none
   for at, each in take tries {
-    invariant if best is some(kept) {
-      identical(least, kept.worst_reflection()) and is_below(best, known)
+    invariant if best is none {
+      every done in (old tries)[..at] { not is_gain(done, known, brief, ceiling) }
     } else {
-      identical(least, known.worst_reflection())
-        and every done in (old tries)[..at] { not is_below(done, known) }
+      is_gain(best, known, brief, ceiling)
     }
 
     tested = each else continue
-    if tested.worst_reflection() < least {
-      least = tested.worst_reflection()
-      best = tested
-    }
+    if tested.betters(best else known, brief, ceiling) { best = tested }
   }
 
   best

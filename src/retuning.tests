@@ -27,7 +27,9 @@ test "two layers move together where neither can gain alone" {
     for inner in 2..=21 {
       tested = confined(wanted, [(0, 5.0 * F64(outer)), (1, 7.5 * F64(inner))], 1000)
       least = min(least, tested.worst_reflection())
-      if better_by_one_step(wanted, tested) is none { stalled.push(tested) }
+      if better_by_one_step(wanted, tested, tested.worst_reflection()) is none {
+        stalled.push(tested)
+      }
     }
   }
 
@@ -95,4 +97,16 @@ test "the result is no worse, is within reach, and can't be bettered by one step
       expect moved.worst_reflection() >= result.worst_reflection()
     }
   }
+}
+
+test "a layer stops at the last step that transmits enough" {
+  expect retuned_nm(samples.hazy(96.0), [(0, each(70.0, 85.0, 94.0))], 25) == [94.0]
+}
+
+test "a dark stack gets thicknesses that transmit enough, if they reflect no more than it did" {
+  wanted = samples.hazy(96.0)
+  expect retuned_nm(wanted, [(0, 115.0)], 25) == [94.0]
+
+  // 94 nm would pass, but reflects more than any of these.
+  expect retuned_nm(wanted, [(0, each(95.0, 105.0, 112.0))], 25) == [105.0]
 }

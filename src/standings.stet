@@ -38,15 +38,15 @@ spec fn was_retuned(tested: Assessment, recipe: Recipe, reach: Thickness) -> Boo
   }
 }
 
-spec fn is_entry_for(entry: Entry, recipe: Recipe, reach: Thickness?) -> Bool {
+spec fn is_entry_for(brief: Brief, entry: Entry, recipe: Recipe, reach: Thickness?) -> Bool {
   entry.name == recipe.name
     and if reach is some(nm) {
       was_retuned(entry.tested, recipe, nm)
         and entry.before is some(first)
         and is_within(first.stack, recipe, 0)
         and is_within(entry.tested.stack, recipe, nm.units)
-        and (identical(entry.tested, first)
-          or entry.tested.worst_reflection() < first.worst_reflection())
+        and (identical(entry.tested, first) or not first.is_no_worse(entry.tested, brief))
+        and entry.tested.worst_reflection() <= first.worst_reflection()
     } else {
       entry.before is none and identical(entry.tested.stack, recipe.stack)
     }
@@ -63,7 +63,7 @@ pub fn of(brief: Brief, given: [Recipe], reach: Thickness? = none, seed: Int = 0
   claim before assessment.assess(used, _) { identical(used, brief) }
   claim result.ranked.size + result.rejected.size == given.size
   claim every entry in result.ranked {
-    any recipe in given { is_entry_for(entry, recipe, reach) }
+    any recipe in given { is_entry_for(brief, entry, recipe, reach) }
   }
 
   claim every recipe in given {
@@ -91,7 +91,7 @@ pub fn of(brief: Brief, given: [Recipe], reach: Thickness? = none, seed: Int = 0
   for at, outcome in take tests {
     // Nothing is ranked that the designer didn't give.
     invariant every entry in entries {
-      any recipe in given { is_entry_for(entry, recipe, reach) }
+      any recipe in given { is_entry_for(brief, entry, recipe, reach) }
     }
 
     // No stack is lost. Without this, the proof takes a long search.
@@ -130,7 +130,7 @@ fn entry_for(
 ) -> Entry {
   proved require identical(tested.stack, start_of(recipe, reach))
 
-  claim is_entry_for(result, recipe, reach)
+  claim is_entry_for(brief, result, recipe, reach)
 
   if reach is none { return Entry { name: recipe.name, tested } }
 

@@ -27,7 +27,8 @@ pub data Tuned {
   rejected_count: Int,  // calculations that created light, even of the same stack
 }
 
-// Whether a candidate is too dark, and its worst reflection. The lower score is the better.
+// Whether a candidate is too dark or over the ceiling, and then its worst reflection. The lower
+// score is the better.
 type Score = (Bool, F64)
 
 // The wishes aren't rounded, so that small moves can add up, but the score is for rounded ones.
@@ -36,16 +37,26 @@ data Candidate { wishes_nm: List<F64>, score: Score }
 data Scorer {
   brief: read Brief,
   start: read Stack,
+  ceiling: F64,
   rays: List<Ray>,
   probes: List<Variation>,
   rejected_count: Int = 0,
 }
 
-pub fn tune(brief: Brief, start: Stack, spread: Spread, rounds: Int, edit rng: Rng) -> Tuned {
+// Thicknesses that transmit enough are preferred, unless they reflect more than the ceiling.
+pub fn tune(
+  brief: Brief,
+  start: Stack,
+  spread: Spread,
+  rounds: Int,
+  edit rng: Rng,
+  ceiling: F64 = F64.infinity(),
+) -> Tuned {
   claim if rounds > 0 { assessment.assess called }
   claim before assessment.assess(given, _) { identical(given, brief) }
   claim every assessment.assess(_, _) returned tested {
-    result.best is some(kept) and kept.stands_for(tested, brief)
+    result.best is some(kept)
+      and (kept.stands_for(tested, brief) or tested.worst_reflection() > ceiling)
   }
 
   claim if result.best is some(kept) { kept.stack.has_materials_of(start) }
@@ -56,6 +67,7 @@ pub fn tune(brief: Brief, start: Stack, spread: Spread, rounds: Int, edit rng: R
   var scorer = Scorer {
     brief,
     start,
+    ceiling,
     rays: assessment.rays_for(brief, start),
     probes: variations.all_alike(start.layers.size),
   }
@@ -78,7 +90,11 @@ pub fn tune(brief: Brief, start: Stack, spread: Spread, rounds: Int, edit rng: R
       population = scorer.score(population.map(each => each.wishes_nm))
     }
 
-    if best is not some(known) or tested.rank_key(brief) < known.rank_key(brief) { best = tested }
+    if best is not some(known)
+        or known.worst_reflection() > ceiling
+        or tested.betters(known, brief, ceiling) {
+      best = tested
+    }
   }
 
   Tuned { best, rejected_count: scorer.rejected_count }
@@ -144,17 +160,18 @@ fn within_limits(material: Material, wish_nm: F64) -> F64 {
 
 // Walks downhill from a stack, and returns the best full test on the way, which may be the first.
 // With fine steps, that's far quicker than giving each step a full test.
-pub fn descend(brief: Brief, known: Assessment) -> Assessment {
-  claim result.keeps_or_betters(known)
+pub fn descend(brief: Brief, known: Assessment, ceiling: F64) -> Assessment {
+  claim result.keeps_or_betters(known, brief, ceiling)
   claim before assessment.assess(given, _) { identical(given, brief) }
 
   start = known.stack
   rays = assessment.rays_for(brief, start)
-  var scorer = Scorer { brief, start, rays, probes: [known.worst().variation] }, best = copy known
+  var scorer = Scorer { brief, start, ceiling, rays, probes: [known.worst().variation] }
+  var best = copy known
   loop {
     bottom_nm = scorer.walk_down(best.stack.thicknesses_nm())
     tested = assessment.assess(brief, start.resized(bottom_nm)) catch _ { return best }
-    if tested.worst_reflection() < best.worst_reflection() { best = tested }
+    if tested.betters(best, brief, ceiling) { best = tested }
     if not scorer.learn_from(tested) { return best }
   }
 }
@@ -250,5 +267,5 @@ fn Scorer.score_of(self, answers: [List<optics.Light>]) -> Score {
     transmitted = min(transmitted, peak.least_transmitted)
   }
 
-  (@brief.is_too_dark(transmitted), reflected)
+  (@brief.is_too_dark(transmitted) or reflected > @ceiling, reflected)
 }

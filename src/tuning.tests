@@ -79,7 +79,8 @@ test "a walk down tens of thousands of fine steps takes few calculations" {
 
   for edit material in wanted.materials { material.step_nm = 0.001 }
   start = assessment.assess(wanted, samples.stack_of(wanted, [(0, 70.0), (1, 15.0)]))
-  expect start.worst_reflection() > 0.03 and descend(wanted, start).worst_reflection() < 1e-8
+  expect start.worst_reflection() > 0.03
+  expect descend(wanted, start, start.worst_reflection()).worst_reflection() < 1e-8
   expect Optics.shine.calls.size < 300
 }
 

@@ -161,3 +161,32 @@ Bare glass reflects up to 5.001%.
 
 Passed: 0 of 1 stack found.
 """)
+
+# Retuning stops before a stack gets too dark, and goes by reflection if it has to stay so.
+given = [stack("Line A", ("Hazy", 85)), stack("Thick", ("Hazy", 135))]
+expect(run_given(brief_for(2.3, 96), given, "--retune", "25"), 0, """\
+Goal: at most 2.3% reflected and at least 96% transmitted, for 3 colors at 2 angles, with each layer off by up to 1 nm.
+Bare glass reflects up to 5.001%.
+
+#1 PASS: 1 layer, 1.915% at worst (Line A)
+  Layer  Material  Thickness  Steps  Off alone  In worst case
+      1  Hazy          94 nm     94     1.915%  thin
+  Variations tested:        3
+  Worst sampled reflection: 1.915% at 600 nm, 20 degrees, s-polarized
+  With exact thicknesses:   1.886%
+  Least transmission:       96.019%
+  Closest control:          layer 1 (Hazy)
+  Before retuning:          85 nm, 2.215% at worst
+
+#2 FAIL: 1 layer, 1.789% at worst (Thick)
+  Layer  Material  Thickness  Steps  Off alone  In worst case
+      1  Hazy         110 nm    110     1.789%  thick
+  Variations tested:        3
+  Worst sampled reflection: 1.789% at 500 nm, 20 degrees, s-polarized
+  With exact thicknesses:   1.762%
+  Least transmission:       95.379% (below the goal)
+  Closest control:          layer 1 (Hazy)
+  Before retuning:          135 nm, 2.892% at worst
+
+Passed: 1 of 2 stacks given.
+""")
