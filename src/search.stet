@@ -116,8 +116,8 @@ pub fn search(brief: Brief, seed: Int) -> Findings {
     prove every each in screened { is_design(brief, each.stack, depth) }
 
     // Polishing starts from a finalist, but is scored on probes, so it may end up worse.
-    finals = screened.first_items(finalists_per_depth)
-      .map(each => Job { start: each.stack, spread: :nearby })
+    finals = most_promising(brief, screened, finalists_per_depth)
+      .map(start => Job { start, spread: :nearby })
 
     // Without this step, the next one takes a long search.
     prove every job in finals { is_design(brief, job.start, depth) }
@@ -127,7 +127,7 @@ pub fn search(brief: Brief, seed: Int) -> Findings {
     prove every each in found { is_design(brief, each.stack, depth) }
 
     grandparents = parents
-    parents = found.first_items(parents_per_depth).map(each => each.stack)
+    parents = most_promising(brief, found, parents_per_depth)
     prove has_no_repeats(findings.ranked + found)
     findings.ranked = ranked(brief, findings.ranked + found)
     if parents.is_empty() and grandparents.is_empty() { break }
@@ -138,6 +138,23 @@ pub fn search(brief: Brief, seed: Int) -> Findings {
   }
 
   findings
+}
+
+// Returns the stacks that are most worth more work. Those that are too dark go by how much they
+// transmit, and not by rank. Otherwise, until a stack met the goal, the search would grow only
+// those that hide their reflections by absorbing the light.
+fn most_promising(brief: Brief, found: [Assessment], count: Size) -> List<Stack> {
+  claim result.size == min(count, found.size)
+  claim every chosen in result {
+    any each in found { identical(chosen, each.stack) }
+  }
+
+  losses = found.map(each => {
+    if each.is_too_dark(brief) { (true, -each.least_transmission()) } else { each.rank_key(brief) }
+  })
+
+  order = List.filled_by(found.size, at => at).sorted_by(at => losses[at])
+  order.first_items(count).map(at => found[at].stack)
 }
 
 spec fn fits_on(layer: Layer, stack: Stack) -> Bool {

@@ -145,3 +145,21 @@ test "longer index tables don't cost the search even a byte for each row" {
   _ = bytes_to_search(2)  // A test's first search allocates extra, whatever its tables.
   expect bytes_to_search(20_000) - bytes_to_search(2) < 20_000
 }
+
+test "dark materials don't crowd out a clear stack that needs more layers to meet the goal" {
+  set_time_limit(120s)
+  var wanted = Brief { ..samples.hazy(99.6), angles_deg: [0.0], max_layers: 3 }
+  wanted.materials = [
+    samples.clear("MgF2", 1.38),
+    samples.clear("Al2O3", 1.63),
+    samples.clear("ZrO2", 2.1),
+  ]
+  for n in [1.15, 1.2, 1.25, 1.3] {
+    wanted.materials.push(samples.absorbing("soot {n}", n, 0.05))
+  }
+
+  for edit material in wanted.materials { material.min_nm = 50 }
+
+  best = search(wanted, 0).ranked[0]
+  expect best.passes(wanted) and names(best) == "MgF2 ZrO2 Al2O3"
+}

@@ -16,6 +16,7 @@ EXAMPLE = json.loads((pathlib.Path(__file__).parent / "../examples/phone_lens.js
 WIDER = {**EXAMPLE, "wavelengths_nm": list(range(420, 691, 10))}
 
 Light = namedtuple("Light", "reflected transmitted")
+Rank = namedtuple("Rank", "is_too_dark worst")
 
 
 def index_at(rows, nm):
@@ -60,8 +61,16 @@ def expect_shown(shown, percent):
     assert percent - 1e-9 <= float(shown) < percent + 0.001 + 1e-9, (shown, percent)
 
 
+def passes(brief, rank):
+    return not rank.is_too_dark and rank.worst <= brief["max_reflection_percent"]
+
+
+def expect_in_order(ranks):
+    assert all(a <= (b.is_too_dark, b.worst + 1e-9) for a, b in zip(ranks, ranks[1:])), ranks
+
+
 def check_stack(brief, text):
-    """Checks one stack's part of the report, and returns its worst reflection."""
+    """Checks one stack's part of the report, and returns what it's ranked by."""
     by_name = {material["name"]: material for material in brief["materials"]}
     rows = re.findall(r"^ +\d+ +(\S+) +(\S+) nm +(\d+) +(\S+)% +(\w+)$", text, re.M)
     assert 1 <= len(rows) <= brief["max_layers"], text
@@ -86,10 +95,11 @@ def check_stack(brief, text):
 
     assert re.search(r"Variations tested: +(.+)", text)[1] == str(len(peaks)), text
     worst, least = worst_of(peaks.values())
+    rank = Rank(round(least, 9) < brief.get("min_transmission_percent", 0), worst)
 
     first_line = re.match(r"#\d+ (\w+): (\d+) layers?, (\S+)% at worst", text)
     verdict, layers, headline = first_line.groups()
-    assert verdict == ("PASS" if worst <= brief["max_reflection_percent"] else "FAIL"), text
+    assert verdict == ("PASS" if passes(brief, rank) else "FAIL"), text
     assert int(layers) == count, text
     expect_shown(headline, worst)
     expect_shown(re.search(r"exact thicknesses: +(\S+)%", text)[1], peaks[exact].reflected)
@@ -97,6 +107,7 @@ def check_stack(brief, text):
     # It's rounded down.
     transmission = float(re.search(r"Least transmission: +(\S+)%", text)[1])
     assert least - 0.001 - 1e-9 < transmission <= least + 1e-9, text
+    assert ("% (below the goal)\n" in text) == rank.is_too_dark, text
 
     alone = [max(peaks[signs].reflected for signs in pair) for pair in pairs]
     for row, percent in zip(rows, alone):
@@ -110,7 +121,7 @@ def check_stack(brief, text):
     sample = float(where[2]), float(where[3] or 0), where[4] or "s"
     assert where[1] == headline, text
     expect_shown(where[1], light(brief, materials, copy(named), *sample).reflected)
-    return worst
+    return rank
 
 
 def run(brief, *options):
@@ -176,20 +187,21 @@ def check(brief, exit_code):
     bare = re.search(r"Bare glass reflects up to (\S+)%", ran.stdout)[1]
     expect_shown(bare, worst_sample(brief, [], []).reflected)
     parts = stacks_in(ran.stdout)
-    worsts = [check_stack(brief, part) for part in parts]
-    assert len(worsts) >= 4 and all(a <= b + 1e-9 for a, b in zip(worsts, worsts[1:])), worsts
-    return worsts[0], parts
+    ranks = [check_stack(brief, part) for part in parts]
+    assert len(ranks) >= 4, ranks
+    expect_in_order(ranks)
+    return ranks[0].worst, parts
 
 
 def check_choice(brief):
     """Recomputes every stack that was found, and works out which a shorter report has to show.
     Returns the position of the simplest that passes, if any does."""
     parts = stacks_in(run(brief, "--top", "1000000").stdout)
-    worsts = [check_stack(brief, part) for part in parts]
-    assert all(a <= b + 1e-9 for a, b in zip(worsts, worsts[1:])), worsts
+    ranks = [check_stack(brief, part) for part in parts]
+    expect_in_order(ranks)
     assert all(part.startswith(f"#{at + 1} ") for at, part in enumerate(parts)), parts
     check_given_back(brief, parts)
-    passing = [at for at, worst in enumerate(worsts) if worst <= brief["max_reflection_percent"]]
+    passing = [at for at, rank in enumerate(ranks) if passes(brief, rank)]
     simplest = min(passing, key=lambda at: layer_count(parts[at]), default=None)
 
     # These put the simplest far outside the best, just outside them, and just among them.

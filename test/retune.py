@@ -17,7 +17,7 @@ def retuned(brief, given, reach, *options):
         assert abs(nm - layer["nm"]) <= (0 if layer.get("fixed") else reach), part
 
     details, before = part.split("\n  Before retuning:")
-    assert check_stack(brief, details) <= float(re.search(r"(\S+)% at worst", before)[1]), part
+    assert check_stack(brief, details).worst <= float(re.search(r"(\S+)% at worst", before)[1]), part
     check_given_back(brief, [details])
     return part
 

@@ -1,6 +1,6 @@
 #!/usr/bin/env python3
-"""Runs the built program, $PROGRAM, with a goal for transmission, and compares whole reports."""
-from reports import expect, expect_refused, material, run, run_given, stack
+"""Runs the built program, $PROGRAM, with a goal for transmission, and checks whole reports."""
+from reports import EXAMPLE, check, check_choice, expect, expect_refused, material, run, run_given, stack
 
 HAZY = material("Hazy", 1, 10, 150, n=1.38, k=0.01)
 
@@ -190,3 +190,11 @@ Bare glass reflects up to 5.001%.
 
 Passed: 1 of 2 stacks given.
 """)
+
+# With a dark material on offer, the example still finds a stack that passes.
+with_dark = {**EXAMPLE, "materials": EXAMPLE["materials"] + [material("Dark", 1, 10, 300, n=1.7, k=0.3)]}
+check({**with_dark, "min_transmission_percent": 98}, 0)
+
+# Every stack that's found is recomputed, with its verdict, its rank and the count.
+few = {**with_dark, "wavelengths_nm": [450, 550, 650], "angles_deg": [20], "max_layers": 3}
+assert check_choice({**few, "max_reflection_percent": 5, "min_transmission_percent": 98}) > 1
