@@ -110,3 +110,32 @@ test "a dark stack gets thicknesses that transmit enough, if they reflect no mor
   // 94 nm would pass, but reflects more than any of these.
   expect retuned_nm(wanted, [(0, each(95.0, 105.0, 112.0))], 25) == [105.0]
 }
+
+test "with a goal for transmission, a pass is kept, no more is reflected, and no step is left" (
+  given_nm: [u8; 2],
+  margin: i8,
+  extra_reach: u8,
+  seed: Int,
+) {
+  var wanted = Brief { ..samples.hazy(none), wavelengths_nm: [500.0, 600.0], angles_deg: [20.0] }
+  wanted.materials[1] = samples.absorbing("ZrO2", 2.0, 0.02)
+  layers = List.filled_by(2, i => (i, F64(given_nm[i])))
+  given = confined(wanted, layers, brief.Nanometers.units(500 * (2 + Int(extra_reach))))
+
+  // The given stack just passes, unless the margin makes it too dark.
+  wanted.max_reflection_percent = 100.0 * given.worst_reflection() + 0.001
+  goal = 100.0 * given.least_transmission() - (F64(margin) + 0.5) / 50.0
+  wanted.min_transmission_percent = min(goal, 100.0)
+  expect given.passes(wanted) == (margin >= 0)
+
+  result = retune(wanted, given, seed)
+  expect result.passes(wanted) or margin < 0
+  expect result.worst_reflection() <= given.worst_reflection()
+  for moved in result.stack.one_step_away().map(stack => assessment.assess(wanted, stack)) {
+    if moved.is_too_dark(wanted) == result.is_too_dark(wanted) {
+      expect moved.worst_reflection() >= result.worst_reflection()
+    } else if result.is_too_dark(wanted) {
+      expect moved.worst_reflection() > given.worst_reflection()
+    }
+  }
+}

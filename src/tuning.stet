@@ -8,7 +8,7 @@
 // One call settles in one valley, which may not be the deepest, so make several.
 import random { Rng }
 import ./assessment { Assessment }
-import ./brief { Brief, Material }
+import ./brief { Brief, Material, Percent }
 import ./energy
 import ./medium
 import ./optics { Optics, Ray }
@@ -27,8 +27,8 @@ pub data Tuned {
   rejected_count: Int,  // calculations that created light, even of the same stack
 }
 
-// Whether a candidate is too dark or over the ceiling, and then its worst reflection. The lower
-// score is the better.
+// Whether a candidate is too dark or over the ceiling, and then its worst reflection, or how far it
+// is from what's sought. The lower score is the better.
 type Score = (Bool, F64)
 
 // The wishes aren't rounded, so that small moves can add up, but the score is for rounded ones.
@@ -40,6 +40,7 @@ data Scorer {
   ceiling: F64,
   rays: List<Ray>,
   probes: List<Variation>,
+  sought_percent: Percent? = none,  // the transmission to head for, if there is one
   rejected_count: Int = 0,
 }
 
@@ -72,28 +73,41 @@ pub fn tune(
     probes: variations.all_alike(start.layers.size),
   }
 
-  var population = scorer.score(first_wishes(brief, start, spread, edit rng))
   var best: Assessment? = none
-  for round in 0..rounds {
-    invariant if round > 0 { assessment.assess called }
-    invariant if best is some(kept) { kept.stack.material_names() == start.material_names() }
 
-    for _ in 0..generations_per_round { evolve(edit population, edit scorer, edit rng) }
+  // Thicknesses that transmit enough may be few, and far from those that reflect least. So one
+  // attempt heads for them, and only if it finds none does another go by reflection.
+  attempt_count = if brief.min_transmission_percent is none { 1 } else { 2 }
+  for attempt in 0..attempt_count {
+    invariant if attempt > 0 and rounds > 0 { assessment.assess called }
 
-    leader = population.min_by(each => each.score) else panic("the population is never empty")
-    tested = assessment.assess(brief, start.resized(leader.wishes_nm)) catch _ {
-      scorer.rejected_count += 1
-      continue
+    scorer.sought_percent = if attempt == 0 { brief.min_transmission_percent } else { none }
+    var population = scorer.score(first_wishes(brief, start, spread, edit rng))
+    for round in 0..rounds {
+      invariant if round > 0 { assessment.assess called }
+      invariant if best is some(kept) { kept.stack.material_names() == start.material_names() }
+
+      for _ in 0..generations_per_round { evolve(edit population, edit scorer, edit rng) }
+
+      leader = population.min_by(each => each.score) else panic("the population is never empty")
+      tested = assessment.assess(brief, start.resized(leader.wishes_nm)) catch _ {
+        scorer.rejected_count += 1
+        continue
+      }
+
+      if scorer.learn_from(tested) {
+        population = scorer.score(population.map(each => each.wishes_nm))
+      }
+
+      if best is not some(known)
+          or known.worst_reflection() > ceiling
+          or tested.betters(known, brief, ceiling) {
+        best = tested
+      }
     }
 
-    if scorer.learn_from(tested) {
-      population = scorer.score(population.map(each => each.wishes_nm))
-    }
-
-    if best is not some(known)
-        or known.worst_reflection() > ceiling
-        or tested.betters(known, brief, ceiling) {
-      best = tested
+    if best is some(kept) and not kept.is_too_dark(brief) and kept.worst_reflection() <= ceiling {
+      break
     }
   }
 
@@ -267,5 +281,8 @@ fn Scorer.score_of(self, answers: [List<optics.Light>]) -> Score {
     transmitted = min(transmitted, peak.least_transmitted)
   }
 
-  (@brief.is_too_dark(transmitted) or reflected > @ceiling, reflected)
+  if not @brief.is_too_dark(transmitted) and reflected <= @ceiling { return (false, reflected) }
+
+  goal = @sought_percent else return (true, reflected)
+  (true, max(goal / 100.0 - transmitted, reflected - @ceiling))
 }

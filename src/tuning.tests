@@ -89,3 +89,12 @@ test "thicknesses that transmit enough are preferred, and otherwise reflection d
   expect best_of(samples.hazy(each(none, 95.0, 99.0)), [(0, 20.0)]).stack.thicknesses_nm()
     == [105.0]
 }
+
+test "thicknesses that transmit enough are found though they're few and reflect most" {
+  // Only about 10 to 11 nm will do.
+  var wanted = samples.hazy(93.52)
+  wanted.materials[0] = Material { ..samples.absorbing("smoky", 1.38, 0.05), step_nm: 0.1 }
+  found =
+    tuned(wanted, [(0, 100.0)], each(Spread.all), each(0..4)).best else panic("no light is made")
+  expect not found.is_too_dark(wanted) and found.stack.layers[0].thickness < 12
+}
