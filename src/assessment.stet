@@ -197,16 +197,21 @@ pub fn Assessment.least_transmission(self) -> F64 {
 }
 
 pub fn Assessment.is_too_dark(self, brief: Brief) -> Bool {
+  claim result == any trial in @trials { not transmits_enough(trial.peak.least_transmitted, brief) }
+
   brief.min_transmission_percent is not none
     and @trials.any(trial => brief.is_too_dark(trial.peak.least_transmitted))
 }
 
 // Transmission counts to the nearest billionth of a percent.
+spec fn transmits_enough(share: F64, brief: Brief) -> Bool {
+  goal = brief.min_transmission_percent else return true
+  (share * 1e11).round() / 1e9 >= goal
+}
+
 pub spec fn meets_goals(peak: Peak, brief: Brief) -> Bool {
   peak.reflected <= brief.max_reflection_percent / 100.0
-    and if brief.min_transmission_percent is some(goal) {
-      (peak.least_transmitted * 1e11).round() / 1e9 >= goal
-    }
+    and transmits_enough(peak.least_transmitted, brief)
 }
 
 pub fn Assessment.passes(self, brief: Brief) -> Bool {
@@ -268,7 +273,19 @@ pub fn Assessment.critical_layer(self) -> Size? {
 
 // Nothing is lost by keeping only this one, since it has the same materials and is no worse.
 pub spec fn Assessment.stands_for(self, other: Assessment, brief: Brief) -> Bool {
+  opaque
+
   @stack.material_names() == other.stack.material_names() and @is_no_worse(other, brief)
+}
+
+pub proof fn standing_for_is_transitive(brief: Brief) {
+  claim every a: Assessment {
+    every b: Assessment {
+      every c: Assessment {
+        if a.stands_for(b, brief) and b.stands_for(c, brief) { a.stands_for(c, brief) }
+      }
+    }
+  }
 }
 
 // It has a strictly better rank than the other, and reflects no more than the ceiling.

@@ -123,12 +123,18 @@ pub fn search(brief: Brief, seed: Int) -> Findings {
     prove every job in finals { is_design(brief, job.start, depth) }
     polished = run(brief, finals, polishing_rounds, edit rng, edit findings.rejected_count)
     prove every each in polished { is_design(brief, each.stack, depth) }
+    proof assessment.standing_for_is_transitive(brief)
     found = best_of_each(brief, polished + screened)
     prove every each in found { is_design(brief, each.stack, depth) }
+
+    prove if has_two_materials(brief) and assessment.assess never failed _ {
+      found.size > 0 and has_depth(found, depth)
+    }
 
     grandparents = parents
     parents = most_promising(brief, found, parents_per_depth)
     prove has_no_repeats(findings.ranked + found)
+    prove has_every_test(brief, findings.ranked + found)
     findings.ranked = ranked(brief, findings.ranked + found)
     if parents.is_empty() and grandparents.is_empty() { break }
 
@@ -312,6 +318,10 @@ fn best_of_each(brief: Brief, take found: List<Assessment>) -> List<Assessment> 
 fn ranked(brief: Brief, take found: List<Assessment>) -> List<Assessment> {
   claim is_ranked(brief, result) and is_permutation(result, old found)
   claim covers(brief, result, old found) and are_among(result, old found)
+  claim every depth: Int {
+    if has_depth(old found, depth) { has_depth(result, depth) }
+  }
+
   claim if has_no_repeats(old found) { has_no_repeats(result) }
 
   found.sort_by(each => each.rank_key(brief))

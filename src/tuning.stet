@@ -23,7 +23,7 @@ const longest_stride = 4096  // in steps
 pub type Spread = nearby | anywhere
 
 pub data Tuned {
-  best: Assessment?,    // none if every stack that was tried was rejected
+  best: Assessment?,    // none if every stack that was tested was rejected or over the ceiling
   rejected_count: Int,  // calculations that created light, even of the same stack
 }
 
@@ -44,7 +44,13 @@ data Scorer {
   rejected_count: Int = 0,
 }
 
-// Thicknesses that transmit enough are preferred, unless they reflect more than the ceiling.
+spec fn is_best_tested(best: Assessment?, brief: Brief, ceiling: F64) -> Bool {
+  every assessment.assess(_, _) returned tested {
+    tested.worst_reflection() > ceiling or (best is some(kept) and kept.stands_for(tested, brief))
+  }
+}
+
+// Prefers thicknesses that transmit enough, and returns none that reflect more than the ceiling.
 pub fn tune(
   brief: Brief,
   start: Stack,
@@ -53,13 +59,11 @@ pub fn tune(
   edit rng: Rng,
   ceiling: F64 = F64.infinity(),
 ) -> Tuned {
+  require not ceiling.is_nan()
+
   claim if rounds > 0 { assessment.assess called }
   claim before assessment.assess(given, _) { identical(given, brief) }
-  claim every assessment.assess(_, _) returned tested {
-    result.best is some(kept)
-      and (kept.stands_for(tested, brief) or tested.worst_reflection() > ceiling)
-  }
-
+  claim is_best_tested(result.best, brief, ceiling)
   claim if result.best is some(kept) { kept.stack.has_materials_of(start) }
   claim if result.best is some(kept) {
     any assessment.assess(_, _) returned tested { identical(kept, tested) }
@@ -80,11 +84,14 @@ pub fn tune(
   attempt_count = if brief.min_transmission_percent is none { 1 } else { 2 }
   for attempt in 0..attempt_count {
     invariant if attempt > 0 and rounds > 0 { assessment.assess called }
+    invariant is_best_tested(best, brief, ceiling)
+    invariant if best is some(kept) { kept.stack.material_names() == start.material_names() }
 
     scorer.sought_percent = if attempt == 0 { brief.min_transmission_percent } else { none }
     var population = scorer.score(first_wishes(brief, start, spread, edit rng))
     for round in 0..rounds {
       invariant if round > 0 { assessment.assess called }
+      invariant is_best_tested(best, brief, ceiling)
       invariant if best is some(kept) { kept.stack.material_names() == start.material_names() }
 
       for _ in 0..generations_per_round { evolve(edit population, edit scorer, edit rng) }
@@ -99,16 +106,23 @@ pub fn tune(
         population = scorer.score(population.map(each => each.wishes_nm))
       }
 
-      if best is not some(known)
-          or known.worst_reflection() > ceiling
-          or tested.betters(known, brief, ceiling) {
-        best = tested
+      proof assessment.standing_for_is_transitive(brief)
+      prove tested.stands_for(tested, brief)
+      prove if best is some(known)
+          and tested.worst_reflection() <= ceiling
+          and not tested.betters(known, brief, ceiling) {
+        known.stands_for(tested, brief)
       }
+
+      prove if best is some(known) and tested.betters(known, brief, ceiling) {
+        tested.stands_for(known, brief)
+      }
+
+      if tested.worst_reflection() > ceiling { continue }
+      if best is not some(known) or tested.betters(known, brief, ceiling) { best = tested }
     }
 
-    if best is some(kept) and not kept.is_too_dark(brief) and kept.worst_reflection() <= ceiling {
-      break
-    }
+    if best is some(kept) and not kept.is_too_dark(brief) { break }
   }
 
   Tuned { best, rejected_count: scorer.rejected_count }
