@@ -93,13 +93,7 @@ fn best_gain(
   }
 
   var best: Assessment? = none
-  for at, each in take tries {
-    invariant if best is none {
-      every done in (old tries)[..at] { not is_gain(done, known, brief, ceiling) }
-    } else {
-      is_gain(best, known, brief, ceiling)
-    }
-
+  for each in take tries {
     tested = each else continue
     if tested.betters(best else known, brief, ceiling) { best = tested }
   }

@@ -277,10 +277,6 @@ fn run(
     }
   }
 
-  prove every i, each in results {
-    if each.best is some(kept) { kept.stack.has_materials_of(jobs[i].start) }
-  }
-
   rejected_count += results.sum(each => each.rejected_count)
   best_of_each(brief, results.filter_map(each => each.best))
 }
@@ -306,6 +302,13 @@ fn best_of_each(brief: Brief, take found: List<Assessment>) -> List<Assessment> 
     }
 
     names = each.stack.material_names()
+
+    // The first stack with these materials stands for the rest. Without this, the proof is slow.
+    prove each.stands_for(each, brief)
+      and if seen.has(names) {
+        any first in kept { first.stands_for(each, brief) }
+      }
+
     if seen.has(names) { continue }
     seen.add(names)
     kept.push(each)

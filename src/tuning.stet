@@ -83,8 +83,6 @@ pub fn tune(
   // attempt heads for them, and only if it finds none does another go by reflection.
   attempt_count = if brief.min_transmission_percent is none { 1 } else { 2 }
   for attempt in 0..attempt_count {
-    invariant if attempt > 0 and rounds > 0 { assessment.assess called }
-    invariant is_best_tested(best, brief, ceiling)
     invariant if best is some(kept) { kept.stack.material_names() == start.material_names() }
 
     scorer.sought_percent = if attempt == 0 { brief.min_transmission_percent } else { none }
@@ -92,7 +90,6 @@ pub fn tune(
     for round in 0..rounds {
       invariant if round > 0 { assessment.assess called }
       invariant is_best_tested(best, brief, ceiling)
-      invariant if best is some(kept) { kept.stack.material_names() == start.material_names() }
 
       for _ in 0..generations_per_round { evolve(edit population, edit scorer, edit rng) }
 
@@ -106,14 +103,8 @@ pub fn tune(
         population = scorer.score(population.map(each => each.wishes_nm))
       }
 
+      // A new best stands for all that the old one did.
       proof assessment.standing_for_is_transitive(brief)
-      prove tested.stands_for(tested, brief)
-      prove if best is some(known)
-          and tested.worst_reflection() <= ceiling
-          and not tested.betters(known, brief, ceiling) {
-        known.stands_for(tested, brief)
-      }
-
       prove if best is some(known) and tested.betters(known, brief, ceiling) {
         tested.stands_for(known, brief)
       }
