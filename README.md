@@ -29,7 +29,7 @@ That takes about 15 seconds on four cores, and begins:
 
 Layer 1 faces the air. "Off alone" is the worst reflection when only that layer is off, and the layer
 where it's highest needs the closest control. "In worst case" is the copy that reflected most.
-Reflection alone decides a verdict, so a PASS promises nothing about transmission.
+A PASS promises nothing about transmission, unless the brief has a goal for that too.
 
 It shows the best three stacks, or `--top N`, and also the passing stack with the fewest layers. It
 exits with 0 if a stack passed, 1 if none did, 2 for bad input and 3 if the report couldn't be written.
@@ -49,6 +49,7 @@ The brief is a JSON file, or `-` for standard input. The example's indexes are o
 | `wavelengths_nm`, `angles_deg` | The light to sample. Angles are from the normal, from 0 to below 90 |
 | `tolerance_nm` | How far each layer may be off, either way |
 | `max_reflection_percent` | The most that any sample may reflect in a design that passes |
+| `min_transmission_percent` | The least that any sample may transmit in a design that passes, from 0 to 100. If it's left out, reflection alone decides |
 | `max_layers` | The deepest stack to try or to accept, from 1 to 12. While nothing passes, the search goes all the way to it. With the example's materials and nothing passing, 9 takes about 80 seconds on four cores, and 12 about 9 minutes |
 
 An index table is rows such as `{"nm": 400, "n": 2.54, "k": 0.002}`, in order of wavelength, and is
@@ -59,6 +60,17 @@ all layers are off at once. That makes 2,071 for 11 layers and 4,121 for 12. Eac
 listed color and angle, in both polarizations. Nothing between those samples is tested, so list
 enough of them. A layer is tested only exact and off by the whole tolerance, which suits a tolerance
 far below a quarter wave.
+
+## A goal for transmission
+A coating can hide its reflections by absorbing the light. To rule that out, add a field such as
+`"min_transmission_percent": 96` to the brief. A stack is then *too dark* if its least transmission,
+to the nearest 0.000000001%, is below that:
+
+      Least transmission:       95.628% (below the goal)
+
+It fails, and is ranked after every stack that isn't too dark, however little it reflects. The search
+and `--retune` prefer thicknesses that meet this goal, and otherwise go by reflection. They take about
+twice as long when few stacks can meet it.
 
 ## Testing your own stacks
 `--stacks FILE` replaces the search, and gives each of your stacks the same full test.
@@ -75,9 +87,10 @@ Each stack needs its own name, and from 1 to `max_layers` layers of the brief's 
 neighbors alike. A thickness that's between steps or outside its limits is refused, and the message
 gives the nearest that's allowed.
 
-All are shown with their names, whatever `--top` says, in order of worst reflection. A tie goes to
-fewer layers, and then to the file's order. A stack whose test creates light or overflows has no rank
-or figures, and is named at the end. Exit code 1 means only that none of yours passed.
+All are shown with their names, whatever `--top` says, in order of worst reflection, with any that
+are too dark last. A tie goes to fewer layers, and then to the file's order. A stack whose test
+creates light or overflows has no rank or figures, and is named at the end.
+Exit code 1 means only that none of yours passed.
 
 ## Retuning them
 `--retune NM` lowers each stack's worst reflection by moving each layer up to NM nanometers either
@@ -95,6 +108,10 @@ and ranks are for the new thicknesses, and each stack's details end with the one
 
 Your thicknesses stay unless strictly better ones are found. Layers are moved together as well as
 alone, but **retuning can miss the best thicknesses,** so try another `--seed N` for a second opinion.
+
+Retuning never makes a stack too dark, and **never raises its worst reflection,** even to meet the goal
+for transmission. So a stack that's too dark stays so if all the thicknesses that transmit enough
+reflect more than yours.
 
 ## What's proved
 These hold whatever numbers the C returns, in any run that finishes.
@@ -119,7 +136,11 @@ These hold whatever numbers the C returns, in any run that finishes.
 - "With exact thicknesses" is the exact copy's worst, and "Off alone" is the worse of the two copies
   in which only that layer is off. The layer for closest control is the outermost of those with the
   highest "Off alone".
-- A verdict says PASS exactly when every tested variation is within the goal.
+- A verdict says PASS exactly when every tested variation is within the goal for reflection, and
+  meets any goal for transmission. A stack is too dark exactly when a tested variation misses that one.
+
+Below, one stack is *better* than another if only the other is too dark. If both are or neither is,
+the one with the lower worst reflection is better.
 
 **A search's ranking**
 - Every stack that the search fully tested and didn't reject is ranked, unless one with the same
@@ -128,16 +149,17 @@ These hold whatever numbers the C returns, in any run that finishes.
 - The search tests at least one stack, so the ranking is empty only if every test was rejected.
 - If nothing passes, the ranking has a stack with each number of layers up to `max_layers`, provided
   that there are two materials or more and no test was rejected.
-- The ranking is in order of worst reflection. The report has its first `--top` stacks, and the best
+- No stack is ranked after a worse one. The report has its first `--top` stacks, and the best
   of the passing stacks with the fewest layers, and no others.
 
 **Your own stacks,** once they've been read
-- Each is either ranked or listed as rejected, and it's rejected only if its test as given was. The
-  ranking is in order of worst reflection, and the report has every stack in it.
-- Retuning gives back your own thicknesses and figures, or ones whose worst reflection is strictly lower.
+- Each is either ranked or listed as rejected, and it's rejected only if its test as given was. No
+  stack is ranked after a worse one, and the report has every stack that's ranked.
+- Retuning gives back your own thicknesses and figures, or strictly better ones. It never raises the
+  worst reflection, and never turns a PASS into a FAIL.
 - It keeps your materials and their order, moves no layer by more than NM, and moves no `fixed` layer.
 - It ends only once every allowed move of one layer by one step has had a full test, and was no
-  better or was rejected.
+  better, reflected more than the stack that you gave, or was rejected.
 
 **The exit code**
 - Once the report is written, the exit code is 0 if a verdict in it says PASS, and otherwise 1, which
@@ -148,6 +170,7 @@ These hold whatever numbers the C returns, in any run that finishes.
   and `csin`. It's compared with textbook cases, and with another method on generated stacks. That it
   gives two answers for each ray is checked on every call.
 - That the search finds good stacks. On small briefs it's compared with trying every stack.
+- That the search and retuning find thicknesses that transmit enough, where there are some.
 - How a tie between stacks is broken, and that the number of cores changes nothing. The
   C rounds reflections to 11 places, so that stacks which are the same to light almost always tie.
 - That retuning finds gains that need several layers to move, and that the file's other stacks don't
@@ -156,14 +179,16 @@ These hold whatever numbers the C returns, in any run that finishes.
   that's proved above, but that the C gives the same answer each time is only tested.
 - Reading your stacks: that each gets the name, materials, thicknesses and `fixed` that you wrote, and
   the messages for bad ones.
-- Reading the brief, refusing a `max_layers` above 12, and interpolating its index tables. Also that
-  a table's unused rows change no result, and that a long table is held in memory only once.
+- Reading the brief, refusing a `max_layers` above 12 or a goal outside 0 to 100, and interpolating
+  its index tables. Also that a table's unused rows change no result, and that a long table is held in
+  memory only once.
 - Wording the report: rounding each figure and putting it by its label, the thicknesses and counts,
-  bare glass, your stacks' names, the lines for "Rejected" and "Before retuning", and naming the worst
-  sample's color, angle and polarization.
+  bare glass, your stacks' names, the lines for "Goal", "Rejected" and "Before retuning", the remark
+  "below the goal", and naming the worst sample's color, angle and polarization.
 
 test/recompute.py runs the built program, and works out its stacks' figures again from the printed
 thicknesses, at every corner. On a small brief it also recomputes every ranked stack, to see that
 the right ones are shown. test/recompute_deepest.py recomputes stacks of 10 to 12 layers, and
 test/deep_stacks.py compares whole reports for briefs that allow that many.
 test/given_stacks.py compares whole reports for given stacks, and test/retune.py recomputes retuned ones.
+test/transmission.py compares and recomputes reports for briefs with a goal for transmission.
