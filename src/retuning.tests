@@ -131,6 +131,20 @@ test "with a goal for transmission, a pass is kept, no more is reflected, and no
   result = retune(wanted, given, seed)
   expect result.passes(wanted) or margin < 0
   expect result.worst_reflection() <= given.worst_reflection()
+  expect_no_step_is_left(wanted, given, result)
+}
+
+test "a stack stays too dark though one step would mend that, if the step reflects more" {
+  wanted = samples.hazy(95.65)
+  given = confined(wanted, [(0, 105.0)], 1)
+  expect given.is_too_dark(wanted) and confined(wanted, [(0, 104.0)], 1).passes(wanted)
+
+  result = retune(wanted, given, 0)
+  expect result.stack.thicknesses_nm() == [105.0]
+  expect_no_step_is_left(wanted, given, result)
+}
+
+fn expect_no_step_is_left(wanted: Brief, given: Assessment, result: Assessment) {
   for moved in result.stack.one_step_away().map(stack => assessment.assess(wanted, stack)) {
     if moved.is_too_dark(wanted) == result.is_too_dark(wanted) {
       expect moved.worst_reflection() >= result.worst_reflection()
