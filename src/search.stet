@@ -277,6 +277,9 @@ fn run(
     }
   }
 
+  // What's kept stands for a job's best, and so for all of that job's tests.
+  proof assessment.standing_for_is_transitive(brief)
+
   rejected_count += results.sum(each => each.rejected_count)
   best_of_each(brief, results.filter_map(each => each.best))
 }
