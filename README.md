@@ -136,16 +136,18 @@ These hold whatever numbers the C returns, in any run that finishes.
 - "With exact thicknesses" is the exact copy's worst, and "Off alone" is the worse of the two copies
   in which only that layer is off. The layer for closest control is the outermost of those with the
   highest "Off alone".
-- A verdict says PASS exactly when every tested variation is within the goal for reflection, and
-  meets any goal for transmission. A stack is too dark exactly when a tested variation misses that one.
+- A stack is too dark exactly when a tested variation transmits less than your goal.
+- A stack passes if it isn't too dark and every tested variation reflects less than your goal. It fails
+  if it's too dark or any reflects more. A reflection that equals the goal, to the nearest
+  0.000000001%, should pass, but that isn't proved, and with some goals it fails (see REVIEWS.md).
 
-Below, one stack is *better* than another if only the other is too dark. If both are or neither is,
-the one with the lower worst reflection is better.
+Below, a stack that isn't too dark is *better* than one that is. Otherwise, the better of two stacks is
+the one with the lower worst reflection.
 
 **A search's ranking**
-- Every stack that the search fully tested and didn't reject is ranked, unless one with the same
-  sequence of materials that's no worse is ranked in its place. Nothing else is ranked, and no
-  sequence is there twice. Most thicknesses only get a quick score during tuning, and aren't covered.
+- Of the stacks that got a full test and weren't rejected, the best for each sequence of materials is
+  ranked, once. Nothing else is ranked. Most thicknesses only get a quick score during tuning, and
+  aren't covered.
 - The search tests at least one stack, so the ranking is empty only if every test was rejected.
 - If nothing passes, the ranking has a stack with each number of layers up to `max_layers`, provided
   that there are two materials or more and no test was rejected.
@@ -158,12 +160,14 @@ the one with the lower worst reflection is better.
 - Retuning gives back your own thicknesses and figures, or strictly better ones. It never raises the
   worst reflection, and never turns a PASS into a FAIL.
 - It keeps your materials and their order, moves no layer by more than NM, and moves no `fixed` layer.
-- It ends only once every allowed move of one layer by one step has had a full test, and was no
-  better, reflected more than the stack that you gave, or was rejected.
+- Before it ends, every allowed move of one layer by one step gets a full test. None of those is better
+  than the result, leaving aside any that are rejected or reflect more than the stack that you gave.
 
 **The exit code**
 - Once the report is written, the exit code is 0 if a verdict in it says PASS, and otherwise 1, which
-  means that no ranked stack passes. If the input is refused or the report is lost, it's 2 or 3.
+  means that no ranked stack passes.
+- If your brief or stacks are refused, or the report can't be written, it's 2 or 3. That a bad option
+  exits with 2 is only tested.
 
 ## What's only tested
 - The optics, in src/optics.c, which runs in a sandbox and uses the GNU C library's `csqrt`, `ccos`
