@@ -214,8 +214,22 @@ pub spec fn meets_goals(peak: Peak, brief: Brief) -> Bool {
     and transmits_enough(peak.least_transmitted, brief)
 }
 
+// It misses neither goal by more than this many percent.
+spec fn is_within(margin: F64, peak: Peak, brief: Brief) -> Bool {
+  peak.reflected * 100.0 <= brief.max_reflection_percent + margin
+    and if brief.min_transmission_percent is some(goal) {
+      (peak.least_transmitted * 1e11).round() / 1e9 >= goal - margin
+    }
+}
+
 pub fn Assessment.passes(self, brief: Brief) -> Bool {
   claim result == every trial in @trials { meets_goals(trial.peak, brief) }
+
+  // A figure that's the goal to the nearest billionth of a percent meets it, and no worse one does.
+  claim if @trials.all(trial => is_within(0.5e-9, trial.peak, brief)) { result }
+  claim if result {
+    every trial in @trials { is_within(0.51e-9, trial.peak, brief) }
+  }
 
   @worst_reflection() <= brief.max_reflection_percent / 100.0 and not @is_too_dark(brief)
 }

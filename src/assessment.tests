@@ -135,3 +135,29 @@ test "a stack that transmits just the goal passes, whatever the arithmetic's err
     expect assess(wanted, samples.stack_of(wanted, [(0, F64(nm))])).passes(wanted)
   }
 }
+
+// Returns whether one layer passes, if the C always gives this answer.
+fn passes_with(wanted: Brief, light: Light) -> Bool {
+  for _ in 0..3 { Optics.shine.answer_next([List.filled(8, light)]) }
+  assess(wanted, samples.stack_of(wanted, [(0, 100.0)])).passes(wanted)
+}
+
+type Billionths = Int where 1 <= it < 100_000_000_000  // of a percent
+type Tenths = Int where -5 <= it <= 5
+
+test "whatever the goal, a tie meets it, and a billionth of a percent worse doesn't" (
+  figure: Billionths,
+  offset: Tenths,
+) {
+  // The figure is the goal's nearest billionth of a percent, or one of two that are as near.
+  goal = F64(10 * figure + offset) / 1e10
+  share = F64(figure) / 1e11
+
+  shiny = reflecting_at_most(goal)
+  expect passes_with(shiny, Light { reflected: share, transmitted: 0.0 })
+  expect passes_with(shiny, Light { reflected: share + 1e-11, transmitted: 0.0 }) == (offset == 5)
+
+  dark = Brief { ..samples.small(), min_transmission_percent: goal }
+  expect passes_with(dark, Light { reflected: 0.0, transmitted: share })
+  expect passes_with(dark, Light { reflected: 0.0, transmitted: share - 1e-11 }) == (offset == -5)
+}
