@@ -6,7 +6,7 @@
 ## Rules that must always hold
 1. The factory can make every stack that I'm shown: each layer is a whole number of its material's steps, and within that material's limits.
 2. The figures that I'm shown are for exactly the thicknesses that I'm shown.
-3. A design passes only if every tested variation passes, at every color and angle that I listed.
+3. A stack passes exactly when every tested variation meets my goals, at every color and angle that I listed, and a tie meets them.
 4. No figure comes from a calculation that created light energy.
 5. The worst reflection that I'm shown is the worst that was sampled, and stacks are ranked by it, except that those that are too dark come after all the others. Within each group, a fragile design never comes before a sturdier one.
 6. The layer that I'm told to watch is the one whose error alone does the most harm.
@@ -34,7 +34,7 @@
 - Steps count from zero thickness. Limits that fall between steps are rounded inward, and a material with no step between its limits is refused.
 - An index table that doesn't cover every wavelength is refused, and so are a negative `k`, an unknown field and two materials with one name. Case tells names apart, but spaces at either end and the way an accent was typed don't.
 - A perturbed copy isn't held to the material's limits. A layer that's thinner than the tolerance is tested as missing.
-- Reflections are printed rounded up and transmissions rounded down, to 0.001%. Verdicts, ranks and ties go by the reflection and the transmission to the nearest 0.000000001%.
+- Reflections are printed rounded up and transmissions rounded down, to 0.001%. Verdicts, ranks and ties go by the reflection and the transmission to the nearest 0.000000001%. A goal with more decimals is rounded to that too, and one that's halfway goes in the stack's favor.
 - A calculation that overflows is rejected like one that creates light, as happens for an opaque layer tens of micrometers thick. A search's report counts the rejections. With `--stacks` it names the stacks that were rejected as given, and says nothing of thicknesses that retuning skipped.
 - In a search, each sequence of materials that got a full test is ranked and counted once, with the best thicknesses found. A tie between stacks goes to fewer layers, and a tie for closest control to the outer layer.
 - With a tolerance of 0, no layer is named for closest control.

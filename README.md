@@ -137,9 +137,8 @@ These hold whatever numbers the C returns, in any run that finishes.
   in which only that layer is off. The layer for closest control is the outermost of those with the
   highest "Off alone".
 - A stack is too dark exactly when a tested variation transmits less than your goal.
-- A stack passes if it isn't too dark and every tested variation reflects less than your goal. It fails
-  if it's too dark or any reflects more. A reflection that equals the goal, to the nearest
-  0.000000001%, should pass, but that isn't proved, and with some goals it fails (see REVIEWS.md).
+- A stack passes exactly when it isn't too dark and no tested variation reflects more than your goal.
+  A figure that equals a goal, to the nearest 0.000000001%, meets it.
 
 Below, a stack that isn't too dark is *better* than one that is. Otherwise, the better of two stacks is
 the one with the lower worst reflection.
@@ -195,4 +194,5 @@ thicknesses, at every corner. On a small brief it also recomputes every ranked s
 the right ones are shown. test/recompute_deepest.py recomputes stacks of 10 to 12 layers, and
 test/deep_stacks.py compares whole reports for briefs that allow that many.
 test/given_stacks.py compares whole reports for given stacks, and test/retune.py recomputes retuned ones.
-test/transmission.py compares and recomputes reports for briefs with a goal for transmission.
+test/transmission.py compares and recomputes reports for briefs with a goal for transmission, and
+test/ties.py compares them for stacks that exactly meet the goal for reflection.

@@ -206,11 +206,11 @@ pub fn Assessment.is_too_dark(self, brief: Brief) -> Bool {
 // Transmission counts to the nearest billionth of a percent.
 spec fn transmits_enough(share: F64, brief: Brief) -> Bool {
   goal = brief.min_transmission_percent else return true
-  (share * 1e11).round() / 1e9 >= goal
+  (share * 1e11).round() / 1e9 >= goal - 0.501e-9
 }
 
 pub spec fn meets_goals(peak: Peak, brief: Brief) -> Bool {
-  peak.reflected <= brief.max_reflection_percent / 100.0
+  peak.reflected <= (brief.max_reflection_percent + 0.501e-9) / 100.0
     and transmits_enough(peak.least_transmitted, brief)
 }
 
@@ -231,7 +231,7 @@ pub fn Assessment.passes(self, brief: Brief) -> Bool {
     every trial in @trials { is_within(0.51e-9, trial.peak, brief) }
   }
 
-  @worst_reflection() <= brief.max_reflection_percent / 100.0 and not @is_too_dark(brief)
+  @worst_reflection() <= brief.most_reflected() and not @is_too_dark(brief)
 }
 
 // The lower key has the better rank.

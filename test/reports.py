@@ -62,7 +62,7 @@ def expect_shown(shown, percent):
 
 
 def passes(brief, rank):
-    return not rank.is_too_dark and rank.worst <= brief["max_reflection_percent"]
+    return not rank.is_too_dark and round(rank.worst, 9) <= round(brief["max_reflection_percent"], 9)
 
 
 def expect_in_order(ranks):
@@ -95,7 +95,7 @@ def check_stack(brief, text):
 
     assert re.search(r"Variations tested: +(.+)", text)[1] == str(len(peaks)), text
     worst, least = worst_of(peaks.values())
-    rank = Rank(round(least, 9) < brief.get("min_transmission_percent", 0), worst)
+    rank = Rank(round(least, 9) < round(brief.get("min_transmission_percent", 0), 9), worst)
 
     first_line = re.match(r"#\d+ (\w+): (\d+) layers?, (\S+)% at worst", text)
     verdict, layers, headline = first_line.groups()

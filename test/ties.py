@@ -1,5 +1,5 @@
 #!/usr/bin/env python3
-"""Runs the built program, $PROGRAM, on stacks that exactly meet a goal, and compares whole reports."""
+"""Runs the built program, $PROGRAM, on stacks that exactly meet the goal for reflection."""
 from reports import expect, material, run, run_given, stack
 
 
