@@ -113,3 +113,17 @@ test "--retune needs --stacks, and a number above 0 with at most three decimals"
       .contains("(MgF2)\n  Before retuning:          80 nm, 2.303% at worst\n\nPassed")
   })
 }
+
+test "a second --stacks is refused, though the first file's stack would pass" with scenarios {
+  with_tool(() => {
+    passing = `[{"name": "B", "layers": [{"material": "MgF2", "nm": 100}]}]`
+    scenarios.write_file("first.json", passing)
+    lenient = samples.small_json.replace(`percent": 1`, `percent": 2`)
+    expect run_command("--stacks first.json -", input: lenient).exit_code == 0
+    expect run_command("--stacks first.json --stacks stacks.json -", input: lenient)
+      == CommandResult {
+        exit_code: 2,
+        stderr: "coating: --stacks can only be given once (see --help)\n",
+      }
+  })
+}
