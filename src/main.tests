@@ -127,3 +127,39 @@ test "a second --stacks is refused, though the first file's stack would pass" wi
       }
   })
 }
+
+type Source = file | missing_file | stdin
+data Mention { source: Source, is_joined: Bool, follows_brief: Bool }
+
+test "stacks are only reported on if no file of them was left out" (mentions: List<Mention>)
+    with scenarios {
+  var command = "small.json"
+  for mention in mentions {
+    name = match mention.source {
+      :file => "stacks.json"
+      :missing_file => "x"
+      :stdin => "-"
+    }
+
+    option = if mention.is_joined { "--stacks={name}" } else { "--stacks {name}" }
+    command = if mention.follows_brief { "{command} {option}" } else { "{option} {command}" }
+  }
+
+  with_tool(() => {
+    ran = run_command(command, input: line_a)
+    if mentions.size > 1 {
+      expect ran.exit_code == 2 and ran.stdout == "" and ran.stderr.contains("--stacks")
+    } else {
+      expect ran.stdout.contains("(Line A)") == mentions.any(each => each.source != :missing_file)
+    }
+  })
+}
+
+test "any other option may be repeated, and the last one counts" with scenarios {
+  with_tool(() => {
+    expect run_command("--top 3 --seed 1 --top 1 --seed 2 small.json")
+      == run_command("--top 1 --seed 2 small.json")
+    expect run_command("--stacks stacks.json --retune 5 --retune 10 small.json")
+      == run_command("--stacks stacks.json --retune 10 small.json")
+  })
+}
