@@ -41,6 +41,7 @@
 - The same brief and seed give the same report, on any number of cores.
 - Bare glass is shown for comparison, and never counts as a design.
 - A layer's `material` is matched to the brief's in the way that names are told apart. The report spells it as the brief does.
+- If an option other than `--stacks` is repeated, the last one counts.
 - Only the first mistake in a file of stacks is reported. A stack with no usable name is named by its place in the file.
 - `--retune` is rounded down to whole steps of each material, so a layer whose step is larger doesn't move. Zeros after its third decimal don't count, as in the brief.
 - A stack that's already too dark may be retuned to thicknesses that are darker still, if they reflect less.

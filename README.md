@@ -77,7 +77,8 @@ twice as long when few stacks can meet it.
 
     tmp/main --stacks examples/stacks.json examples/phone_lens.json
 
-FILE is JSON, or `-` for standard input unless the brief is too. Layers run from the outside in:
+Put them all in one file, since a second `--stacks` is refused. FILE is JSON, or `-` for standard
+input unless the brief is too. Layers run from the outside in:
 
     [{"name": "Line A", "layers": [
       {"material": "MgF2", "nm": 98},
@@ -165,8 +166,8 @@ the one with the lower worst reflection.
 **The exit code**
 - Once the report is written, the exit code is 0 if a verdict in it says PASS, and otherwise 1, which
   means that no ranked stack passes.
-- If your brief or stacks are refused, or the report can't be written, it's 2 or 3. That a bad option
-  exits with 2 is only tested.
+- If your brief or stacks are refused, or the report can't be written, it's 2 or 3. That a bad option,
+  such as a second `--stacks`, exits with 2 is only tested.
 
 ## What's only tested
 - The optics, in src/optics.c, which runs in a sandbox and uses the GNU C library's `csqrt`, `ccos`

@@ -25,6 +25,23 @@ Options is cli.Cli {
   brief as "BRIEF", stacks as "--stacks FILE", retune as "--retune NM"
 }
 
+// std/cli keeps the last of a repeated option, which would drop a file of stacks. It can only
+// refuse repeats of every option, and a List's help would say that it can be repeated.
+fn read_options() -> Options {
+  options = cli.read<Options>("coating")
+  var count = 0
+  for word in Env.args() {
+    if word == "--" { break }
+    if word == "--stacks" or word.starts_with("--stacks=") { count += 1 }
+  }
+
+  if count > 1 {
+    fail cli.invalid("coating", "--stacks can only be given once")
+  }
+
+  options
+}
+
 table Exit    | code: u8 {
   passed      | 0
   none_passed | 1
@@ -55,6 +72,7 @@ fn read_stacks(file: cli.FileOrDash, wanted: Brief) -> List<Recipe> {
 }
 
 fn run(options: Options) -> Exit {
+  claim succeeds or fails Failure { exit: :bad_input | :lost_output, .. }
   claim if succeeds {
     result == if report.has_said_pass() { Exit.passed } else { Exit.none_passed }
   }
@@ -125,10 +143,10 @@ fn main() -> u8 {
     result == if report.has_said_pass() { 0 } else { 1 }
   }
 
-  claim cli.read failed _ or run called
+  claim read_options failed _ or run called
   claim if run failed _ { result == 2 or result == 3 }
 
-  options = cli.read<Options>("coating") catch e { return cli.report(e) }
+  options = read_options() catch e { return cli.report(e) }
   exit = run(options) catch failure {
     return io.report(failure.exit.code, "coating: {system.unquoted_line(failure.message)}")
   }

@@ -155,6 +155,14 @@ test "stacks are only reported on if no file of them was left out" (mentions: Li
   })
 }
 
+test "after --, a name like --stacks is the brief's" with scenarios {
+  with_tool(() => {
+    scenarios.write_file("--stacks", samples.small_json)
+    expect run_command("--stacks stacks.json -- --stacks")
+      == run_command("--stacks stacks.json small.json")
+  })
+}
+
 test "any other option may be repeated, and the last one counts" with scenarios {
   with_tool(() => {
     expect run_command("--top 3 --seed 1 --top 1 --seed 2 small.json")
