@@ -26,7 +26,7 @@ Bare glass reflects up to 5.001%.
   Worst sampled reflection: 1.886% at 600 nm, 20 degrees, s-polarized
   With exact thicknesses:   1.859%
   Least transmission:       95.993% (below the goal)
-  Closest control:          layer 1 (Hazy)
+  Closest control:          layer 1 (Hazy), for transmission
 
 Passed: 0 of 1 stack given.
 """)
@@ -67,7 +67,7 @@ Bare glass reflects up to 5.001%.
   Worst sampled reflection: 1.672% at 500 nm, 20 degrees, s-polarized
   With exact thicknesses:   1.654%
   Least transmission:       95.628% (below the goal)
-  Closest control:          layer 1 (Hazy)
+  Closest control:          layer 1 (Hazy), for transmission
 
 #4 FAIL: 1 layer, 1.948% at worst (Dimmer)
   Layer  Material  Thickness  Steps  Off alone  In worst case
@@ -76,7 +76,7 @@ Bare glass reflects up to 5.001%.
   Worst sampled reflection: 1.948% at 500 nm, 20 degrees, s-polarized
   With exact thicknesses:   1.913%
   Least transmission:       95.090% (below the goal)
-  Closest control:          layer 1 (Hazy)
+  Closest control:          layer 1 (Hazy), for transmission
 
 Passed: 1 of 4 stacks given.
 """)
@@ -104,7 +104,7 @@ Bare glass reflects up to 5.001%.
   Worst sampled reflection: 1.052% at 500 nm, 20 degrees, s-polarized
   With exact thicknesses:   0.951%
   Least transmission:       32.871% (below the goal)
-  Closest control:          layer 1 (MgF2)
+  Closest control:          layer 2 (Dark), for transmission
 
 #3 FAIL: 1 layer, 7.257% at worst
   Layer  Material  Thickness  Steps  Off alone  In worst case
@@ -157,7 +157,7 @@ Bare glass reflects up to 5.001%.
   Worst sampled reflection: 1.672% at 500 nm, 20 degrees, s-polarized
   With exact thicknesses:   1.654%
   Least transmission:       95.628% (below the goal)
-  Closest control:          layer 1 (Hazy)
+  Closest control:          layer 1 (Hazy), for transmission
 
 Passed: 0 of 1 stack found.
 """)
@@ -185,10 +185,55 @@ Bare glass reflects up to 5.001%.
   Worst sampled reflection: 1.789% at 500 nm, 20 degrees, s-polarized
   With exact thicknesses:   1.762%
   Least transmission:       95.379% (below the goal)
-  Closest control:          layer 1 (Hazy)
+  Closest control:          layer 1 (Hazy), for transmission
   Before retuning:          135 nm, 2.892% at worst
 
 Passed: 1 of 2 stacks given.
+""")
+
+# Dim fails only by being too dark, and only its layer 2 can make it so alone. Shiny misses both goals.
+grayed = brief_for(3, 96, [material("MgF2", 1, 10, 200, n=1.38), material("Gray", 1, 10, 200, n=1.9, k=0.05)], 2)
+grayed.update(wavelengths_nm=[450, 550, 650], angles_deg=[0], tolerance_nm=2)
+given = [
+    stack("Dim", ("MgF2", 120), ("Gray", 14)),
+    stack("Clear", ("MgF2", 120), ("Gray", 10)),
+    stack("Shiny", ("MgF2", 150), ("Gray", 14)),
+]
+expect(run_given(grayed, given), 0, """\
+Goal: at most 3% reflected and at least 96% transmitted, for 3 colors at 1 angle, with each layer off by up to 2 nm.
+Bare glass reflects up to 4.258%.
+
+#1 PASS: 2 layers, 1.761% at worst (Clear)
+  Layer  Material  Thickness  Steps  Off alone  In worst case
+      1  MgF2         120 nm    120     1.648%  thick
+      2  Gray          10 nm     10     1.606%  thin
+  Variations tested:        9
+  Worst sampled reflection: 1.761% at 450 nm, head on
+  With exact thicknesses:   1.477%
+  Least transmission:       96.409%
+  Closest control:          layer 1 (MgF2)
+
+#2 FAIL: 2 layers, 1.667% at worst (Dim)
+  Layer  Material  Thickness  Steps  Off alone  In worst case
+      1  MgF2         120 nm    120     1.602%  thick
+      2  Gray          14 nm     14     1.432%  thick
+  Variations tested:        9
+  Worst sampled reflection: 1.667% at 450 nm, head on
+  With exact thicknesses:   1.390%
+  Least transmission:       95.714% (below the goal)
+  Closest control:          layer 2 (Gray), for transmission
+
+#3 FAIL: 2 layers, 5.844% at worst (Shiny)
+  Layer  Material  Thickness  Steps  Off alone  In worst case
+      1  MgF2         150 nm    150     5.399%  thick
+      2  Gray          14 nm     14     5.588%  thick
+  Variations tested:        9
+  Worst sampled reflection: 5.844% at 450 nm, head on
+  With exact thicknesses:   5.165%
+  Least transmission:       91.649% (below the goal)
+  Closest control:          layer 2 (Gray)
+
+Passed: 1 of 3 stacks given.
 """)
 
 # With a dark material on offer, the example still finds a stack that passes.
