@@ -109,3 +109,39 @@ test "a stack that's too dark isn't the simplest that passes" {
   expect shortlist(ranked, 1, wanted) == [0]
   expect shortlist(ranked, 1, samples.hazy(each(none, 95.0))) == [0, 1]
 }
+
+// There are few levels, so that layers often tie. The noise is far below a billionth of a percent.
+type Level = Int where 0 <= it <= 3
+data Answer { shine: Level, shade: Level, noise: Level }
+
+test "the layer to watch is the one whose error alone does most harm to the goal that matters" (
+  answers: [Answer; 15],
+  most_shine: Level,
+  most_shade: Level?,
+) {
+  wanted = Brief {
+    ..reflecting_at_most(F64(most_shine)),
+    min_transmission_percent: most_shade.map(shade => F64(90 - shade)),
+  }
+
+  for answer in answers {
+    reflected = F64(answer.shine) / 100.0
+    transmitted = F64(90 - answer.shade) / 100.0 + F64(answer.noise) * 1e-13
+    optics.Optics.shine.answer_next([List.filled(8, optics.Light { reflected, transmitted })])
+  }
+
+  tested = assessment.assess(wanted, samples.stack_of(wanted, [(0, 50.0), (1, 30.0), (0, 50.0)]))
+  is_only_too_dark = most_shade is some(limit)
+    and answers.any(answer => answer.shade > limit)
+    and answers.all(answer => answer.shine <= most_shine)
+
+  // The exact stack comes first, and then each layer's thin and thick copies.
+  harms = answers[1..7].map(answer => if is_only_too_dark { answer.shade } else { answer.shine })
+  worst = harms.max() else panic("there are six")
+  layer = (harms.find(worst) else panic("it's one of them")) / 2
+  remark = if is_only_too_dark { ", for transmission" } else { "" }
+  expect closest_control(wanted, tested)
+    == "layer {layer + 1} ({tested.stack.layers[layer].material.name}){remark}"
+  expect closest_control(Brief { ..wanted, tolerance_nm: 0 }, tested)
+    == "none, since the tolerance is 0"
+}

@@ -112,8 +112,12 @@ def check_stack(brief, text):
     alone = [max(peaks[signs].reflected for signs in pair) for pair in pairs]
     for row, percent in zip(rows, alone):
         expect_shown(row[3], percent)
-    critical, name = re.search(r"Closest control: +layer (\d+) \((.+)\)", text).groups()
-    assert alone[int(critical) - 1] >= max(alone) - 1e-9, text
+    critical, name, remark = re.search(r"Closest control: +layer (\d+) \((.+)\)(.*)", text).groups()
+    is_only_too_dark = rank.is_too_dark and passes(brief, Rank(False, worst))
+    assert remark == (", for transmission" if is_only_too_dark else ""), text
+    lost = [100 - min(peaks[signs].transmitted for signs in pair) for pair in pairs]
+    harms = lost if is_only_too_dark else alone
+    assert harms[int(critical) - 1] >= max(harms) - 1e-9, text
     assert name == rows[int(critical) - 1][0], text
 
     # The copy, color and angle that are named as the worst really reflect that much.
