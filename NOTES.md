@@ -9,7 +9,7 @@
 3. A stack passes exactly when every tested variation meets my goals, at every color and angle that I listed, and a tie meets them.
 4. No figure comes from a calculation that created light energy.
 5. The worst reflection that I'm shown is the worst that was sampled, and stacks are ranked by it, except that those that are too dark come after all the others. Within each group, a fragile design never comes before a sturdier one.
-6. The layer that I'm told to watch is the one whose error alone does the most harm.
+6. The layer that I'm told to watch is the one whose error alone does the most harm: to transmission if the stack is too dark but meets my goal for reflection, and otherwise to reflection.
 7. The stacks that I'm shown as the best are the best that got a full test, and the simplest one that passes is always shown.
 8. The exit code agrees with the verdicts that I'm shown.
 9. A search doesn't tell me that nothing passes until every number of layers that I allowed has been tried.

@@ -72,6 +72,11 @@ It fails, and is ranked after every stack that isn't too dark, however little it
 and `--retune` prefer thicknesses that meet this goal, and otherwise go by reflection. They take about
 twice as long when few stacks can meet it.
 
+If a stack is too dark but meets the goal for reflection, the layer that needs the closest control is
+the one whose error alone leaves the least transmission. "Off alone" still shows reflection.
+
+      Closest control:          layer 2 (Gray), for transmission
+
 ## Testing your own stacks
 `--stacks FILE` replaces the search, and gives each of your stacks the same full test.
 
@@ -136,7 +141,8 @@ These hold whatever numbers the C returns, in any run that finishes.
   is the lowest in the whole test.
 - "With exact thicknesses" is the exact copy's worst, and "Off alone" is the worse of the two copies
   in which only that layer is off. The layer for closest control is the outermost of those with the
-  highest "Off alone".
+  highest "Off alone". If the stack fails only by being too dark, it's the outermost of those whose
+  error alone leaves the least transmission, to the nearest 0.000000001%.
 - A stack is too dark exactly when a tested variation transmits less than your goal.
 - A stack passes exactly when it isn't too dark and no tested variation reflects more than your goal.
   A figure that equals a goal, to the nearest 0.000000001%, meets it.
@@ -187,8 +193,8 @@ the one with the lower worst reflection.
   its index tables. Also that a table's unused rows change no result, and that a long table is held in
   memory only once.
 - Wording the report: rounding each figure and putting it by its label, the thicknesses and counts,
-  bare glass, your stacks' names, the lines for "Goal", "Rejected" and "Before retuning", the remark
-  "below the goal", and naming the worst sample's color, angle and polarization.
+  bare glass, your stacks' names, the lines for "Goal", "Rejected" and "Before retuning", the remarks
+  "below the goal" and "for transmission", and naming the worst sample's color, angle and polarization.
 
 test/recompute.py runs the built program, and works out its stacks' figures again from the printed
 thicknesses, at every corner. On a small brief it also recomputes every ranked stack, to see that

@@ -1,5 +1,5 @@
 // Tests a stack's perturbed copies, and gives the verdict. Every reported figure comes from here.
-import ./brief { Brief }
+import ./brief { Brief, rounded_percent }
 import ./energy { Peak }
 import ./medium { Index, IndexTable }
 import ./optics { Light, Optics, Ray }
@@ -209,9 +209,12 @@ spec fn transmits_enough(share: F64, brief: Brief) -> Bool {
   (share * 1e11).round() / 1e9 >= goal - 0.501e-9
 }
 
+spec fn reflects_little(share: F64, brief: Brief) -> Bool {
+  share <= (brief.max_reflection_percent + 0.501e-9) / 100.0
+}
+
 pub spec fn meets_goals(peak: Peak, brief: Brief) -> Bool {
-  peak.reflected <= (brief.max_reflection_percent + 0.501e-9) / 100.0
-    and transmits_enough(peak.least_transmitted, brief)
+  reflects_little(peak.reflected, brief) and transmits_enough(peak.least_transmitted, brief)
 }
 
 // It misses neither goal by more than this many percent.
@@ -220,6 +223,16 @@ spec fn is_within(margin: F64, peak: Peak, brief: Brief) -> Bool {
     and if brief.min_transmission_percent is some(goal) {
       (peak.least_transmitted * 1e11).round() / 1e9 >= goal - margin
     }
+}
+
+proof fn ties_meet_goals(brief: Brief) {
+  claim every peak: Peak {
+    if is_within(0.5e-9, peak, brief) { meets_goals(peak, brief) }
+  }
+
+  claim every peak: Peak {
+    if meets_goals(peak, brief) { is_within(0.51e-9, peak, brief) }
+  }
 }
 
 pub fn Assessment.passes(self, brief: Brief) -> Bool {
@@ -231,7 +244,17 @@ pub fn Assessment.passes(self, brief: Brief) -> Bool {
     every trial in @trials { is_within(0.51e-9, trial.peak, brief) }
   }
 
+  proof ties_meet_goals(brief)
   @worst_reflection() <= brief.most_reflected() and not @is_too_dark(brief)
+}
+
+// It meets the goal for reflection, and would pass if it transmitted more.
+pub fn Assessment.is_only_too_dark(self, brief: Brief) -> Bool {
+  claim result
+    == (@is_too_dark(brief)
+      and every trial in @trials { reflects_little(trial.peak.reflected, brief) })
+
+  @worst_reflection() <= brief.most_reflected() and @is_too_dark(brief)
 }
 
 // The lower key has the better rank.
@@ -263,23 +286,53 @@ pub fn Assessment.worst_alone(self, layer: Int) -> F64 {
   max(@trials[1 + 2 * layer].peak.reflected, @trials[2 + 2 * layer].peak.reflected)
 }
 
+// Returns the least transmission when this layer is off, either way, and the others are exact.
+fn Assessment.least_alone(self, layer: Int) -> F64 {
+  require 0 <= layer < @stack.layers.size
+
+  claim any thin in @trials {
+    any thick in @trials {
+      variations.is_alone(thin.variation, layer, :thin)
+        and variations.is_alone(thick.variation, layer, :thick)
+        and identical(result, min(thin.peak.least_transmitted, thick.peak.least_transmitted))
+    }
+  }
+
+  min(@trials[1 + 2 * layer].peak.least_transmitted, @trials[2 + 2 * layer].peak.least_transmitted)
+}
+
+// Measures what an error in this layer alone does to the goal that matters. More is worse.
+fn Assessment.harm_alone(self, layer: Int, brief: Brief) -> F64 {
+  require 0 <= layer < @stack.layers.size
+
+  claim not result.is_nan()
+  claim if @is_only_too_dark(brief) {
+    identical(result, -((@least_alone(layer) * 1e11).round() / 1e9))
+  } else {
+    identical(result, @worst_alone(layer))
+  }
+
+  if @is_only_too_dark(brief) { -rounded_percent(@least_alone(layer)) } else { @worst_alone(layer) }
+}
+
 // Returns the layer that needs the closest control. A tie goes to the outer one.
-pub fn Assessment.critical_layer(self) -> Size? {
+pub fn Assessment.critical_layer(self, brief: Brief) -> Size? {
   claim (result is none) == @stack.layers.is_empty()
   claim if result is some(critical) {
-    critical < @stack.layers.size
-      and every layer in 0..@stack.layers.size { @worst_alone(layer) <= @worst_alone(critical) }
+    critical < @stack.layers.size and every layer in 0..@stack.layers.size {
+      @harm_alone(layer, brief) <= @harm_alone(critical, brief)
+    }
   }
 
   claim if result is some(critical) {
-    every layer in 0..critical { @worst_alone(layer) < @worst_alone(critical) }
+    every layer in 0..critical { @harm_alone(layer, brief) < @harm_alone(critical, brief) }
   }
 
   if @stack.layers.is_empty() { return none }
 
   var critical: Size = 0
   for layer in 1..@stack.layers.size {
-    if @worst_alone(layer) > @worst_alone(critical) { critical = layer }
+    if @harm_alone(layer, brief) > @harm_alone(critical, brief) { critical = layer }
   }
 
   critical

@@ -15,7 +15,7 @@ test "every color is paired with every angle, and has its own indexes" {
 
 test "bare glass has one trial and no layer to control" {
   bare = assess(Brief { ..samples.small(), angles_deg: [0.0] }, Stack.bare())
-  expect bare.trials.size == 1 and bare.critical_layer() is none
+  expect bare.trials.size == 1 and bare.critical_layer(samples.small()) is none
   expect bare.worst_reflection().is_near((0.52 / 2.52).powi(2), 1e-12)
   expect bare.least_transmission().is_near(1.0 - (0.52 / 2.52).powi(2), 1e-12)
 }
@@ -51,13 +51,13 @@ test "the critical layer is the one whose error does most harm" {
   var wanted = samples.small()
   wanted.materials[0].index = Frozen.of([medium.IndexRow { n: 1.0 }])
   tested = two_layers(wanted)
-  expect tested.critical_layer() == 1
+  expect tested.critical_layer(wanted) == 1
   expect tested.worst_alone(0).is_near(tested.exact_reflection(), 1e-12)
 
   // So can an inner layer with the index of the glass.
   wanted = samples.small()
   wanted.materials[1].index = Frozen.of(wanted.glass)
-  expect two_layers(wanted).critical_layer() == 0
+  expect two_layers(wanted).critical_layer(wanted) == 0
 }
 
 test "one copy that creates light rejects the stack" {
@@ -84,7 +84,7 @@ test "each figure comes from the answer for its own variation" {
   expect tested.worst().variation == [:thick, :thin] and tested.worst().peak.sample == 6
   expect tested.exact_reflection() == 0.01 and tested.worst_reflection() == 0.09
   expect tested.worst_alone(0) == 0.04 and tested.worst_alone(1) == 0.05
-  expect tested.least_transmission() == 0.5 and tested.critical_layer() == 1
+  expect tested.least_transmission() == 0.5 and tested.critical_layer(samples.small()) == 1
 }
 
 test "a tie for closest control goes to the outer layer, and a tie with the goal passes" {
@@ -93,7 +93,7 @@ test "a tie for closest control goes to the outer layer, and a tie with the goal
   }
 
   tested = two_layers(samples.small())
-  expect tested.critical_layer() == 0
+  expect tested.critical_layer(samples.small()) == 0
   expect tested.passes(reflecting_at_most(25.0))
     and not tested.passes(reflecting_at_most(24.999999))
 }
@@ -103,7 +103,7 @@ test "of two layers that mirror each other, the outer one is named for closest c
   wanted.materials = [samples.clear("high", 2.3), samples.clear("spacer", 1.52)]
   nm = F64(each(10..30))
   tested = assess(wanted, samples.stack_of(wanted, [(0, nm), (1, 10.0), (0, nm)]))
-  expect tested.critical_layer() != 2
+  expect tested.critical_layer(wanted) != 2
 }
 
 test "one sample of one copy that transmits too little fails the stack" {

@@ -225,8 +225,9 @@ fn layer_table(tested: Assessment) -> Text {
 fn closest_control(brief: Brief, tested: Assessment) -> Text {
   if brief.tolerance_nm == 0 { return "none, since the tolerance is 0" }
 
-  critical = tested.critical_layer() else panic("no empty stack is found or accepted")
-  "layer {critical + 1} ({tested.stack.layers[critical].material.name})"
+  critical = tested.critical_layer(brief) else panic("no empty stack is found or accepted")
+  remark = if tested.is_only_too_dark(brief) { ", for transmission" } else { "" }
+  "layer {critical + 1} ({tested.stack.layers[critical].material.name}){remark}"
 }
 
 // Figures are rounded against the design, so that one that just fails doesn't look as if it
