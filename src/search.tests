@@ -163,3 +163,30 @@ test "dark materials don't crowd out a clear stack that needs more layers to mee
   best = search(wanted, 0).ranked[0]
   expect best.passes(wanted) and names(best) == "MgF2 ZrO2 Al2O3"
 }
+
+type Absorption = Int where 0 <= it <= 50  // in thousandths
+
+test "a goal for transmission never hides a stack that's found without it" (
+  absorptions: [Absorption; 2],
+  seed: Int,
+) {
+  set_time_limit(120s)
+
+  // With steps this fine, a search that goes another way ends at other thicknesses.
+  var wanted = Brief { ..samples.small(), angles_deg: [0.0], wavelengths_nm: [450.0, 650.0] }
+  wanted.materials = List.filled_by(2, i => {
+    material = samples.absorbing("{i}", [1.38, 2.1][i], F64(absorptions[i]) / 1000.0)
+    Material { ..material, step_nm: 0.01 }
+  })
+
+  // The goals are the hardest that one of the ranked stacks meets.
+  for known in search(wanted, seed).ranked.first_items(2) {
+    both = Brief {
+      ..wanted,
+      max_reflection_percent: 100.0 * known.worst_reflection(),
+      min_transmission_percent: 100.0 * known.least_transmission(),
+    }
+
+    expect known.passes(both) and search(both, seed).ranked[0].passes(both)
+  }
+}
