@@ -23,6 +23,7 @@
 17. A retuned stack depends only on itself, the brief, `--retune` and `--seed`.
 18. No stack passes if any tested variation transmits less than my goal, at any color or angle that I listed.
 19. Retuning never turns a PASS into a FAIL.
+20. If a search without a goal for transmission ranks a stack that would meet both goals, the same brief and seed with that goal find a pass.
 
 ## Other rules that a user would notice
 - The worse of the s and p polarizations is held to each of the brief's goals.
@@ -30,6 +31,7 @@
 - The tolerance is in nanometers, either way, for each layer independently. It needn't be a whole step, and a layer is tested only exact and off by all of it.
 - A calculation that creates light rejects only its own stack, and the search goes on.
 - Once a stack passes, the search stops when three more layers in a row have brought no better one.
+- When a goal for transmission brings a second search, the report counts the stacks and the rejections of both.
 - Steps, limits and the tolerance have at most three decimal places. More are refused, not rounded.
 - Steps count from zero thickness. Limits that fall between steps are rounded inward, and a material with no step between its limits is refused.
 - An index table that doesn't cover every wavelength is refused, and so are a negative `k`, an unknown field and two materials with one name. Case tells names apart, but spaces at either end and the way an accent was typed don't.

@@ -72,6 +72,10 @@ It fails, and is ranked after every stack that isn't too dark, however little it
 and `--retune` prefer thicknesses that meet this goal, and otherwise go by reflection. They take about
 twice as long when few stacks can meet it.
 
+If that search finds no pass, a second one ignores the goal for transmission, which can double the
+time again. The stacks of both are ranked together, by both goals. So if a search without this goal
+ranks a stack that would meet both, the same brief and seed with it find a pass.
+
 If a stack is too dark but meets the goal for reflection, the layer that needs the closest control is
 the one whose error alone leaves the least transmission. "Off alone" still shows reflection.
 
@@ -157,6 +161,8 @@ the one with the lower worst reflection.
 - The search tests at least one stack, so the ranking is empty only if every test was rejected.
 - If nothing passes, the ranking has a stack with each number of layers up to `max_layers`, provided
   that there are two materials or more and no test was rejected.
+- If nothing passes, a search that ignores the goal for transmission was made too, with the same seed.
+  That it tests the same stacks as a search without that goal is only tested.
 - No stack is ranked after a worse one. The report has its first `--top` stacks, and the best
   of the passing stacks with the fewest layers, and no others.
 
@@ -190,8 +196,8 @@ the one with the lower worst reflection.
 - Reading your stacks: that each gets the name, materials, thicknesses and `fixed` that you wrote, and
   the messages for bad ones.
 - Reading the brief, refusing a `max_layers` above 12 or a goal outside 0 to 100, and interpolating
-  its index tables. Also that a table's unused rows change no result, and that a long table is held in
-  memory only once.
+  its index tables. Also that a table's unused rows change no result, and that a long table isn't
+  copied for each stack.
 - Wording the report: rounding each figure and putting it by its label, the thicknesses and counts,
   bare glass, your stacks' names, the lines for "Goal", "Rejected" and "Before retuning", the remarks
   "below the goal" and "for transmission", and naming the worst sample's color, angle and polarization.
@@ -203,3 +209,4 @@ test/deep_stacks.py compares whole reports for briefs that allow that many.
 test/given_stacks.py compares whole reports for given stacks, and test/retune.py recomputes retuned ones.
 test/transmission.py compares and recomputes reports for briefs with a goal for transmission, and
 test/ties.py compares them for stacks that exactly meet the goal for reflection.
+test/lost_passes.py checks that a goal for transmission hides no pass, and slow/lost_passes.sh does so for ten seeds.

@@ -8,7 +8,11 @@ import ./variations { Variation }
 
 pub data Trial { variation: Variation, peak: Peak }
 
-pub type Assessment { pub readonly stack: Stack, pub readonly trials: List<Trial>, worst_at: Size }
+pub type Assessment {
+  pub readonly stack: Stack,
+  pub readonly trials: Frozen<List<Trial>>,  // shared, since a deep stack has thousands
+  worst_at: Size,
+}
   claim variations.is_full_test(@trials.map(trial => trial.variation), @stack.layers.size)
   claim every trial in @trials { not trial.peak.least_transmitted.is_nan() }
   claim @worst_at < @trials.size
@@ -143,7 +147,7 @@ pub fn assess(brief: Brief, stack: Stack) -> Assessment {
     if trials[at].peak.reflected > trials[worst_at].peak.reflected { worst_at = at }
   }
 
-  Assessment { stack, trials, worst_at }
+  Assessment { stack, trials: Frozen.of(trials), worst_at }
 }
 
 // Returns none where `assess` fails.

@@ -47,7 +47,7 @@ fn better_by_tuning(brief: Brief, known: Assessment, ceiling: F64, seed: Int) ->
   tuned = cores.map(List.filled_by(try_count, i => i), i => {
     var rng = random.stream(seed, i)
     spread = if i < nearby_try_count { Spread.nearby } else { Spread.anywhere }
-    tuning.tune(brief, known.stack, spread, rounds_per_try, edit rng, ceiling).best
+    tuning.tune(brief, brief, known.stack, spread, rounds_per_try, edit rng, ceiling).best
   })
 
   best_gain(brief, known, ceiling, tuned)

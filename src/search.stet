@@ -72,25 +72,61 @@ spec fn has_depth(found: [Assessment], depth: Int) -> Bool {
   any each in found { each.stack.layers.size == depth }
 }
 
+// It has the best test of each sequence of materials, once and in order, and nothing else.
+spec fn ranks_the_tests(brief: Brief, kept: [Assessment]) -> Bool {
+  is_ranked(brief, kept)
+    and has_every_test(brief, kept)
+    and were_tested(kept)
+    and has_no_repeats(kept)
+    and every each in kept {
+      1 <= each.stack.layers.size <= brief.max_layers
+        and is_design(brief, each.stack, each.stack.layers.size)
+    }
+}
+
+// A search doesn't find that nothing passes until it has tried every number of layers that's
+// allowed.
+spec fn went_deep_enough(brief: Brief, kept: [Assessment]) -> Bool {
+  if has_two_materials(brief) and assessment.assess never failed _ {
+    kept.any(each => each.passes(brief))
+      or every depth in 1..=brief.max_layers { has_depth(kept, depth) }
+  }
+}
+
 pub fn search(brief: Brief, seed: Int) -> Findings {
   // Some stack is tested, so the ranking is only empty if every test was rejected.
   claim assessment.assess called
-  claim is_ranked(brief, result.ranked)
-  claim has_every_test(brief, result.ranked)
-  claim were_tested(result.ranked)
-  claim has_no_repeats(result.ranked)
-  claim every each in result.ranked {
-    1 <= each.stack.layers.size <= brief.max_layers
-      and is_design(brief, each.stack, each.stack.layers.size)
-  }
-
   claim before assessment.assess(given, _) { identical(given, brief) }
+  claim ranks_the_tests(brief, result.ranked)
+  claim went_deep_enough(brief, result.ranked)
 
-  // It doesn't find that nothing passes until it has tried every number of layers that's allowed.
-  claim if has_two_materials(brief) and assessment.assess never failed _ {
-    result.ranked.any(each => each.passes(brief))
-      or every depth in 1..=brief.max_layers { has_depth(result.ranked, depth) }
+  // It only gives up after a search, with the same seed, that ignores the goal for transmission.
+  claim result.ranked.any(each => each.passes(brief)) or any explore(_, guide, used) returned _ {
+    used == seed and identical(guide, Brief { ..brief, min_transmission_percent: none })
   }
+
+  steered = explore(brief, brief, seed)
+  if brief.min_transmission_percent is none or steered.ranked.any(each => each.passes(brief)) {
+    return steered
+  }
+
+  // Heading for the goal for transmission can lead away from a stack that meets it. So this tests
+  // every stack that a search without that goal would.
+  plain = explore(brief, Brief { ..brief, min_transmission_percent: none }, seed)
+  proof assessment.standing_for_is_transitive(brief)
+  Findings {
+    ranked: ranked(brief, best_of_each(brief, steered.ranked + plain.ranked)),
+    rejected_count: steered.rejected_count + plain.rejected_count,
+  }
+}
+
+// The guide is the brief, perhaps with other goals. Its goals decide which stacks are tested, and
+// the brief's how they're ranked, and whether to stop early.
+fn explore(brief: Brief, guide: Brief, seed: Int) -> Findings {
+  claim assessment.assess called
+  claim before assessment.assess(given, _) { identical(given, brief) }
+  claim ranks_the_tests(brief, result.ranked)
+  claim went_deep_enough(brief, result.ranked)
 
   var findings = Findings {}, rng = random.new(seed)
   var parents: List<Stack> = [Stack.bare()], grandparents = List<Stack>()
@@ -112,19 +148,20 @@ pub fn search(brief: Brief, seed: Int) -> Findings {
 
     jobs = jobs_for(grown(brief, parents, grandparents, proof_only(depth)), edit rng)
     prove every job in jobs { is_design(brief, job.start, depth) }
-    screened = run(brief, jobs, screening_rounds, edit rng, edit findings.rejected_count)
+    screened = run(brief, guide, jobs, screening_rounds, edit rng, edit findings.rejected_count)
     prove every each in screened { is_design(brief, each.stack, depth) }
 
     // Polishing starts from a finalist, but is scored on probes, so it may end up worse.
-    finals = most_promising(brief, screened, finalists_per_depth)
+    finals = most_promising(guide, screened, finalists_per_depth)
       .map(start => Job { start, spread: :nearby })
 
     // Without this step, the next one takes a long search.
     prove every job in finals { is_design(brief, job.start, depth) }
-    polished = run(brief, finals, polishing_rounds, edit rng, edit findings.rejected_count)
+    polished = run(brief, guide, finals, polishing_rounds, edit rng, edit findings.rejected_count)
     prove every each in polished { is_design(brief, each.stack, depth) }
     proof assessment.standing_for_is_transitive(brief)
-    found = best_of_each(brief, polished + screened)
+    tested = polished + screened
+    found = best_of_each(brief, tested)
     prove every each in found { is_design(brief, each.stack, depth) }
 
     prove if has_two_materials(brief) and assessment.assess never failed _ {
@@ -132,7 +169,7 @@ pub fn search(brief: Brief, seed: Int) -> Findings {
     }
 
     grandparents = parents
-    parents = most_promising(brief, found, parents_per_depth)
+    parents = most_promising(guide, tested, parents_per_depth)
     prove has_no_repeats(findings.ranked + found)
     prove has_every_test(brief, findings.ranked + found)
     findings.ranked = ranked(brief, findings.ranked + found)
@@ -146,15 +183,16 @@ pub fn search(brief: Brief, seed: Int) -> Findings {
   findings
 }
 
-// Returns the stacks that are most worth more work. Those that are too dark go by how much they
-// transmit, and not by rank. Otherwise, until a stack met the goal, the search would grow only
-// those that hide their reflections by absorbing the light.
-fn most_promising(brief: Brief, found: [Assessment], count: Size) -> List<Stack> {
-  claim result.size == min(count, found.size)
+// Returns the stacks that are most worth more work, each with other materials. Those that are too
+// dark go by how much they transmit, and not by rank. Otherwise, until a stack met the goal, the
+// search would grow only those that hide their reflections by absorbing the light.
+fn most_promising(brief: Brief, tested: [Assessment], count: Size) -> List<Stack> {
+  claim result.size <= count and (result.is_empty() == (count == 0 or tested.is_empty()))
   claim every chosen in result {
-    any each in found { identical(chosen, each.stack) }
+    any each in tested { identical(chosen, each.stack) }
   }
 
+  found = best_of_each(brief, copy tested)
   losses = found.map(each => {
     if each.is_too_dark(brief) { (true, -each.least_transmission()) } else { each.rank_key(brief) }
   })
@@ -249,6 +287,7 @@ fn jobs_for(take stacks: List<Stack>, edit rng: Rng) -> List<Job> {
 // Each job has its own random numbers, so the results don't depend on the number of cores.
 fn run(
   brief: Brief,
+  guide: Brief,
   jobs: [Job],
   rounds: Int,
   edit rng: Rng,
@@ -264,24 +303,31 @@ fn run(
   seed = rng.next()
   results = cores.map(List.filled_by(jobs.size, i => i), i => {
     var own_rng = random.stream(seed, i)
-    tuning.tune(brief, jobs[i].start, jobs[i].spread, rounds, edit own_rng)
+    tuning.tune(brief, guide, jobs[i].start, jobs[i].spread, rounds, edit own_rng)
   })
 
   prove every assessment.assess(_, _) returned tested {
     any each in results { each.best is some(kept) and kept.stands_for(tested, brief) }
   }
 
-  prove every each in results {
-    if each.best is some(kept) {
-      any assessment.assess(_, _) returned tested { identical(kept, tested) }
-    }
+  prove every i, each in results {
+    tuning.is_test_of(each.lead, jobs[i].start) and tuning.is_test_of(each.best, jobs[i].start)
   }
 
-  // What's kept stands for a job's best, and so for all of that job's tests.
-  proof assessment.standing_for_is_transitive(brief)
-
   rejected_count += results.sum(each => each.rejected_count)
-  best_of_each(brief, results.filter_map(each => each.best))
+
+  // The leads come first, so that they win any tie by the guide's goals.
+  leads = results.filter_map(each => each.lead)
+  bests = results.filter_map(each => each.best)
+  prove every each in leads {
+    any job in jobs { each.stack.has_materials_of(job.start) }
+  }
+
+  prove every each in bests {
+    any job in jobs { each.stack.has_materials_of(job.start) }
+  }
+
+  leads + bests
 }
 
 // Ranks the stacks, and keeps only the best for each sequence of materials.
@@ -320,7 +366,7 @@ fn best_of_each(brief: Brief, take found: List<Assessment>) -> List<Assessment> 
   kept
 }
 
-// The sort is stable, so a tie goes to the stack that was found first, which has no more layers.
+// A tie goes to fewer layers, and then to the stack that was found first.
 fn ranked(brief: Brief, take found: List<Assessment>) -> List<Assessment> {
   claim is_ranked(brief, result) and is_permutation(result, old found)
   claim covers(brief, result, old found) and are_among(result, old found)
@@ -330,6 +376,6 @@ fn ranked(brief: Brief, take found: List<Assessment>) -> List<Assessment> {
 
   claim if has_no_repeats(old found) { has_no_repeats(result) }
 
-  found.sort_by(each => each.rank_key(brief))
+  found.sort_by(each => (each.rank_key(brief), each.stack.layers.size))
   found
 }

@@ -171,7 +171,15 @@ test "a goal for transmission never hides a stack that's found without it" (
   seed: Int,
 ) {
   set_time_limit(120s)
+  expect_nothing_hidden(absorptions, seed)
+}
 
+test "a pass is found though heading for the goal for transmission misses it" {
+  set_time_limit(120s)
+  expect_nothing_hidden([4, 11], 6)
+}
+
+fn expect_nothing_hidden(absorptions: [Absorption; 2], seed: Int) {
   // With steps this fine, a search that goes another way ends at other thicknesses.
   var wanted = Brief { ..samples.small(), angles_deg: [0.0], wavelengths_nm: [450.0, 650.0] }
   wanted.materials = List.filled_by(2, i => {

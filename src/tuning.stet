@@ -24,6 +24,7 @@ pub type Spread = nearby | anywhere
 
 pub data Tuned {
   best: Assessment?,    // none if every stack that was tested was rejected or over the ceiling
+  lead: Assessment?,    // the same, by the guide's goals and not the brief's
   rejected_count: Int,  // calculations that created light, even of the same stack
 }
 
@@ -50,9 +51,18 @@ spec fn is_best_tested(best: Assessment?, brief: Brief, ceiling: F64) -> Bool {
   }
 }
 
+pub spec fn is_test_of(kept: Assessment?, start: Stack) -> Bool {
+  if kept is some(each) {
+    each.stack.has_materials_of(start)
+      and any assessment.assess(_, _) returned tested { identical(each, tested) }
+  }
+}
+
 // Prefers thicknesses that transmit enough, and returns none that reflect more than the ceiling.
+// The guide is the brief, perhaps with other goals. Only its goals decide which stacks are tested.
 pub fn tune(
   brief: Brief,
+  guide: Brief,
   start: Stack,
   spread: Spread,
   rounds: Int,
@@ -64,28 +74,25 @@ pub fn tune(
   claim if rounds > 0 { assessment.assess called }
   claim before assessment.assess(given, _) { identical(given, brief) }
   claim is_best_tested(result.best, brief, ceiling)
-  claim if result.best is some(kept) { kept.stack.has_materials_of(start) }
-  claim if result.best is some(kept) {
-    any assessment.assess(_, _) returned tested { identical(kept, tested) }
-  }
+  claim is_test_of(result.best, start) and is_test_of(result.lead, start)
 
   var scorer = Scorer {
-    brief,
+    brief: guide,
     start,
     ceiling,
     rays: assessment.rays_for(brief, start),
     probes: variations.all_alike(start.layers.size),
   }
 
-  var best: Assessment? = none
+  var best: Assessment? = none, lead: Assessment? = none
 
   // Thicknesses that transmit enough may be few, and far from those that reflect least. So one
   // attempt heads for them, and only if it finds none does another go by reflection.
-  attempt_count = if brief.min_transmission_percent is none { 1 } else { 2 }
+  attempt_count = if guide.min_transmission_percent is none { 1 } else { 2 }
   for attempt in 0..attempt_count {
     invariant if best is some(kept) { kept.stack.material_names() == start.material_names() }
 
-    scorer.sought_percent = if attempt == 0 { brief.min_transmission_percent } else { none }
+    scorer.sought_percent = if attempt == 0 { guide.min_transmission_percent } else { none }
     var population = scorer.score(first_wishes(brief, start, spread, edit rng))
     for round in 0..rounds {
       invariant if round > 0 { assessment.assess called }
@@ -111,12 +118,13 @@ pub fn tune(
 
       if tested.worst_reflection() > ceiling { continue }
       if best is not some(known) or tested.betters(known, brief, ceiling) { best = tested }
+      if lead is not some(known) or tested.betters(known, guide, ceiling) { lead = tested }
     }
 
-    if best is some(kept) and not kept.is_too_dark(brief) { break }
+    if lead is some(kept) and not kept.is_too_dark(guide) { break }
   }
 
-  Tuned { best, rejected_count: scorer.rejected_count }
+  Tuned { best, lead, rejected_count: scorer.rejected_count }
 }
 
 fn first_wishes(brief: Brief, start: Stack, spread: Spread, edit rng: Rng) -> List<List<F64>> {

@@ -3,7 +3,7 @@ import ./samples
 
 fn tuned(wanted: Brief, layers: [(Int, F64)], spread: Spread = :anywhere, seed: Int = 0) -> Tuned {
   var rng = random.new(seed)
-  tune(wanted, samples.stack_of(wanted, layers), spread, 8, edit rng)
+  tune(wanted, wanted, samples.stack_of(wanted, layers), spread, 8, edit rng)
 }
 
 // Returns the best of several tries.
@@ -97,4 +97,22 @@ test "thicknesses that transmit enough are found though they're few and reflect 
   found =
     tuned(wanted, [(0, 100.0)], each(Spread.all), each(0..4)).best else panic("no light is made")
   expect not found.is_too_dark(wanted) and found.stack.layers[0].thickness < 12
+}
+
+test "the guide chooses what's tested, and the brief which of those is best" {
+  guide = samples.hazy(none)
+  start = samples.stack_of(guide, [(0, 20.0), (1, 80.0), (0, 20.0)])
+  seed = each(0..4)
+  var rng = random.new(seed), same_rng = random.new(seed)
+  alone = tune(guide, guide, start, :anywhere, 8, edit rng)
+  call_count = Optics.shine.calls.size
+
+  wanted = samples.hazy(97.0)
+  guided = tune(wanted, guide, start, :anywhere, 8, edit same_rng)
+  copies = Optics.shine.calls.map(call => call.args.copies)
+  expect copies[call_count..] == copies[..call_count]
+
+  (some(lead), some(best)) = (guided.lead, guided.best) else panic("no light is made")
+  expect lead.stack.thicknesses_nm() == alone.best?.stack.thicknesses_nm()
+  expect best.rank_key(wanted) <= lead.rank_key(wanted)
 }
