@@ -103,11 +103,15 @@ test "a layer stops at the last step that transmits enough" {
   expect retuned_nm(samples.hazy(96.0), [(0, each(70.0, 85.0, 94.0))], 25) == [94.0]
 }
 
-test "a dark stack gets thicknesses that transmit enough, if they reflect no more than it did" {
-  wanted = samples.hazy(96.0)
+test "a dark stack gets thicknesses that pass, even if they reflect more than it did" {
+  expect retuned_nm(samples.hazy(96.0), [(0, each(95.0, 105.0, 112.0, 115.0))], 25) == [94.0]
+}
+
+test "where none pass, it gets some that transmit enough, if they reflect no more than it did" {
+  wanted = Brief { ..samples.hazy(96.0), max_reflection_percent: 1.9 }
   expect retuned_nm(wanted, [(0, 115.0)], 25) == [94.0]
 
-  // 94 nm would pass, but reflects more than any of these.
+  // 94 nm transmits enough, but reflects more than the goal and any of these.
   expect retuned_nm(wanted, [(0, each(95.0, 105.0, 112.0))], 25) == [105.0]
 }
 
@@ -134,11 +138,13 @@ test "with a goal for transmission, a pass is kept, no more is reflected, and no
   expect_no_step_is_left(wanted, given, result)
 }
 
-test "a stack stays too dark though one step would mend that, if the step reflects more" {
-  wanted = samples.hazy(95.65)
+test "a step that mends a dark stack but reflects more is taken only if it passes" {
+  var wanted = samples.hazy(95.65)
   given = confined(wanted, [(0, 105.0)], 1)
   expect given.is_too_dark(wanted) and confined(wanted, [(0, 104.0)], 1).passes(wanted)
+  expect retune(wanted, given, 0).stack.thicknesses_nm() == [104.0]
 
+  wanted.max_reflection_percent = 100.0 * given.worst_reflection()
   result = retune(wanted, given, 0)
   expect result.stack.thicknesses_nm() == [105.0]
   expect_no_step_is_left(wanted, given, result)

@@ -191,6 +191,63 @@ Bare glass reflects up to 5.001%.
 Passed: 1 of 2 stacks given.
 """)
 
+# It gives up some reflection for a PASS.
+given = [stack("Marginal", ("Hazy", 95)), stack("Dim", ("Hazy", 105))]
+expect(run_given(brief_for(2.2, 96), given, "--retune", "25"), 0, """\
+Goal: at most 2.2% reflected and at least 96% transmitted, for 3 colors at 2 angles, with each layer off by up to 1 nm.
+Bare glass reflects up to 5.001%.
+
+#1 PASS: 1 layer, 1.915% at worst (Marginal)
+  Layer  Material  Thickness  Steps  Off alone  In worst case
+      1  Hazy          94 nm     94     1.915%  thin
+  Variations tested:        3
+  Worst sampled reflection: 1.915% at 600 nm, 20 degrees, s-polarized
+  With exact thicknesses:   1.886%
+  Least transmission:       96.019%
+  Closest control:          layer 1 (Hazy)
+  Before retuning:          95 nm, 1.886% at worst
+
+#2 PASS: 1 layer, 1.915% at worst (Dim)
+  Layer  Material  Thickness  Steps  Off alone  In worst case
+      1  Hazy          94 nm     94     1.915%  thin
+  Variations tested:        3
+  Worst sampled reflection: 1.915% at 600 nm, 20 degrees, s-polarized
+  With exact thicknesses:   1.886%
+  Least transmission:       96.019%
+  Closest control:          layer 1 (Hazy)
+  Before retuning:          105 nm, 1.672% at worst
+
+Passed: 2 of 2 stacks given.
+""")
+
+# But not for thicknesses that transmit enough and still fail.
+expect(run_given(brief_for(1.9, 96), given, "--retune", "25"), 1, """\
+Goal: at most 1.9% reflected and at least 96% transmitted, for 3 colors at 2 angles, with each layer off by up to 1 nm.
+Bare glass reflects up to 5.001%.
+
+#1 FAIL: 1 layer, 1.672% at worst (Marginal)
+  Layer  Material  Thickness  Steps  Off alone  In worst case
+      1  Hazy         105 nm    105     1.672%  thick
+  Variations tested:        3
+  Worst sampled reflection: 1.672% at 500 nm, 20 degrees, s-polarized
+  With exact thicknesses:   1.654%
+  Least transmission:       95.628% (below the goal)
+  Closest control:          layer 1 (Hazy), for transmission
+  Before retuning:          95 nm, 1.886% at worst
+
+#2 FAIL: 1 layer, 1.672% at worst (Dim)
+  Layer  Material  Thickness  Steps  Off alone  In worst case
+      1  Hazy         105 nm    105     1.672%  thick
+  Variations tested:        3
+  Worst sampled reflection: 1.672% at 500 nm, 20 degrees, s-polarized
+  With exact thicknesses:   1.654%
+  Least transmission:       95.628% (below the goal)
+  Closest control:          layer 1 (Hazy), for transmission
+  Before retuning:          105 nm, 1.672% at worst
+
+Passed: 0 of 2 stacks given.
+""")
+
 # Dim fails only by being too dark, and only its layer 2 can make it so alone. Shiny misses both goals.
 grayed = brief_for(3, 96, [material("MgF2", 1, 10, 200, n=1.38), material("Gray", 1, 10, 200, n=1.9, k=0.05)], 2)
 grayed.update(wavelengths_nm=[450, 550, 650], angles_deg=[0], tolerance_nm=2)
