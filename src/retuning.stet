@@ -4,6 +4,7 @@ import cores
 import random
 import ./assessment { Assessment }
 import ./brief { Brief }
+import ./stack { Stack }
 import ./tuning { Spread }
 
 // Each try settles in one valley. Some start near the given thicknesses, and the rest afresh.
@@ -11,9 +12,27 @@ const try_count = 12
 const nearby_try_count = 4
 const rounds_per_try = 6
 
+// No stack that passed its test was given up for one that fails or reflects more.
+pub spec fn has_best_pass(best: Assessment, brief: Brief) -> Bool {
+  every assessment.assess(_, _) returned tested {
+    if tested.passes(brief) {
+      best.passes(brief) and best.worst_reflection() <= tested.worst_reflection()
+    }
+  }
+}
+
+spec fn has_tested_each_step(from: Stack) -> Bool {
+  every moved in from.one_step_away() {
+    any assessment.unless_rejected(_, tried) returned _ { identical(tried, moved) }
+  }
+}
+
 pub fn retune(brief: Brief, given: Assessment, seed: Int) -> Assessment {
   claim result.keeps_or_betters(given, brief, given.worst_reflection())
   claim before assessment.assess(used, _) { identical(used, brief) }
+
+  // So it never ends on a FAIL that's one step from a PASS.
+  claim has_best_pass(result, brief) and has_tested_each_step(result.stack)
 
   // It ends only where no single step is better.
   claim result.stack.one_step_away().is_empty()

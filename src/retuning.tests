@@ -115,7 +115,7 @@ test "where none pass, it gets some that transmit enough, if they reflect no mor
   expect retuned_nm(wanted, [(0, each(95.0, 105.0, 112.0))], 25) == [105.0]
 }
 
-test "with a goal for transmission, a pass is kept, no more is reflected, and no step is left" (
+test "with a goal for transmission, a pass is kept or gained, and no step is left" (
   given_nm: [u8; 2],
   margin: i8,
   extra_reach: u8,
@@ -135,6 +135,7 @@ test "with a goal for transmission, a pass is kept, no more is reflected, and no
   result = retune(wanted, given, seed)
   expect result.passes(wanted) or margin < 0
   expect result.worst_reflection() <= given.worst_reflection()
+    or (margin < 0 and result.passes(wanted))
   expect_no_step_is_left(wanted, given, result)
 }
 
@@ -155,7 +156,39 @@ fn expect_no_step_is_left(wanted: Brief, given: Assessment, result: Assessment) 
     if moved.is_too_dark(wanted) == result.is_too_dark(wanted) {
       expect moved.worst_reflection() >= result.worst_reflection()
     } else if result.is_too_dark(wanted) {
-      expect moved.worst_reflection() > given.worst_reflection()
+      expect moved.worst_reflection() > given.worst_reflection() and not moved.passes(wanted)
     }
   }
+}
+
+type Steps = Int where -2 <= it <= 2
+
+test "a pass is found if there's one within reach, and only a pass may reflect more" (
+  given_nm: [u8; 2],
+  moves: [Steps; 2],
+  is_lenient: Bool,
+  seed: Int,
+) {
+  var wanted = Brief { ..samples.hazy(none), wavelengths_nm: [500.0, 600.0], angles_deg: [20.0] }
+
+  // These absorb so much that less light is often reflected only at the cost of a darker stack.
+  wanted.materials = [samples.absorbing("smoky", 1.38, 0.1), samples.absorbing("ZrO2", 2.0, 0.2)]
+  given = confined(wanted, List.filled_by(2, i => (i, F64(given_nm[i]))), 2)
+  from_nm = given.stack.thicknesses_nm()
+  moved = given.stack.resized(List.filled_by(2, i => from_nm[i] + F64(moves[i])))
+  known = assessment.assess(wanted, moved)
+
+  // A stack within reach just transmits enough, and just passes or just fails.
+  wanted.min_transmission_percent = 100.0 * known.least_transmission()
+  wanted.max_reflection_percent = 100.0 * known.worst_reflection()
+    - if is_lenient { 0.0 } else { 0.001 }
+
+  result = retune(wanted, given, seed)
+  if is_lenient {
+    expect result.passes(wanted) and result.worst_reflection() <= known.worst_reflection()
+  }
+
+  expect result.worst_reflection() <= given.worst_reflection()
+    or (result.passes(wanted) and not given.passes(wanted))
+  expect_no_step_is_left(wanted, given, result)
 }
