@@ -1,7 +1,7 @@
 # Notes
 
 ## Open questions about the spec
-- May `--retune` raise a too dark stack's reflection to meet `min_transmission_percent`? The ticket for that goal prefers thicknesses that meet it, but doesn't name rule 13, so rule 13 stands: retuning chooses only among thicknesses that reflect no more than the given ones. So the ticket's "Dim" (105 nm, 1.672%, too dark) stays a FAIL with `--retune 25`, though 94 nm (1.915%) would pass, and a search finds it.
+None.
 
 ## Rules that must always hold
 1. The factory can make every stack that I'm shown: each layer is a whole number of its material's steps, and within that material's limits.
@@ -16,13 +16,13 @@
 10. No stack that I'm shown has a corner that reflects more, at my colors and angles, than the worst that I'm shown for it.
 11. Every stack gets the same kind of test, however many layers it has.
 12. A stack has the same figures and verdict whether I gave it, retuned it or had it found.
-13. Retuning never makes a stack's worst reflection higher, and never moves a layer further than I allowed.
+13. Retuning raises a stack's worst reflection only to turn a FAIL into a PASS, and never moves a layer further than I allowed.
 14. Every stack that I give is ranked or named as rejected, and no thickness of mine is rounded for me.
 15. Retuning keeps my materials, their order and my fixed layers, and keeps my thicknesses unless it finds strictly better ones: they reflect less, or meet my goal for transmission where mine don't.
 16. After retuning, no allowed move of one layer by one step lowers the worst reflection. A step that would make a stack too dark isn't allowed.
 17. A retuned stack depends only on itself, the brief, `--retune` and `--seed`.
 18. No stack passes if any tested variation transmits less than my goal, at any color or angle that I listed.
-19. Retuning never turns a PASS into a FAIL.
+19. Retuning never turns a PASS into a FAIL, and never ends on a FAIL that's one allowed step from a PASS.
 20. If a search without a goal for transmission ranks a stack that would meet both goals, the same brief and seed with that goal find a pass.
 
 ## Other rules that a user would notice
@@ -46,4 +46,4 @@
 - If an option other than `--stacks` is repeated, the last one counts.
 - Only the first mistake in a file of stacks is reported. A stack with no usable name is named by its place in the file.
 - `--retune` is rounded down to whole steps of each material, so a layer whose step is larger doesn't move. Zeros after its third decimal don't count, as in the brief.
-- A stack that's already too dark may be retuned to thicknesses that are darker still, if they reflect less.
+- A stack that's already too dark may be retuned to thicknesses that are darker still, if they reflect less and no pass is found.

@@ -119,9 +119,10 @@ and ranks are for the new thicknesses, and each stack's details end with the one
 Your thicknesses stay unless strictly better ones are found. Layers are moved together as well as
 alone, but **retuning can miss the best thicknesses,** so try another `--seed N` for a second opinion.
 
-Retuning never makes a stack too dark, and **never raises its worst reflection,** even to meet the goal
-for transmission. So a stack that's too dark stays so if all the thicknesses that transmit enough
-reflect more than yours.
+Retuning never makes a stack too dark, and **raises its worst reflection only to turn a FAIL into a
+PASS.** It prefers thicknesses that pass to any that fail, and the least reflection among those. Where
+it finds no pass, it chooses among thicknesses that reflect no more than yours, so a stack that's too
+dark may stay so. Looking for that pass can double the time for a stack that's only too dark.
 
 ## What's proved
 These hold whatever numbers the C returns, in any run that finishes.
@@ -169,11 +170,13 @@ the one with the lower worst reflection.
 **Your own stacks,** once they've been read
 - Each is either ranked or listed as rejected, and it's rejected only if its test as given was. No
   stack is ranked after a worse one, and the report has every stack that's ranked.
-- Retuning gives back your own thicknesses and figures, or strictly better ones. It never raises the
-  worst reflection, and never turns a PASS into a FAIL.
+- Retuning gives back your own thicknesses and figures, or strictly better ones. It raises the worst
+  reflection only to turn a FAIL into a PASS, and never turns a PASS into a FAIL.
+- If any thicknesses pass a full test during retuning, the result passes, and reflects no more than they do.
 - It keeps your materials and their order, moves no layer by more than NM, and moves no `fixed` layer.
 - Before it ends, every allowed move of one layer by one step gets a full test. None of those is better
-  than the result, leaving aside any that are rejected or reflect more than the stack that you gave.
+  than the result, leaving aside any that are rejected, or that fail and reflect more than the stack
+  that you gave. So it never ends on a FAIL that's one step from a PASS.
 
 **The exit code**
 - Once the report is written, the exit code is 0 if a verdict in it says PASS, and otherwise 1, which
@@ -186,7 +189,7 @@ the one with the lower worst reflection.
   and `csin`. It's compared with textbook cases, and with another method on generated stacks. That it
   gives two answers for each ray is checked on every call.
 - That the search finds good stacks. On small briefs it's compared with trying every stack.
-- That the search and retuning find thicknesses that transmit enough, where there are some.
+- That the search and retuning find thicknesses that transmit enough, or that pass, where there are some.
 - How a tie between stacks is broken, and that the number of cores changes nothing. The
   C rounds reflections to 11 places, so that stacks which are the same to light almost always tie.
 - That retuning finds gains that need several layers to move, and that the file's other stacks don't

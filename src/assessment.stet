@@ -359,11 +359,16 @@ pub proof fn standing_for_is_transitive(brief: Brief) {
   }
 }
 
-// It has a strictly better rank than the other, and reflects no more than the ceiling.
-pub fn Assessment.betters(self, other: Assessment, brief: Brief, ceiling: F64) -> Bool {
-  claim result == (@worst_reflection() <= ceiling and not other.is_no_worse(self, brief))
+// Only a stack that passes may reflect more than the ceiling.
+pub fn Assessment.is_allowed(self, brief: Brief, ceiling: F64) -> Bool {
+  @worst_reflection() <= ceiling or @passes(brief)
+}
 
-  @worst_reflection() <= ceiling and @rank_key(brief) < other.rank_key(brief)
+// It has a strictly better rank than the other, and the ceiling allows it.
+pub fn Assessment.betters(self, other: Assessment, brief: Brief, ceiling: F64) -> Bool {
+  claim result == (@is_allowed(brief, ceiling) and not other.is_no_worse(self, brief))
+
+  @is_allowed(brief, ceiling) and @rank_key(brief) < other.rank_key(brief)
 }
 
 // It's the other, or has the same materials and is better.
@@ -375,4 +380,29 @@ pub spec fn Assessment.keeps_or_betters(
 ) -> Bool {
   identical(self, other)
     or (@stack.has_materials_of(other.stack) and @betters(other, brief, ceiling))
+}
+
+// If the other passes, so does this one, and it reflects no more.
+pub spec fn Assessment.keeps_pass_of(self, other: Assessment, brief: Brief) -> Bool {
+  opaque
+
+  if other.passes(brief) {
+    @passes(brief) and @worst_reflection() <= other.worst_reflection()
+  }
+}
+
+pub proof fn passes_are_kept(brief: Brief) {
+  claim every a: Assessment {
+    every b: Assessment {
+      a.keeps_pass_of(b, brief) == (not b.passes(brief) or a.is_no_worse(b, brief))
+    }
+  }
+
+  claim every a: Assessment {
+    every b: Assessment {
+      every c: Assessment {
+        if a.keeps_pass_of(b, brief) and b.keeps_pass_of(c, brief) { a.keeps_pass_of(c, brief) }
+      }
+    }
+  }
 }

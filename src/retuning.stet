@@ -5,21 +5,12 @@ import random
 import ./assessment { Assessment }
 import ./brief { Brief }
 import ./stack { Stack }
-import ./tuning { Spread }
+import ./tuning { Spread, has_best_pass }
 
 // Each try settles in one valley. Some start near the given thicknesses, and the rest afresh.
 const try_count = 12
 const nearby_try_count = 4
 const rounds_per_try = 6
-
-// No stack that passed its test was given up for one that fails or reflects more.
-pub spec fn has_best_pass(best: Assessment, brief: Brief) -> Bool {
-  every assessment.assess(_, _) returned tested {
-    if tested.passes(brief) {
-      best.passes(brief) and best.worst_reflection() <= tested.worst_reflection()
-    }
-  }
-}
 
 spec fn has_tested_each_step(from: Stack) -> Bool {
   every moved in from.one_step_away() {
@@ -31,7 +22,7 @@ pub fn retune(brief: Brief, given: Assessment, seed: Int) -> Assessment {
   claim result.keeps_or_betters(given, brief, given.worst_reflection())
   claim before assessment.assess(used, _) { identical(used, brief) }
 
-  // So it never ends on a FAIL that's one step from a PASS.
+  // It gives up no pass, so it never ends on a FAIL that's one step from one.
   claim has_best_pass(result, brief) and has_tested_each_step(result.stack)
 
   // It ends only where no single step is better.
@@ -45,11 +36,20 @@ pub fn retune(brief: Brief, given: Assessment, seed: Int) -> Assessment {
 
   if given.stack.one_step_away().is_empty() { return given }
 
-  // Retuning never raises the worst reflection, even to meet the goal for transmission.
   ceiling = given.worst_reflection()
   var best = better_by_tuning(brief, given, ceiling, seed) else given
+
+  // That aimed under the ceiling, but a pass may reflect as much as the goal.
+  if given.is_only_too_dark(brief)
+      and (not best.passes(brief) or best.worst_reflection() > ceiling) {
+    pass = pass_near(brief, given, seed)
+    if pass is some(found) and found.betters(best, brief, ceiling) { best = found }
+  }
+
+  proof assessment.passes_are_kept(brief)
   loop {
     invariant best.keeps_or_betters(given, brief, ceiling)
+    invariant has_best_pass(best, brief)
 
     best = tuning.descend(brief, best, ceiling)
 
@@ -58,10 +58,28 @@ pub fn retune(brief: Brief, given: Assessment, seed: Int) -> Assessment {
   }
 }
 
+// Looks for a pass for a stack that fails. Tuning alone could overlook one that's a step away.
+fn pass_near(brief: Brief, given: Assessment, seed: Int) -> Assessment? {
+  proved require not given.passes(brief)
+
+  claim if result is some(found) {
+    found.passes(brief) and found.stack.has_materials_of(given.stack)
+  }
+
+  claim has_best_pass(result else given, brief)
+
+  ceiling = brief.most_reflected()
+  proof assessment.passes_are_kept(brief)
+  stepped = better_by_one_step(brief, given, ceiling) else given
+  best = better_by_tuning(brief, stepped, ceiling, seed) else stepped
+  if best.passes(brief) { best } else { none }
+}
+
 // Moves all the layers together. Each try has its own random numbers, which come only from the
 // seed, so neither the number of cores nor any other stack changes the result.
 fn better_by_tuning(brief: Brief, known: Assessment, ceiling: F64, seed: Int) -> Assessment? {
   claim if result is some(found) { found.keeps_or_betters(known, brief, ceiling) }
+  claim has_best_pass(result else known, brief)
 
   tuned = cores.map(List.filled_by(try_count, i => i), i => {
     var rng = random.stream(seed, i)
@@ -69,12 +87,19 @@ fn better_by_tuning(brief: Brief, known: Assessment, ceiling: F64, seed: Int) ->
     tuning.tune(brief, brief, known.stack, spread, rounds_per_try, edit rng, ceiling).best
   })
 
+  proof assessment.passes_are_kept(brief)
+  prove every assessment.assess(_, _) returned tested {
+    not tested.passes(brief)
+      or any each in tuned { each is some(kept) and kept.keeps_pass_of(tested, brief) }
+  }
+
   best_gain(brief, known, ceiling, tuned)
 }
 
 // Returns none if no move of one layer by one step is better.
 fn better_by_one_step(brief: Brief, known: Assessment, ceiling: F64) -> Assessment? {
   claim if result is some(found) { found.keeps_or_betters(known, brief, ceiling) }
+  claim has_best_pass(result else known, brief)
   claim if result is none {
     every moved in known.stack.one_step_away() {
       any assessment.unless_rejected(_, tried) returned outcome {
@@ -89,6 +114,10 @@ fn better_by_one_step(brief: Brief, known: Assessment, ceiling: F64) -> Assessme
     any assessment.unless_rejected(_, tried) returned outcome {
       identical(tried, moved) and identical(outcome, tests[i])
     }
+  }
+
+  prove every assessment.assess(_, _) returned tested {
+    any each in tests { each is some(kept) and identical(kept, tested) }
   }
 
   best_gain(brief, known, ceiling, tests)
@@ -109,6 +138,10 @@ fn best_gain(
     every each in old tries { not is_gain(each, known, brief, ceiling) }
   } else {
     is_gain(result, known, brief, ceiling) and any each in old tries { identical(each, result) }
+  }
+
+  claim every each in old tries {
+    if each is some(tested) { (result else known).keeps_pass_of(tested, brief) }
   }
 
   var best: Assessment? = none

@@ -192,3 +192,22 @@ test "a pass is found if there's one within reach, and only a pass may reflect m
     or (result.passes(wanted) and not given.passes(wanted))
   expect_no_step_is_left(wanted, given, result)
 }
+
+// The outer layer reflects less as it thickens, but only one stack transmits anything.
+shared type NeedleOptics { clear_nm: List<F64> }
+
+NeedleOptics is Optics {
+  fn shine(self, rays: [Ray], copies: [List<F64>]) -> List<List<Light>> {
+    copies.map(nm => {
+      transmitted = if nm == @clear_nm { 0.9 } else { 0.0 }
+      List.filled(2 * rays.size, Light { reflected: (200.0 - nm[0]) / 20_000.0, transmitted })
+    })
+  }
+}
+
+test "a lone pass is found one step from the given stack"
+    with Optics = NeedleOptics { clear_nm: [45.0, 90.0, 70.0, 60.0] } {
+  wanted = Brief { ..samples.small(), tolerance_nm: 0, min_transmission_percent: 90.0 }
+  expect retuned_nm(wanted, [(0, 50.0), (1, 90.0), (0, 70.0), (1, 60.0)], 1000)
+    == [45.0, 90.0, 70.0, 60.0]
+}

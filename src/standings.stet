@@ -46,7 +46,8 @@ spec fn is_entry_for(brief: Brief, entry: Entry, recipe: Recipe, reach: Thicknes
         and is_within(first.stack, recipe, 0)
         and is_within(entry.tested.stack, recipe, nm.units)
         and (identical(entry.tested, first) or not first.is_no_worse(entry.tested, brief))
-        and entry.tested.worst_reflection() <= first.worst_reflection()
+        and (entry.tested.worst_reflection() <= first.worst_reflection()
+          or (entry.tested.passes(brief) and not first.passes(brief)))
         and (entry.tested.passes(brief) or not first.passes(brief))
     } else {
       entry.before is none and identical(entry.tested.stack, recipe.stack)

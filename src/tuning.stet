@@ -23,8 +23,8 @@ const longest_stride = 4096  // in steps
 pub type Spread = nearby | anywhere
 
 pub data Tuned {
-  best: Assessment?,    // none if every stack that was tested was rejected or over the ceiling
-  lead: Assessment?,    // the same, by the guide's goals and not the brief's
+  best: Assessment?,    // none if every stack that was tested was rejected or not allowed
+  lead: Assessment?,    // the best by the guide's goals, of those that aren't over the ceiling
   rejected_count: Int,  // calculations that created light, even of the same stack
 }
 
@@ -47,7 +47,7 @@ data Scorer {
 
 spec fn is_best_tested(best: Assessment?, brief: Brief, ceiling: F64) -> Bool {
   every assessment.assess(_, _) returned tested {
-    tested.worst_reflection() > ceiling or (best is some(kept) and kept.stands_for(tested, brief))
+    not tested.is_allowed(brief, ceiling) or (best is some(kept) and kept.stands_for(tested, brief))
   }
 }
 
@@ -58,7 +58,7 @@ pub spec fn is_test_of(kept: Assessment?, start: Stack) -> Bool {
   }
 }
 
-// Prefers thicknesses that transmit enough, and returns none that reflect more than the ceiling.
+// Prefers thicknesses that transmit enough, and returns none over the ceiling, unless they pass.
 // The guide is the brief, perhaps with other goals. Only its goals decide which stacks are tested.
 pub fn tune(
   brief: Brief,
@@ -116,8 +116,10 @@ pub fn tune(
         tested.stands_for(known, brief)
       }
 
-      if tested.worst_reflection() > ceiling { continue }
+      if not tested.is_allowed(brief, ceiling) { continue }
       if best is not some(known) or tested.betters(known, brief, ceiling) { best = tested }
+
+      if tested.worst_reflection() > ceiling { continue }
       if lead is not some(known) or tested.betters(known, guide, ceiling) { lead = tested }
     }
 
@@ -185,17 +187,31 @@ fn within_limits(material: Material, wish_nm: F64) -> F64 {
   wish_nm.clamp(F64(material.min_nm), F64(material.max_nm))
 }
 
+// No stack that passed its test was given up for one that fails or reflects more.
+pub spec fn has_best_pass(best: Assessment, brief: Brief) -> Bool {
+  every assessment.assess(_, _) returned tested { best.keeps_pass_of(tested, brief) }
+}
+
 // Walks downhill from a stack, and returns the best full test on the way, which may be the first.
 // With fine steps, that's far quicker than giving each step a full test.
 pub fn descend(brief: Brief, known: Assessment, ceiling: F64) -> Assessment {
-  claim result.keeps_or_betters(known, brief, ceiling)
+  claim result.keeps_or_betters(known, brief, ceiling) and has_best_pass(result, brief)
   claim before assessment.assess(given, _) { identical(given, brief) }
 
   start = known.stack
   rays = assessment.rays_for(brief, start)
-  var scorer = Scorer { brief, start, ceiling, rays, probes: [known.worst().variation] }
+  var scorer = Scorer {
+    brief,
+    start,
+    ceiling: max(ceiling, known.worst_reflection()),  // A pass may start above the ceiling.
+    rays,
+    probes: [known.worst().variation],
+  }
+
   var best = copy known
   loop {
+    invariant best.keeps_or_betters(known, brief, ceiling) and has_best_pass(best, brief)
+
     bottom_nm = scorer.walk_down(best.stack.thicknesses_nm())
     tested = assessment.assess(brief, start.resized(bottom_nm)) catch _ { return best }
     if tested.betters(best, brief, ceiling) { best = tested }
