@@ -36,7 +36,8 @@ exits with 0 if a stack passed, 1 if none did, 2 for bad input and 3 if the repo
 
 The search favors layers within about half a wave of their minimum thickness, and may stop short of
 `max_layers` once a stack passes. It can miss the best design, so try another `--seed N` for a
-second opinion.
+second opinion. Offering a material that absorbs light can make it miss a pass, so if nothing passes,
+try without that material.
 
 ## The brief
 The brief is a JSON file, or `-` for standard input. The example's indexes are only illustrative.
@@ -59,7 +60,7 @@ The variations are the exact stack, each layer alone too thin and too thick, and
 all layers are off at once. That makes 2,071 for 11 layers and 4,121 for 12. Each is tested at every
 listed color and angle, in both polarizations. Nothing between those samples is tested, so list
 enough of them. A layer is tested only exact and off by the whole tolerance, which suits a tolerance
-far below a quarter wave.
+far below a quarter wave. A tolerance near a half wave can pass where a smaller one fails.
 
 ## A goal for transmission
 A coating can hide its reflections by absorbing the light. To rule that out, add a field such as
