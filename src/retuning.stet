@@ -87,6 +87,7 @@ fn better_by_tuning(brief: Brief, known: Assessment, ceiling: F64, seed: Int) ->
     tuning.tune(brief, brief, known.stack, spread, rounds_per_try, edit rng, ceiling).best
   })
 
+  // Each try's best keeps that try's passes. Without this, the proof takes a long search.
   proof assessment.passes_are_kept(brief)
   prove every assessment.assess(_, _) returned tested {
     not tested.passes(brief)

@@ -339,6 +339,7 @@ fn best_of_each(brief: Brief, take found: List<Assessment>) -> List<Assessment> 
   in_order = ranked(brief, found)
   spec all = in_order
   for at, each in take in_order {
+    // Each stack so far is kept, or one that stands for it is.
     invariant covers(brief, kept, all[..at]) and are_among(kept, all)
     invariant has_no_repeats(kept)
     invariant every first in kept { seen.has(first.stack.material_names()) }

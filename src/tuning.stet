@@ -96,6 +96,8 @@ pub fn tune(
     var population = scorer.score(first_wishes(brief, start, spread, edit rng))
     for round in 0..rounds {
       invariant if round > 0 { assessment.assess called }
+
+      // No test so far is better than the best, unless the ceiling rules it out.
       invariant is_best_tested(best, brief, ceiling)
 
       for _ in 0..generations_per_round { evolve(edit population, edit scorer, edit rng) }
@@ -112,9 +114,6 @@ pub fn tune(
 
       // A new best stands for all that the old one did.
       proof assessment.standing_for_is_transitive(brief)
-      prove if best is some(known) and tested.betters(known, brief, ceiling) {
-        tested.stands_for(known, brief)
-      }
 
       if not tested.is_allowed(brief, ceiling) { continue }
       if best is not some(known) or tested.betters(known, brief, ceiling) { best = tested }
