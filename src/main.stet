@@ -86,7 +86,7 @@ fn run(options: Options) -> Exit {
   }
 
   // The report is of the search's own findings, for the brief that was read.
-  claim before search.search(given, seed) {
+  claim before search.search(given, seed, _) {
     seed == options.seed and last read_brief returned wanted and identical(given, wanted)
   }
 

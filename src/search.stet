@@ -93,7 +93,7 @@ spec fn went_deep_enough(brief: Brief, kept: [Assessment]) -> Bool {
   }
 }
 
-pub fn search(brief: Brief, seed: Int) -> Findings {
+pub fn search(brief: Brief, seed: Int, fresh_tries: Size = fresh_tries_per_depth) -> Findings {
   // Some stack is tested, so the ranking is only empty if every test was rejected.
   claim assessment.assess called
   claim before assessment.assess(given, _) { identical(given, brief) }
@@ -101,18 +101,21 @@ pub fn search(brief: Brief, seed: Int) -> Findings {
   claim went_deep_enough(brief, result.ranked)
 
   // It only gives up after a search, with the same seed, that ignores the goal for transmission.
-  claim result.ranked.any(each => each.passes(brief)) or any explore(_, guide, used) returned _ {
-    used == seed and identical(guide, Brief { ..brief, min_transmission_percent: none })
-  }
+  claim result.ranked.any(each => each.passes(brief))
+    or any explore(_, guide, used, tries) returned _ {
+      used == seed
+        and tries == fresh_tries
+        and identical(guide, Brief { ..brief, min_transmission_percent: none })
+    }
 
-  steered = explore(brief, brief, seed)
+  steered = explore(brief, brief, seed, fresh_tries)
   if brief.min_transmission_percent is none or steered.ranked.any(each => each.passes(brief)) {
     return steered
   }
 
   // Heading for the goal for transmission can lead away from a stack that meets it. So this tests
   // every stack that a search without that goal would.
-  plain = explore(brief, Brief { ..brief, min_transmission_percent: none }, seed)
+  plain = explore(brief, Brief { ..brief, min_transmission_percent: none }, seed, fresh_tries)
   proof assessment.standing_for_is_transitive(brief)
   Findings {
     ranked: ranked(brief, best_of_each(brief, steered.ranked + plain.ranked)),
@@ -122,7 +125,7 @@ pub fn search(brief: Brief, seed: Int) -> Findings {
 
 // The guide is the brief, perhaps with other goals. Its goals decide which stacks are tested, and
 // the brief's how they're ranked, and whether to stop early.
-fn explore(brief: Brief, guide: Brief, seed: Int) -> Findings {
+fn explore(brief: Brief, guide: Brief, seed: Int, fresh_tries: Size) -> Findings {
   claim assessment.assess called
   claim before assessment.assess(given, _) { identical(given, brief) }
   claim ranks_the_tests(brief, result.ranked)
@@ -146,7 +149,7 @@ fn explore(brief: Brief, guide: Brief, seed: Int) -> Findings {
       parents.size > 0 and every tried in 1..depth { has_depth(findings.ranked, tried) }
     }
 
-    jobs = jobs_for(grown(brief, parents, grandparents, proof_only(depth)), edit rng)
+    jobs = jobs_for(grown(brief, parents, grandparents, proof_only(depth)), fresh_tries, edit rng)
     prove every job in jobs { is_design(brief, job.start, depth) }
     screened = run(brief, guide, jobs, screening_rounds, edit rng, edit findings.rejected_count)
     prove every each in screened { is_design(brief, each.stack, depth) }
@@ -267,7 +270,7 @@ fn wave_nm(brief: Brief, material: Material) -> F64 {
 
 // Each stack is tuned from the thicknesses that it inherited. Some also start afresh, in case their
 // parents were in a shallow valley.
-fn jobs_for(take stacks: List<Stack>, edit rng: Rng) -> List<Job> {
+fn jobs_for(take stacks: List<Stack>, fresh_tries: Size, edit rng: Rng) -> List<Job> {
   claim result.size >= (old stacks).size
   claim every job in result {
     any start in old stacks { identical(job.start, start) }
@@ -277,7 +280,7 @@ fn jobs_for(take stacks: List<Stack>, edit rng: Rng) -> List<Job> {
 
   rng.shuffle(edit stacks)
   var jobs = stacks.map(start => Job { start, spread: :nearby })
-  for i in 0..fresh_tries_per_depth {
+  for i in 0..fresh_tries {
     jobs.push(Job { start: stacks[i % stacks.size], spread: :anywhere })
   }
 

@@ -171,15 +171,15 @@ test "a goal for transmission never hides a stack that's found without it" (
   seed: Int,
 ) {
   set_time_limit(120s)
-  expect_nothing_hidden(absorptions, seed)
+  expect_nothing_hidden(absorptions, seed, 1)
 }
 
 test "a pass is found though heading for the goal for transmission misses it" {
   set_time_limit(120s)
-  expect_nothing_hidden([4, 11], 6)
+  expect_nothing_hidden([4, 11], 6, fresh_tries_per_depth)
 }
 
-fn expect_nothing_hidden(absorptions: [Absorption; 2], seed: Int) {
+fn expect_nothing_hidden(absorptions: [Absorption; 2], seed: Int, fresh_tries: Size) {
   // With steps this fine, a search that goes another way ends at other thicknesses.
   var wanted = Brief { ..samples.small(), angles_deg: [0.0], wavelengths_nm: [450.0, 650.0] }
   wanted.materials = List.filled_by(2, i => {
@@ -188,13 +188,13 @@ fn expect_nothing_hidden(absorptions: [Absorption; 2], seed: Int) {
   })
 
   // The goals are the hardest that one of the ranked stacks meets.
-  for known in search(wanted, seed).ranked.first_items(2) {
+  for known in search(wanted, seed, fresh_tries).ranked.first_items(2) {
     both = Brief {
       ..wanted,
       max_reflection_percent: 100.0 * known.worst_reflection(),
       min_transmission_percent: 100.0 * known.least_transmission(),
     }
 
-    expect known.passes(both) and search(both, seed).ranked[0].passes(both)
+    expect known.passes(both) and search(both, seed, fresh_tries).ranked[0].passes(both)
   }
 }
