@@ -1,6 +1,7 @@
 #!/usr/bin/env python3
 """Runs the built program, $PROGRAM, on stacks that the designer gives, and compares whole reports."""
-from reports import EXAMPLE_BEST, WIDER, expect, expect_refused, material, run_given, stack
+from helpers.inputs import EXAMPLE_BEST, WIDER, material, stack
+from helpers.program import expect, expect_refused, run_given
 
 MATERIALS = [
     material("MgF2", 1, 10, 150, n=1.38),

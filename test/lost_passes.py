@@ -3,7 +3,10 @@
 The arguments are the seeds to try."""
 import sys
 
-from reports import EXAMPLE, check_stack, passes, run, stacks_in
+from helpers.checks import check_stack, passes
+from helpers.inputs import EXAMPLE
+from helpers.program import run
+from helpers.reports import stacks_in
 
 # With no goal for transmission, seed 0 finds a stack that reflects 0.777% and transmits 98.870%.
 dense = {**EXAMPLE, "glass": [{"n": 1.8}], "wavelengths_nm": [430, 490, 550, 610, 670], "angles_deg": [0, 30]}

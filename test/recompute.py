@@ -2,7 +2,10 @@
 """Recomputes the reports for the example, and for briefs that stretch it."""
 import os
 
-from reports import EXAMPLE, check, check_choice, run, stacks_in
+from helpers.checks import check, check_choice
+from helpers.inputs import EXAMPLE
+from helpers.program import run
+from helpers.reports import stacks_in
 
 # The best that long searches have found for the example is 0.412%.
 assert check(EXAMPLE, 0)[0] < 0.45

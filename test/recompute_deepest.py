@@ -1,6 +1,8 @@
 #!/usr/bin/env python3
 """Recomputes a report that has stacks of 10, 11 and 12 layers, at every corner of each."""
-from reports import EXAMPLE, check, layer_count
+from helpers.checks import check
+from helpers.inputs import EXAMPLE
+from helpers.reports import layer_count
 
 # Films this thin keep helping as they pile up, so the search goes to the most layers allowed.
 films = [

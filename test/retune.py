@@ -1,11 +1,12 @@
 #!/usr/bin/env python3
-"""Retunes stacks with the built program, and holds the results to the other optics in reports.py."""
-import json
+"""Retunes stacks with the built program, and holds the results to the optics in helpers/optics.py."""
 import os
-import pathlib
 import re
 
-from reports import EXAMPLE, EXAMPLE_BEST, WIDER, check_given_back, check_stack, layers_in, run_given, stack, stacks_in
+from helpers.checks import check_given_back, check_stack
+from helpers.inputs import EXAMPLE, EXAMPLE_BEST, WIDER, example, stack
+from helpers.program import run_given
+from helpers.reports import layers_in, stacks_in
 
 
 def retuned(brief, given, reach, *options):
@@ -23,8 +24,7 @@ def retuned(brief, given, reach, *options):
 
 
 # README.md's example.
-example_stacks = json.loads((pathlib.Path(__file__).parent / "../examples/stacks.json").read_text())
-_, line_a = [retuned(EXAMPLE, given, 10) for given in example_stacks]
+_, line_a = [retuned(EXAMPLE, given, 10) for given in example("stacks.json")]
 assert line_a.startswith("#1 PASS: 6 layers, 0.423% at worst (Line A)\n"), line_a
 
 # Single steps stall at 0.82%, and the best that's known is 0.587%.

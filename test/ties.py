@@ -1,6 +1,7 @@
 #!/usr/bin/env python3
 """Runs the built program, $PROGRAM, on stacks that exactly meet the goal for reflection."""
-from reports import expect, material, run, run_given, stack
+from helpers.inputs import material, stack
+from helpers.program import expect, run, run_given
 
 
 def quarter_wave(glass_n, n, wavelength_nm, goal):

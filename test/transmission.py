@@ -1,6 +1,8 @@
 #!/usr/bin/env python3
 """Runs the built program, $PROGRAM, with a goal for transmission, and checks whole reports."""
-from reports import EXAMPLE, check, check_choice, expect, expect_refused, material, run, run_given, stack
+from helpers.checks import check, check_choice
+from helpers.inputs import EXAMPLE, material, stack
+from helpers.program import expect, expect_refused, run, run_given
 
 HAZY = material("Hazy", 1, 10, 150, n=1.38, k=0.01)
 

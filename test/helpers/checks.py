@@ -1,60 +1,15 @@
-"""Runs the built program, $PROGRAM, and works out each report again from the thicknesses that it
-printed. The optics here sum Fresnel echoes, and share nothing with the program's matrices."""
-import cmath
+"""Works out each report again from the thicknesses that it printed, and checks what it says."""
 import itertools
-import json
-import math
-import os
-import pathlib
 import re
-import subprocess
-import tempfile
 from collections import namedtuple
 from decimal import Decimal
 
-EXAMPLE = json.loads((pathlib.Path(__file__).parent / "../examples/phone_lens.json").read_text())
-WIDER = {**EXAMPLE, "wavelengths_nm": list(range(420, 691, 10))}
+from .inputs import stack
+from .optics import light, worst_of, worst_sample
+from .program import run, run_given
+from .reports import layer_count, layers_in, stacks_in
 
-Light = namedtuple("Light", "reflected transmitted")
 Rank = namedtuple("Rank", "is_too_dark worst")
-
-
-def index_at(rows, nm):
-    values = [complex(row["n"], row.get("k", 0)) for row in rows]
-    for i in range(1, len(rows)):
-        low, high = rows[i - 1]["nm"], rows[i]["nm"]
-        if low <= nm <= high:
-            return (values[i - 1] * (high - nm) + values[i] * (nm - low)) / (high - low)
-    [only] = values
-    return only
-
-
-def light(brief, materials, thicknesses, nm, degrees, polarization):
-    """Returns the percentages that are reflected and that enter the glass."""
-    tables = [material["index"] for material in materials] + [brief["glass"]]
-    media = [brief.get("ambient_n", 1)] + [index_at(table, nm) for table in tables]
-    along = media[0] * math.sin(math.radians(degrees))
-    normals = [cmath.sqrt(n * n - along * along) for n in media]
-    y = normals if polarization == "s" else [n * n / q for n, q in zip(media, normals)]
-    r = (y[-2] - y[-1]) / (y[-2] + y[-1])
-    t = 1 + r
-    for i in reversed(range(len(materials))):
-        crossing = cmath.exp(2j * math.pi * normals[i + 1] * max(thicknesses[i], 0) / nm)
-        echo = r * crossing**2
-        fresnel = (y[i] - y[i + 1]) / (y[i] + y[i + 1])
-        r = (fresnel + echo) / (1 + fresnel * echo)
-        t *= crossing * (1 + fresnel) / (1 + fresnel * echo)
-    return Light(100 * abs(r) ** 2, 100 * abs(t) ** 2 * y[-1].real / y[0].real)
-
-
-def worst_of(lights):
-    reflected, transmitted = zip(*lights)
-    return Light(max(reflected), min(transmitted))
-
-
-def worst_sample(brief, materials, thicknesses):
-    samples = itertools.product(brief["wavelengths_nm"], brief["angles_deg"], "sp")
-    return worst_of(light(brief, materials, thicknesses, *sample) for sample in samples)
 
 
 def expect_shown(shown, percent):
@@ -128,60 +83,11 @@ def check_stack(brief, text):
     return rank
 
 
-def run(brief, *options):
-    command = [os.environ["PROGRAM"], *options, "-"]
-    return subprocess.run(command, input=json.dumps(brief), capture_output=True, text=True)
-
-
-def expect(ran, exit_code, report):
-    assert (ran.returncode, ran.stdout, ran.stderr) == (exit_code, report, ""), ran.stdout + ran.stderr
-
-
-def expect_refused(ran, message):
-    assert (ran.returncode, ran.stdout) == (2, "") and ran.stderr.endswith(f": {message}\n"), ran
-
-
-def material(name, step_nm, min_nm, max_nm, **index):
-    return {"name": name, "index": [index], "step_nm": step_nm, "min_nm": min_nm, "max_nm": max_nm}
-
-
-def stack(name, *layers, fixed=()):
-    """Each layer is a material's name and a thickness, and `fixed` has layers' numbers."""
-    written = [{"material": material, "nm": nm} for material, nm in layers]
-    for number in fixed:
-        written[number - 1]["fixed"] = True
-    return {"name": name, "layers": written}
-
-
-EXAMPLE_BEST = stack(
-    "Best", ("MgF2", 73), ("Al2O3", 32), ("TiO2", 101.5), ("Al2O3", 68), ("SiO2", 116), ("Al2O3", 158)
-)
-
-
-def run_given(brief, stacks, *options):
-    with tempfile.NamedTemporaryFile("w") as file:
-        json.dump(stacks, file)
-        file.flush()
-        return run(brief, "--stacks", file.name, *options)
-
-
-def layers_in(part):
-    return [(name, float(nm)) for name, nm in re.findall(r"^ +\d+ +(\S+) +(\S+) nm ", part, re.M)]
-
-
 def check_given_back(brief, parts):
     """Gives the program the stacks of one of its own reports, which have to get the same figures."""
     ran = run_given(brief, [stack(f"S{at}", *layers_in(part)) for at, part in enumerate(parts)])
     expected = [re.sub("at worst.*", f"at worst (S{at})", part, count=1) for at, part in enumerate(parts)]
     assert parts and stacks_in(ran.stdout) == expected, ran
-
-
-def stacks_in(report):
-    return [part for part in report.split("\n\n") if part.startswith("#")]
-
-
-def layer_count(part):
-    return int(part.split()[2])
 
 
 def check(brief, exit_code):
