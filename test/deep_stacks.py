@@ -1,24 +1,14 @@
 #!/usr/bin/env python3
 """Runs the built program, $PROGRAM, on briefs that allow ten layers or more, and compares whole
 reports. Each material has just one thickness, so the search has no choice of what it finds."""
-import json
-import os
-import subprocess
+from helpers.inputs import brief, material
+from helpers.program import expect, run
+
+HEAD_ON = {"wavelengths_nm": [550], "angles_deg": [0]}
 
 
-def brief_for(glass_n, low_nm, high_nm, **rest):
-    materials = [
-        {"name": name, "index": [{"n": n}], "step_nm": 1, "min_nm": nm, "max_nm": nm}
-        for name, n, nm in [("MgF2", 1.38, low_nm), ("Ta2O5", 2.1, high_nm)]
-    ]
-    light = {"wavelengths_nm": [550], "angles_deg": [0]}
-    return {"glass": [{"n": glass_n}], "materials": materials, "tolerance_nm": 1, **light, **rest}
-
-
-def expect(brief, top, exit_code, report):
-    command = [os.environ["PROGRAM"], "--top", str(top), "-"]
-    ran = subprocess.run(command, input=json.dumps(brief), capture_output=True, text=True)
-    assert (ran.returncode, ran.stdout, ran.stderr) == (exit_code, report, ""), ran.stdout + ran.stderr
+def unadjustable(low_nm, high_nm):
+    return [material("MgF2", 1, low_nm, low_nm, n=1.38), material("Ta2O5", 1, high_nm, high_nm, n=2.1)]
 
 
 ELEVEN_LAYERS = """\
@@ -42,8 +32,8 @@ ELEVEN_LAYERS = """\
 """
 
 # Few of this stack's corners miss the goal, but one is enough to fail it.
-near_miss = brief_for(1.9, 63, 20, max_reflection_percent=2.25, max_layers=11)
-expect(near_miss, 1, 1, f"""\
+near_miss = brief(unadjustable(63, 20), glass_n=1.9, **HEAD_ON, max_reflection_percent=2.25, max_layers=11)
+expect(run(near_miss, "--top", "1"), 1, f"""\
 Goal: at most 2.25% reflected, for 1 color at 1 angle, with each layer off by up to 1 nm.
 Bare glass reflects up to 9.632%.
 
@@ -52,7 +42,7 @@ Bare glass reflects up to 9.632%.
 Passed: 0 of 22 stacks found.
 """)
 
-expect({**near_miss, "max_reflection_percent": 2.4}, 1, 0, f"""\
+expect(run({**near_miss, "max_reflection_percent": 2.4}, "--top", "1"), 0, f"""\
 Goal: at most 2.4% reflected, for 1 color at 1 angle, with each layer off by up to 1 nm.
 Bare glass reflects up to 9.632%.
 
@@ -61,7 +51,7 @@ Bare glass reflects up to 9.632%.
 Passed: 1 of 22 stacks found.
 """)
 
-expect({**near_miss, "max_layers": 10}, 1, 1, """\
+expect(run({**near_miss, "max_layers": 10}, "--top", "1"), 1, """\
 Goal: at most 2.25% reflected, for 1 color at 1 angle, with each layer off by up to 1 nm.
 Bare glass reflects up to 9.632%.
 
@@ -84,8 +74,8 @@ Passed: 0 of 20 stacks found.
 """)
 
 # A deep stack's worst corner ranks it behind a shallow one.
-rivals = brief_for(1.77, 114, 6, max_reflection_percent=0.3, max_layers=11)
-expect({**rivals, "wavelengths_nm": [450], "tolerance_nm": 0.5}, 2, 1, """\
+rivals = brief(unadjustable(114, 6), glass_n=1.77, **HEAD_ON, max_reflection_percent=0.3, max_layers=11)
+expect(run({**rivals, "wavelengths_nm": [450], "tolerance_nm": 0.5}, "--top", "2"), 1, """\
 Goal: at most 0.3% reflected, for 1 color at 1 angle, with each layer off by up to 0.5 nm.
 Bare glass reflects up to 7.728%.
 
@@ -123,8 +113,8 @@ Passed: 0 of 22 stacks found.
 """)
 
 # The most layers are allowed, and one is enough.
-easy = brief_for(1.77, 100, 20, max_reflection_percent=1, max_layers=12)
-expect({**easy, "angles_deg": [0, 20]}, 1, 0, """\
+easy = brief(unadjustable(100, 20), glass_n=1.77, **HEAD_ON, max_reflection_percent=1, max_layers=12)
+expect(run({**easy, "angles_deg": [0, 20]}, "--top", "1"), 0, """\
 Goal: at most 1% reflected, for 1 color at 2 angles, with each layer off by up to 1 nm.
 Bare glass reflects up to 8.868%.
 

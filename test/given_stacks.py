@@ -1,6 +1,6 @@
 #!/usr/bin/env python3
 """Runs the built program, $PROGRAM, on stacks that the designer gives, and compares whole reports."""
-from helpers.inputs import EXAMPLE_BEST, WIDER, material, stack
+from helpers.inputs import EXAMPLE_BEST, WIDER, brief, material, stack
 from helpers.program import expect, expect_refused, run_given
 
 MATERIALS = [
@@ -8,19 +8,14 @@ MATERIALS = [
     material("Al2O3", 2, 10, 120, n=1.63),
     material("TiO2", 0.5, 6, 140, n=2.3),
 ]
-
-
-def brief_for(goal, materials=MATERIALS):
-    light = {"wavelengths_nm": [500, 550, 600], "angles_deg": [0, 20]}
-    limits = {"tolerance_nm": 1, "max_reflection_percent": goal, "max_layers": 3}
-    return {"glass": [{"n": 1.52}], "materials": materials, **light, **limits}
-
+METAL = material("Cr", 1, 1, 50000, n=3.1, k=3.3)
+PLAIN = brief(MATERIALS, max_reflection_percent=1.6, max_layers=3)
 
 # All are shown, whatever --top says, and a tie keeps the file's order.
 line_a = stack("Line A", ("MgF2", 97))
 trial = stack("Trial", ("MgF2", 98), ("Al2O3", 82))
 given = [stack("Old", ("MgF2", 80)), stack("Line B", ("MgF2", 97)), line_a, trial]
-expect(run_given(brief_for(1.6), given, "--top", "1"), 0, """\
+expect(run_given(PLAIN, given, "--top", "1"), 0, """\
 Goal: at most 1.6% reflected, for 3 colors at 2 angles, with each layer off by up to 1 nm.
 Bare glass reflects up to 5.001%.
 
@@ -85,7 +80,7 @@ Bare glass reflects up to 6.794%.
 Passed: 0 of 1 stack given.
 """)
 
-with_metal = brief_for(1.8, MATERIALS + [material("Cr", 1, 1, 50000, n=3.1, k=3.3)])
+with_metal = brief(MATERIALS + [METAL], max_reflection_percent=1.8, max_layers=3)
 expect(run_given(with_metal, [stack("Mirror", ("Cr", 50000)), line_a]), 0, """\
 Goal: at most 1.8% reflected, for 3 colors at 2 angles, with each layer off by up to 1 nm.
 Bare glass reflects up to 5.001%.
@@ -104,18 +99,18 @@ Rejected: Mirror created light or overflowed.
 """)
 
 expect_refused(
-    run_given(brief_for(1.6), [line_a, stack("Textbook", ("MgF2", 98), ("Al2O3", 83))]),
+    run_given(PLAIN, [line_a, stack("Textbook", ("MgF2", 98), ("Al2O3", 83))]),
     'stack "Textbook", layer 2: '
     "Al2O3 can't be 83 nm (steps of 2 nm, from 10 nm to 120 nm). The nearest allowed is 84 nm",
 )
 expect_refused(
-    run_given(brief_for(1.6), [stack("Doubled", ("MgF2", 50), ("MgF2", 47))]),
+    run_given(PLAIN, [stack("Doubled", ("MgF2", 50), ("MgF2", 47))]),
     'stack "Doubled", layer 2: is MgF2, and so is its neighbor, layer 1',
 )
 
 # Ranks are for the retuned thicknesses, which stop at the last whole step within reach.
 given = [stack("Thin", ("MgF2", 70)), stack("Locked", ("MgF2", 88), fixed=[1]), stack("Near", ("MgF2", 110))]
-expect(run_given(brief_for(1.8), given, "--retune", "12.5"), 0, """\
+expect(run_given({**PLAIN, "max_reflection_percent": 1.8}, given, "--retune", "12.5"), 0, """\
 Goal: at most 1.8% reflected, for 3 colors at 2 angles, with each layer off by up to 1 nm.
 Bare glass reflects up to 5.001%.
 
@@ -153,7 +148,7 @@ Passed: 1 of 3 stacks given.
 """)
 
 # A layer stops at its material's limit, and a fixed one is still off by the tolerance.
-limited = brief_for(1.2, [material("MgF2", 1, 10, 120, n=1.38)] + MATERIALS[1:])
+limited = brief([material("MgF2", 1, 10, 120, n=1.38)] + MATERIALS[1:], max_reflection_percent=1.2, max_layers=3)
 given = [
     stack("V coat", ("MgF2", 116), ("TiO2", 16)),
     stack("On a hard coat", ("MgF2", 90), ("Al2O3", 70), fixed=[2]),

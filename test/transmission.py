@@ -1,23 +1,20 @@
 #!/usr/bin/env python3
 """Runs the built program, $PROGRAM, with a goal for transmission, and checks whole reports."""
 from helpers.checks import check, check_choice
-from helpers.inputs import EXAMPLE, material, stack
+from helpers.inputs import EXAMPLE, brief, material, stack
 from helpers.program import expect, expect_refused, run, run_given
 
-HAZY = material("Hazy", 1, 10, 150, n=1.38, k=0.01)
+HAZY = brief(
+    [material("Hazy", 1, 10, 150, n=1.38, k=0.01)],
+    max_reflection_percent=2.2,
+    min_transmission_percent=96,
+    max_layers=1,
+)
 
-
-def brief_for(reflected, transmitted, materials=(HAZY,), max_layers=1):
-    light = {"wavelengths_nm": [500, 550, 600], "angles_deg": [0, 20]}
-    goals = {"max_reflection_percent": reflected, "min_transmission_percent": transmitted}
-    limits = {"tolerance_nm": 1, "max_layers": max_layers}
-    return {"glass": [{"n": 1.52}], "materials": materials, **light, **goals, **limits}
-
-
-expect_refused(run(brief_for(2.2, 100.5)), '"min_transmission_percent": must be 0 to 100')
+expect_refused(run({**HAZY, "min_transmission_percent": 100.5}), '"min_transmission_percent": must be 0 to 100')
 
 # The exact thickness transmits enough, but its thick copy doesn't.
-expect(run_given(brief_for(2.2, 96), [stack("Marginal", ("Hazy", 95))]), 1, """\
+expect(run_given(HAZY, [stack("Marginal", ("Hazy", 95))]), 1, """\
 Goal: at most 2.2% reflected and at least 96% transmitted, for 3 colors at 2 angles, with each layer off by up to 1 nm.
 Bare glass reflects up to 5.001%.
 
@@ -40,7 +37,8 @@ given = [
     stack("Dimmer", ("Hazy", 115)),
     stack("Line A", ("Hazy", 88)),
 ]
-expect(run_given(brief_for(2.2, 96, [HAZY, material("MgF2", 1, 10, 150, n=1.38)]), given), 0, """\
+with_clear = {**HAZY, "materials": HAZY["materials"] + [material("MgF2", 1, 10, 150, n=1.38)]}
+expect(run_given(with_clear, given), 0, """\
 Goal: at most 2.2% reflected and at least 96% transmitted, for 3 colors at 2 angles, with each layer off by up to 1 nm.
 Bare glass reflects up to 5.001%.
 
@@ -85,7 +83,8 @@ Passed: 1 of 4 stacks given.
 
 # So they do in a search.
 unadjustable = [material("MgF2", 1, 90, 90, n=1.38), material("Dark", 1, 144, 144, n=1.7, k=0.3)]
-expect(run(brief_for(2, 90, unadjustable, max_layers=2), "--top", "4"), 0, """\
+no_choice = brief(unadjustable, max_reflection_percent=2, min_transmission_percent=90, max_layers=2)
+expect(run(no_choice, "--top", "4"), 0, """\
 Goal: at most 2% reflected and at least 90% transmitted, for 3 colors at 2 angles, with each layer off by up to 1 nm.
 Bare glass reflects up to 5.001%.
 
@@ -131,7 +130,7 @@ Passed: 1 of 4 stacks found.
 """)
 
 # The search gives up some reflection to meet the goal.
-expect(run(brief_for(2.2, 96), "--top", "3"), 0, """\
+expect(run(HAZY, "--top", "3"), 0, """\
 Goal: at most 2.2% reflected and at least 96% transmitted, for 3 colors at 2 angles, with each layer off by up to 1 nm.
 Bare glass reflects up to 5.001%.
 
@@ -148,7 +147,7 @@ Passed: 1 of 1 stack found.
 """)
 
 # If no thickness meets it, reflection decides.
-expect(run(brief_for(2.2, 99), "--top", "3"), 1, """\
+expect(run({**HAZY, "min_transmission_percent": 99}, "--top", "3"), 1, """\
 Goal: at most 2.2% reflected and at least 99% transmitted, for 3 colors at 2 angles, with each layer off by up to 1 nm.
 Bare glass reflects up to 5.001%.
 
@@ -166,7 +165,7 @@ Passed: 0 of 1 stack found.
 
 # Retuning stops before a stack gets too dark, and goes by reflection if it has to stay so.
 given = [stack("Line A", ("Hazy", 85)), stack("Thick", ("Hazy", 135))]
-expect(run_given(brief_for(2.3, 96), given, "--retune", "25"), 0, """\
+expect(run_given({**HAZY, "max_reflection_percent": 2.3}, given, "--retune", "25"), 0, """\
 Goal: at most 2.3% reflected and at least 96% transmitted, for 3 colors at 2 angles, with each layer off by up to 1 nm.
 Bare glass reflects up to 5.001%.
 
@@ -195,7 +194,7 @@ Passed: 1 of 2 stacks given.
 
 # It gives up some reflection for a PASS.
 given = [stack("Marginal", ("Hazy", 95)), stack("Dim", ("Hazy", 105))]
-expect(run_given(brief_for(2.2, 96), given, "--retune", "25"), 0, """\
+expect(run_given(HAZY, given, "--retune", "25"), 0, """\
 Goal: at most 2.2% reflected and at least 96% transmitted, for 3 colors at 2 angles, with each layer off by up to 1 nm.
 Bare glass reflects up to 5.001%.
 
@@ -223,7 +222,7 @@ Passed: 2 of 2 stacks given.
 """)
 
 # But not for thicknesses that transmit enough and still fail.
-expect(run_given(brief_for(1.9, 96), given, "--retune", "25"), 1, """\
+expect(run_given({**HAZY, "max_reflection_percent": 1.9}, given, "--retune", "25"), 1, """\
 Goal: at most 1.9% reflected and at least 96% transmitted, for 3 colors at 2 angles, with each layer off by up to 1 nm.
 Bare glass reflects up to 5.001%.
 
@@ -251,8 +250,15 @@ Passed: 0 of 2 stacks given.
 """)
 
 # Dim fails only by being too dark, and only its layer 2 can make it so alone. Shiny misses both goals.
-grayed = brief_for(3, 96, [material("MgF2", 1, 10, 200, n=1.38), material("Gray", 1, 10, 200, n=1.9, k=0.05)], 2)
-grayed.update(wavelengths_nm=[450, 550, 650], angles_deg=[0], tolerance_nm=2)
+grayed = brief(
+    [material("MgF2", 1, 10, 200, n=1.38), material("Gray", 1, 10, 200, n=1.9, k=0.05)],
+    wavelengths_nm=[450, 550, 650],
+    angles_deg=[0],
+    tolerance_nm=2,
+    max_reflection_percent=3,
+    min_transmission_percent=96,
+    max_layers=2,
+)
 given = [
     stack("Dim", ("MgF2", 120), ("Gray", 14)),
     stack("Clear", ("MgF2", 120), ("Gray", 10)),

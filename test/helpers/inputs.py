@@ -11,6 +11,12 @@ def material(name, step_nm, min_nm, max_nm, **index):
     return {"name": name, "index": [index], "step_nm": step_nm, "min_nm": min_nm, "max_nm": max_nm}
 
 
+def brief(materials, glass_n=1.52, **fields):
+    """The other arguments are the brief's own fields. The light and the tolerance may be left out."""
+    usual = {"wavelengths_nm": [500, 550, 600], "angles_deg": [0, 20], "tolerance_nm": 1}
+    return {"glass": [{"n": glass_n}], "materials": materials, **usual, **fields}
+
+
 def stack(name, *layers, fixed=()):
     """Each layer is a material's name and a thickness, and `fixed` has layers' numbers."""
     written = [{"material": material, "nm": nm} for material, nm in layers]
