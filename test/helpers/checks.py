@@ -1,13 +1,12 @@
 """Works out each report again from the thicknesses that it printed, and checks what it says."""
-import itertools
 import re
 from collections import namedtuple
 from decimal import Decimal
 
 from .inputs import stack
-from .optics import light, worst_of, worst_sample
+from .optics import full_test, light, perturbed, worst_sample
 from .program import run, run_given
-from .reports import layer_count, layers_in, stacks_in
+from .reports import layer_count, layers_in, read_stack, stacks_in
 
 Rank = namedtuple("Rank", "is_too_dark worst")
 
@@ -24,63 +23,54 @@ def expect_in_order(ranks):
     assert all(a <= (b.is_too_dark, b.worst + 1e-9) for a, b in zip(ranks, ranks[1:])), ranks
 
 
-def check_stack(brief, text):
+def check_stack(brief, part):
     """Checks one stack's part of the report, and returns what it's ranked by."""
+    shown = read_stack(part)
     by_name = {material["name"]: material for material in brief["materials"]}
-    rows = re.findall(r"^ +\d+ +(\S+) +(\S+) nm +(\d+) +(\S+)% +(\w+)$", text, re.M)
-    assert 1 <= len(rows) <= brief["max_layers"], text
-    materials = [by_name[row[0]] for row in rows]
-    for material, (_, nm, steps, _, _) in zip(materials, rows):
-        assert Decimal(nm) == int(steps) * Decimal(str(material["step_nm"])), text
-        assert material["min_nm"] <= float(nm) <= material["max_nm"], text
+    materials = [by_name[row.material] for row in shown.rows]
+    expect_can_be_made(brief, materials, shown)
 
-    def copy(signs):
-        return [float(row[1]) + sign * brief["tolerance_nm"] for row, sign in zip(rows, signs)]
-
-    def peak(signs):
-        return worst_sample(brief, materials, copy(signs))
-
-    count = len(rows)
-    exact = (0,) * count
-    pairs = [[tuple(s * (j == i) for j in range(count)) for s in (-1, 1)] for i in range(count)]
-    corners = set(itertools.product((-1, 1), repeat=count))
-    singles = {exact, *itertools.chain(*pairs)}
-    peaks = {signs: peak(signs) for signs in singles | corners}
-    named = tuple({"thin": -1, "exact": 0, "thick": 1}[row[4]] for row in rows)
-
-    assert re.search(r"Variations tested: +(.+)", text)[1] == str(len(peaks)), text
-    worst, least = worst_of(peaks.values())
-    rank = Rank(round(least, 9) < round(brief.get("min_transmission_percent", 0), 9), worst)
-
-    first_line = re.match(r"#\d+ (\w+): (\d+) layers?, (\S+)% at worst", text)
-    verdict, layers, headline = first_line.groups()
-    assert verdict == ("PASS" if passes(brief, rank) else "FAIL"), text
-    assert int(layers) == count, text
-    expect_shown(headline, worst)
-    expect_shown(re.search(r"exact thicknesses: +(\S+)%", text)[1], peaks[exact].reflected)
-
-    # It's rounded down.
-    transmission = float(re.search(r"Least transmission: +(\S+)%", text)[1])
-    assert least - 0.001 - 1e-9 < transmission <= least + 1e-9, text
-    assert ("% (below the goal)\n" in text) == rank.is_too_dark, text
-
-    alone = [max(peaks[signs].reflected for signs in pair) for pair in pairs]
-    for row, percent in zip(rows, alone):
-        expect_shown(row[3], percent)
-    critical, name, remark = re.search(r"Closest control: +layer (\d+) \((.+)\)(.*)", text).groups()
-    is_only_too_dark = rank.is_too_dark and passes(brief, Rank(False, worst))
-    assert remark == (", for transmission" if is_only_too_dark else ""), text
-    lost = [100 - min(peaks[signs].transmitted for signs in pair) for pair in pairs]
-    harms = lost if is_only_too_dark else alone
-    assert harms[int(critical) - 1] >= max(harms) - 1e-9, text
-    assert name == rows[int(critical) - 1][0], text
+    thicknesses = [float(row.nm) for row in shown.rows]
+    tested = full_test(brief, materials, thicknesses)
+    is_too_dark = round(tested.worst.transmitted, 9) < round(brief.get("min_transmission_percent", 0), 9)
+    rank = Rank(is_too_dark, tested.worst.reflected)
+    assert shown.verdict == ("PASS" if passes(brief, rank) else "FAIL"), part
+    assert shown.is_below_goal == is_too_dark, part
+    expect_figures(shown, tested)
+    expect_closest_control(shown, tested, is_too_dark and passes(brief, Rank(False, rank.worst)))
 
     # The copy, color and angle that are named as the worst really reflect that much.
-    where = re.search(r"reflection: (\S+)% at (\S+) nm, (?:head on|(\S+) degrees, (.))", text)
-    sample = float(where[2]), float(where[3] or 0), where[4] or "s"
-    assert where[1] == headline, text
-    expect_shown(where[1], light(brief, materials, copy(named), *sample).reflected)
+    named = perturbed(brief, thicknesses, [row.worst_sign for row in shown.rows])
+    expect_shown(shown.worst, light(brief, materials, named, *shown.sample).reflected)
     return rank
+
+
+def expect_can_be_made(brief, materials, shown):
+    assert 1 <= len(shown.rows) == shown.layer_count <= brief["max_layers"], shown
+    for material, row in zip(materials, shown.rows):
+        assert row.nm == row.steps * Decimal(str(material["step_nm"])), shown
+        assert material["min_nm"] <= float(row.nm) <= material["max_nm"], shown
+
+
+def expect_figures(shown, tested):
+    assert shown.variation_count == tested.variation_count, shown
+    assert shown.worst == shown.headline, shown
+    expect_shown(shown.headline, tested.worst.reflected)
+    expect_shown(shown.exact, tested.exact.reflected)
+    for row, alone in zip(shown.rows, tested.alone):
+        expect_shown(row.off_alone, alone.reflected)
+
+    # It's rounded down.
+    least = tested.worst.transmitted
+    assert least - 0.001 - 1e-9 < shown.least <= least + 1e-9, shown
+
+
+def expect_closest_control(shown, tested, is_only_too_dark):
+    harms = [100 - alone.transmitted if is_only_too_dark else alone.reflected for alone in tested.alone]
+    at = shown.control.layer - 1
+    assert harms[at] >= max(harms) - 1e-9, shown
+    assert shown.control.material == shown.rows[at].material, shown
+    assert shown.control.remark == (", for transmission" if is_only_too_dark else ""), shown
 
 
 def check_given_back(brief, parts):

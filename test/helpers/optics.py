@@ -7,6 +7,10 @@ from collections import namedtuple
 
 Light = namedtuple("Light", "reflected transmitted")
 
+# A stack's full test. The last three are the worst light of the exact copy, of the two copies in
+# which each layer alone is off, and of all the copies.
+FullTest = namedtuple("FullTest", "variation_count exact alone worst")
+
 
 def index_at(rows, nm):
     values = [complex(row["n"], row.get("k", 0)) for row in rows]
@@ -44,3 +48,17 @@ def worst_of(lights):
 def worst_sample(brief, materials, thicknesses):
     samples = itertools.product(brief["wavelengths_nm"], brief["angles_deg"], "sp")
     return worst_of(light(brief, materials, thicknesses, *sample) for sample in samples)
+
+
+def perturbed(brief, thicknesses, signs):
+    return [nm + sign * brief["tolerance_nm"] for nm, sign in zip(thicknesses, signs)]
+
+
+def full_test(brief, materials, thicknesses):
+    count = len(materials)
+    exact = (0,) * count
+    pairs = [[tuple(s * (j == i) for j in range(count)) for s in (-1, 1)] for i in range(count)]
+    variations = {exact, *itertools.chain(*pairs), *itertools.product((-1, 1), repeat=count)}
+    peaks = {signs: worst_sample(brief, materials, perturbed(brief, thicknesses, signs)) for signs in variations}
+    alone = [worst_of(peaks[signs] for signs in pair) for pair in pairs]
+    return FullTest(len(peaks), peaks[exact], alone, worst_of(peaks.values()))
