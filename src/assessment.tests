@@ -1,12 +1,12 @@
 import ./samples { reflecting_at_most }
 
 fn two_layers(wanted: Brief) -> Assessment {
-  assess(wanted, samples.stack_of(wanted, [(0, 120.0), (1, 15.0)]))
+  assess(wanted, samples.stack_of(wanted, [("MgF2", 120.0), ("ZrO2", 15.0)]))
 }
 
 test "every color is paired with every angle, and has its own indexes" {
   wanted = samples.small()
-  rays = rays_for(wanted, samples.stack_of(wanted, [(0, 120.0), (1, 15.0)]))
+  rays = rays_for(wanted, samples.stack_of(wanted, [("MgF2", 120.0), ("ZrO2", 15.0)]))
   expect rays.map(ray => (ray.wavelength_nm, ray.angle_deg))
     == [(500.0, 0.0), (500.0, 20.0), (600.0, 0.0), (600.0, 20.0)]
   expect rays.map(ray => ray.layers[1].n.to_fixed(3)) == ["2.067", "2.067", "2.033", "2.033"]
@@ -41,7 +41,7 @@ test "eleven layers fail for a corner in which layers 3, 5, 6, 7 and 9 are thick
   }
 
   nm = [10.0, 60.0, 10.0, 21.0, 40.0, 22.0, 60.0, 33.0, 31.0, 55.0, 10.0]
-  tested = assess(wanted, samples.stack_of(wanted, List.filled_by(11, i => (i % 2, nm[i]))))
+  tested = assess(wanted, samples.alternating(wanted, nm))
   expect not tested.passes(wanted) and 0.02659 < tested.worst_reflection() <= 0.0266
   expect tested.worst().variation.map(drift => drift.symbol).join("") == "--+-+++-+--"
 }
@@ -102,7 +102,7 @@ test "of two layers that mirror each other, the outer one is named for closest c
   var wanted = Brief { ..samples.small(), ambient_n: 1.52 }
   wanted.materials = [samples.clear("high", 2.3), samples.clear("spacer", 1.52)]
   nm = F64(each(10..30))
-  tested = assess(wanted, samples.stack_of(wanted, [(0, nm), (1, 10.0), (0, nm)]))
+  tested = assess(wanted, samples.stack_of(wanted, [("high", nm), ("spacer", 10.0), ("high", nm)]))
   expect tested.critical_layer(wanted) != 2
 }
 
@@ -132,14 +132,14 @@ test "a stack that transmits just the goal passes, whatever the arithmetic's err
   }
 
   for nm in 10..60 {
-    expect assess(wanted, samples.stack_of(wanted, [(0, F64(nm))])).passes(wanted)
+    expect assess(wanted, samples.stack_of(wanted, [("glass", F64(nm))])).passes(wanted)
   }
 }
 
 // Returns whether one layer passes, if the C always gives this answer.
 fn passes_with(wanted: Brief, light: Light) -> Bool {
   for _ in 0..3 { Optics.shine.answer_next([List.filled(8, light)]) }
-  assess(wanted, samples.stack_of(wanted, [(0, 100.0)])).passes(wanted)
+  assess(wanted, samples.stack_of(wanted, [("MgF2", 100.0)])).passes(wanted)
 }
 
 type Billionths = Int where 1 <= it < 100_000_000_000  // of a percent

@@ -4,8 +4,8 @@ import ./samples { reflecting_at_most }
 // A stack of two layers, and then a worse one of one layer.
 fn two_stacks(wanted: Brief) -> List<Assessment> {
   [
-    assessment.assess(wanted, samples.stack_of(wanted, [(0, 125.0), (1, 22.5)])),
-    assessment.assess(wanted, samples.stack_of(wanted, [(0, 100.0)])),
+    assessment.assess(wanted, samples.stack_of(wanted, [("MgF2", 125.0), ("ZrO2", 22.5)])),
+    assessment.assess(wanted, samples.stack_of(wanted, [("MgF2", 100.0)])),
   ]
 }
 
@@ -53,8 +53,7 @@ test "the simplest stack that passes is shown even if it isn't among the best" {
 test "a deep stack's count of variations has every corner" {
   (layer_count, count) = each((11, 2071), (12, 4121))
   wanted = samples.small()
-  layers = List.filled_by(layer_count, i => (i % 2, 30.0))
-  deep = assessment.assess(wanted, samples.stack_of(wanted, layers))
+  deep = assessment.assess(wanted, samples.alternating(wanted, List.filled(layer_count, 30.0)))
   expect details(wanted, deep).contains("Variations tested:        {count}\n")
 }
 
@@ -76,8 +75,9 @@ test "the simplest is the best of the passing stacks with the fewest layers" {
     reflected = F64(rank + 1) / 100.0
     lights = List.filled(8, optics.Light { reflected, transmitted: 0.5 })
     for _ in variations.to_test(layer_count) { optics.Optics.shine.answer_next([lights]) }
-    layers = List.filled_by(layer_count, i => (i % 2, 30.0))
-    ranked.push(assessment.assess(wanted, samples.stack_of(wanted, layers)))
+    ranked.push(
+      assessment.assess(wanted, samples.alternating(wanted, List.filled(layer_count, 30.0)))
+    )
   }
 
   expect shortlist(ranked, 1, reflecting_at_most(2.5)) == [0]
@@ -103,8 +103,8 @@ test "each sample is named by its own color, angle and polarization" {
 test "a stack that's too dark isn't the simplest that passes" {
   wanted = samples.hazy(96.0)
   ranked = [
-    assessment.assess(wanted, samples.stack_of(wanted, [(0, 10.0), (1, 92.0)])),
-    assessment.assess(wanted, samples.stack_of(wanted, [(0, 105.0)])),
+    assessment.assess(wanted, samples.stack_of(wanted, [("Hazy", 10.0), ("MgF2", 92.0)])),
+    assessment.assess(wanted, samples.stack_of(wanted, [("Hazy", 105.0)])),
   ]
   expect shortlist(ranked, 1, wanted) == [0]
   expect shortlist(ranked, 1, samples.hazy(each(none, 95.0))) == [0, 1]
@@ -130,7 +130,7 @@ test "the layer to watch is the one whose error alone does most harm to the goal
     optics.Optics.shine.answer_next([List.filled(8, optics.Light { reflected, transmitted })])
   }
 
-  tested = assessment.assess(wanted, samples.stack_of(wanted, [(0, 50.0), (1, 30.0), (0, 50.0)]))
+  tested = assessment.assess(wanted, samples.alternating(wanted, [50.0, 30.0, 50.0]))
   is_only_too_dark = most_shade is some(limit)
     and answers.any(answer => answer.shade > limit)
     and answers.all(answer => answer.shine <= most_shine)

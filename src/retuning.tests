@@ -3,21 +3,21 @@ import ./optics { Light, Optics, Ray }
 import ./samples
 
 // Returns the test of a stack whose layers may each move this far.
-fn confined(wanted: Brief, layers: [(Int, F64)], reach: brief.Thickness) -> Assessment {
+fn confined(wanted: Brief, layers: [(Str, F64)], reach: brief.Thickness) -> Assessment {
   recipe = samples.recipe(wanted, "given", layers)
   assessment.assess(wanted, recipe.stack.confined(reach, recipe.is_fixed))
 }
 
-fn retuned_nm(wanted: Brief, layers: [(Int, F64)], reach: brief.Thickness) -> List<F64> {
+fn retuned_nm(wanted: Brief, layers: [(Str, F64)], reach: brief.Thickness) -> List<F64> {
   retune(wanted, confined(wanted, layers, reach), 0).stack.thicknesses_nm()
 }
 
 test "a layer moves toward its best thickness, by as many whole steps as it may" {
   wanted = samples.small()
-  expect retuned_nm(wanted, [(0, 70.0)], 4.999) == [70.0]
-  expect retuned_nm(wanted, [(0, 70.0)], each(10, 14.999)) == [80.0]
-  expect retuned_nm(wanted, [(0, 130.0)], 15) == [115.0]
-  expect retuned_nm(wanted, [(0, 130.0)], 1000) == [100.0]
+  expect retuned_nm(wanted, [("MgF2", 70.0)], 4.999) == [70.0]
+  expect retuned_nm(wanted, [("MgF2", 70.0)], each(10, 14.999)) == [80.0]
+  expect retuned_nm(wanted, [("MgF2", 130.0)], 15) == [115.0]
+  expect retuned_nm(wanted, [("MgF2", 130.0)], 1000) == [100.0]
 }
 
 test "two layers move together where neither can gain alone" {
@@ -25,7 +25,7 @@ test "two layers move together where neither can gain alone" {
   var least = 1.0, stalled = List<Assessment>()
   for outer in 3..=30 {
     for inner in 2..=21 {
-      tested = confined(wanted, [(0, 5.0 * F64(outer)), (1, 7.5 * F64(inner))], 1000)
+      tested = confined(wanted, [("MgF2", 5.0 * F64(outer)), ("ZrO2", 7.5 * F64(inner))], 1000)
       least = min(least, tested.worst_reflection())
       if better_by_one_step(wanted, tested, tested.worst_reflection()) is none {
         stalled.push(tested)
@@ -40,7 +40,7 @@ test "two layers move together where neither can gain alone" {
 test "thicknesses stay if others are only as good" {
   var wanted = samples.small()
   wanted.materials[0].index = Frozen.of(wanted.glass)
-  expect retuned_nm(wanted, [(0, 70.0)], 50) == [70.0]
+  expect retuned_nm(wanted, [("MgF2", 70.0)], 50) == [70.0]
 }
 
 test "thicknesses that overflow are skipped" {
@@ -48,9 +48,10 @@ test "thicknesses that overflow are skipped" {
   wanted.materials[1].index = Frozen.of([IndexRow { n: 3.1, k: 3.3 }])
   wanted.materials[1].max_nm = 60_000
   wanted.materials[1].step_nm = 1000
-  expect assessment.unless_rejected(wanted, samples.stack_of(wanted, [(1, 9000.0)])) is none
+  expect assessment.unless_rejected(wanted, samples.stack_of(wanted, [("ZrO2", 9000.0)])) is none
 
-  [outer, metal] = retuned_nm(wanted, [(0, 30.0), (1, 8000.0)], 5000) else panic("layers stay")
+  [outer, metal] =
+    retuned_nm(wanted, [("MgF2", 30.0), ("ZrO2", 8000.0)], 5000) else panic("layers stay")
   expect outer == 85.0 and metal <= 8000.0
 }
 
@@ -68,7 +69,7 @@ FlawedOptics is Optics {
 
 test "the best thicknesses are skipped if only their full test rejects them"
     with Optics = FlawedOptics {} {
-  expect retuned_nm(samples.small(), [(0, 130.0)], 30) == [105.0]
+  expect retuned_nm(samples.small(), [("MgF2", 130.0)], 30) == [105.0]
 }
 
 test "the result is no worse, is within reach, and can't be bettered by one step" (
@@ -78,7 +79,7 @@ test "the result is no worse, is within reach, and can't be bettered by one step
   seed: Int,
 ) {
   wanted = samples.small()
-  start = samples.stack_of(wanted, List.filled_by(3, i => (i % 2, F64(given_nm[i]))))
+  start = samples.alternating(wanted, given_nm.map(nm => F64(nm)))
   reach = brief.Nanometers.units(500 * (1 + Int(extra_reach)))
   result = retune(wanted, assessment.assess(wanted, start.confined(reach, is_fixed)), seed)
   expect result.worst_reflection() <= assessment.assess(wanted, start).worst_reflection()
@@ -100,19 +101,19 @@ test "the result is no worse, is within reach, and can't be bettered by one step
 }
 
 test "a layer stops at the last step that transmits enough" {
-  expect retuned_nm(samples.hazy(96.0), [(0, each(70.0, 85.0, 94.0))], 25) == [94.0]
+  expect retuned_nm(samples.hazy(96.0), [("Hazy", each(70.0, 85.0, 94.0))], 25) == [94.0]
 }
 
 test "a dark stack gets thicknesses that pass, even if they reflect more than it did" {
-  expect retuned_nm(samples.hazy(96.0), [(0, each(95.0, 105.0, 112.0, 115.0))], 25) == [94.0]
+  expect retuned_nm(samples.hazy(96.0), [("Hazy", each(95.0, 105.0, 112.0, 115.0))], 25) == [94.0]
 }
 
 test "where none pass, it gets some that transmit enough, if they reflect no more than it did" {
   wanted = Brief { ..samples.hazy(96.0), max_reflection_percent: 1.9 }
-  expect retuned_nm(wanted, [(0, 115.0)], 25) == [94.0]
+  expect retuned_nm(wanted, [("Hazy", 115.0)], 25) == [94.0]
 
   // 94 nm transmits enough, but reflects more than the goal and any of these.
-  expect retuned_nm(wanted, [(0, each(95.0, 105.0, 112.0))], 25) == [105.0]
+  expect retuned_nm(wanted, [("Hazy", each(95.0, 105.0, 112.0))], 25) == [105.0]
 }
 
 test "with a goal for transmission, a pass is kept or gained, and no step is left" (
@@ -123,7 +124,7 @@ test "with a goal for transmission, a pass is kept or gained, and no step is lef
 ) {
   var wanted = Brief { ..samples.hazy(none), wavelengths_nm: [500.0, 600.0], angles_deg: [20.0] }
   wanted.materials[1] = samples.absorbing("ZrO2", 2.0, 0.02)
-  layers = List.filled_by(2, i => (i, F64(given_nm[i])))
+  layers = [("Hazy", F64(given_nm[0])), ("ZrO2", F64(given_nm[1]))]
   given = confined(wanted, layers, brief.Nanometers.units(500 * (2 + Int(extra_reach))))
 
   // The given stack just passes, unless the margin makes it too dark.
@@ -141,8 +142,8 @@ test "with a goal for transmission, a pass is kept or gained, and no step is lef
 
 test "a step that mends a dark stack but reflects more is taken only if it passes" {
   var wanted = samples.hazy(95.65)
-  given = confined(wanted, [(0, 105.0)], 1)
-  expect given.is_too_dark(wanted) and confined(wanted, [(0, 104.0)], 1).passes(wanted)
+  given = confined(wanted, [("Hazy", 105.0)], 1)
+  expect given.is_too_dark(wanted) and confined(wanted, [("Hazy", 104.0)], 1).passes(wanted)
   expect retune(wanted, given, 0).stack.thicknesses_nm() == [104.0]
 
   wanted.max_reflection_percent = 100.0 * given.worst_reflection()
@@ -173,7 +174,7 @@ test "a pass is found if there's one within reach, and only a pass may reflect m
 
   // These absorb so much that less light is often reflected only at the cost of a darker stack.
   wanted.materials = [samples.absorbing("smoky", 1.38, 0.1), samples.absorbing("ZrO2", 2.0, 0.2)]
-  given = confined(wanted, List.filled_by(2, i => (i, F64(given_nm[i]))), 2)
+  given = confined(wanted, [("smoky", F64(given_nm[0])), ("ZrO2", F64(given_nm[1]))], 2)
   from_nm = given.stack.thicknesses_nm()
   moved = given.stack.resized(List.filled_by(2, i => from_nm[i] + F64(moves[i])))
   known = assessment.assess(wanted, moved)
@@ -208,6 +209,6 @@ NeedleOptics is Optics {
 test "a lone pass is found one step from the given stack"
     with Optics = NeedleOptics { clear_nm: [45.0, 90.0, 70.0, 60.0] } {
   wanted = Brief { ..samples.small(), tolerance_nm: 0, min_transmission_percent: 90.0 }
-  expect retuned_nm(wanted, [(0, 50.0), (1, 90.0), (0, 70.0), (1, 60.0)], 1000)
+  expect retuned_nm(wanted, [("MgF2", 50.0), ("ZrO2", 90.0), ("MgF2", 70.0), ("ZrO2", 60.0)], 1000)
     == [45.0, 90.0, 70.0, 60.0]
 }

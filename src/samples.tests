@@ -31,8 +31,8 @@ pub fn reflecting_at_most(max_reflection_percent: brief.Percent) -> Brief {
   Brief { ..small(), max_reflection_percent }
 }
 
-// Material 0 absorbs a little. One layer of it reflects least at 105 nm, but transmits 96% only up
-// to 94 nm. Material 1 is the same but clear.
+// Hazy absorbs a little. One layer of it reflects least at 105 nm, but transmits 96% only up to
+// 94 nm. MgF2 is the same but clear.
 pub fn hazy(min_transmission_percent: brief.Percent?) -> Brief {
   Brief {
     glass: [IndexRow { n: 1.52 }],
@@ -60,13 +60,25 @@ pub fn measured_table(n: F64, row_count: Int) -> medium.IndexTable {
   List.filled_by(row_count, i => IndexRow { nm: 400.0 + F64(i) / 5.0, n })
 }
 
-// Builds a stack from pairs of a material's position in the brief and a thickness.
-pub fn stack_of(wanted: Brief, layers: [(Int, F64)]) -> Stack {
-  Stack.of(layers.map(((material, nm)) => Layer.nearest(wanted.materials[material], nm)))
+fn material_named(wanted: Brief, name: Str) -> Material {
+  wanted.materials.first_where(each => each.name == name) else panic("the brief has no {name}")
+}
+
+// Builds a stack from pairs of a material's name and a thickness.
+pub fn stack_of(wanted: Brief, layers: [(Str, F64)]) -> Stack {
+  Stack.of(layers.map(((name, nm)) => Layer.nearest(material_named(wanted, name), nm)))
     else panic("neighbors have to differ")
 }
 
-// The same, with a name and with no layer fixed.
-pub fn recipe(wanted: Brief, name: Str, layers: [(Int, F64)]) -> Recipe {
+// Has a layer for each thickness, of the brief's first two materials by turns.
+pub fn alternating(wanted: Brief, thicknesses_nm: [F64]) -> Stack {
+  stack_of(
+    wanted,
+    List.filled_by(thicknesses_nm.size, i => (wanted.materials[i % 2].name[..], thicknesses_nm[i])),
+  )
+}
+
+// A given stack with no layer fixed.
+pub fn recipe(wanted: Brief, name: Str, layers: [(Str, F64)]) -> Recipe {
   Recipe { name, stack: stack_of(wanted, layers), is_fixed: List.filled(layers.size, false) }
 }

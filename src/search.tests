@@ -6,14 +6,14 @@ fn names(found: Assessment) -> Text {
 }
 
 // Tries every thickness of these materials, after the layers that are already chosen.
-fn least_worst(wanted: Brief, chosen: List<(Int, F64)>, rest: [Int]) -> F64 {
+fn least_worst(wanted: Brief, chosen: List<(Str, F64)>, rest: [Int]) -> F64 {
   next = rest.first()
     else return assessment.assess(wanted, samples.stack_of(wanted, chosen)).worst_reflection()
   material = wanted.materials[next]
   var least = 1.0, thickness = brief.Nanometers(0)
   while thickness <= material.max_nm {
     if thickness >= material.min_nm {
-      least = min(least, least_worst(wanted, chosen + [(next, F64(thickness))], rest[1..]))
+      least = min(least, least_worst(wanted, chosen + [(material.name, F64(thickness))], rest[1..]))
     }
 
     thickness += material.step_nm

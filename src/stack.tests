@@ -31,12 +31,12 @@ test "neighbors can't share a material, though other layers can" {
 test "a stack at new thicknesses doesn't get its own copy of a long index table" {
   var wanted = samples.small()
   wanted.materials[0].index = Frozen.of(samples.measured_table(1.38, 2000))
-  start = samples.stack_of(wanted, [(0, 100.0)])
+  start = samples.stack_of(wanted, [("MgF2", 100.0)])
   expect sim.bytes_allocated(() => { expect start.resized([50.0]).layers.size == 1 }) < 2000
 }
 
 test "a confined stack can't be resized beyond its reach or its limits" {
-  start = samples.stack_of(samples.small(), [(0, 20.0), (1, 150.0), (0, 100.0)])
+  start = samples.stack_of(samples.small(), [("MgF2", 20.0), ("ZrO2", 150.0), ("MgF2", 100.0)])
   near = start.confined(14.999, [false, false, true])
   expect near.resized([0.0, 0.0, 0.0]).thicknesses_nm() == [15.0, 142.5, 100.0]
   expect near.resized([999.0, 999.0, 999.0]).thicknesses_nm() == [30.0, 157.5, 100.0]
@@ -44,7 +44,7 @@ test "a confined stack can't be resized beyond its reach or its limits" {
 }
 
 test "each layer can take a step either way, unless it's at a limit" {
-  start = samples.stack_of(samples.small(), [(0, 15.0), (1, 157.5), (0, 100.0)])
+  start = samples.stack_of(samples.small(), [("MgF2", 15.0), ("ZrO2", 157.5), ("MgF2", 100.0)])
   expect start.one_step_away().map(each => each.thicknesses_nm())
     == [[20.0, 157.5, 100.0], [15.0, 150.0, 100.0], [15.0, 157.5, 95.0], [15.0, 157.5, 105.0]]
 }

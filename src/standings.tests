@@ -8,11 +8,11 @@ test "stacks are ranked by worst reflection, then by fewer layers, then in the f
   var wanted = samples.small()
   wanted.materials[1].index = Frozen.of(wanted.glass)
   given = [
-    recipe(wanted, "thin", [(0, 60.0)]),
-    recipe(wanted, "padded", [(0, 90.0), (1, 30.0)]),
-    recipe(wanted, "B", [(0, 90.0)]),
-    recipe(wanted, "A", [(0, 90.0)]),
-    recipe(wanted, "best", [(0, 100.0), (1, 30.0)]),
+    recipe(wanted, "thin", [("MgF2", 60.0)]),
+    recipe(wanted, "padded", [("MgF2", 90.0), ("ZrO2", 30.0)]),
+    recipe(wanted, "B", [("MgF2", 90.0)]),
+    recipe(wanted, "A", [("MgF2", 90.0)]),
+    recipe(wanted, "best", [("MgF2", 100.0), ("ZrO2", 30.0)]),
   ]
   expect ranked_names(of(wanted, given)) == ["best", "B", "A", "padded", "thin"]
 }
@@ -22,9 +22,9 @@ test "rejected stacks are named in the file's order, and the rest are still rank
   wanted.materials[1].index = Frozen.of([IndexRow { n: 3.1, k: 3.3 }])
   wanted.materials[1].max_nm = 60_000
   given = [
-    recipe(wanted, "Z", [(1, 60_000.0)]),
-    recipe(wanted, "sound", [(0, 100.0)]),
-    recipe(wanted, "A", [(1, 45_000.0)]),
+    recipe(wanted, "Z", [("ZrO2", 60_000.0)]),
+    recipe(wanted, "sound", [("MgF2", 100.0)]),
+    recipe(wanted, "A", [("ZrO2", 45_000.0)]),
   ]
   reach: Thickness? = each(none, 60_000)  // That would reach thicknesses that aren't rejected.
   standings = of(wanted, given, reach)
@@ -35,12 +35,12 @@ test "stacks that are too dark come last, in the same order among themselves" {
   var wanted = samples.hazy(96.0)
   wanted.materials.push(samples.clear("glass", 1.52))
   given = [
-    recipe(wanted, "barely dark", [(0, 95.0)]),
-    recipe(wanted, "padded", [(0, 105.0), (2, 30.0)]),
-    recipe(wanted, "B", [(0, 105.0)]),
-    recipe(wanted, "A", [(0, 105.0)]),
-    recipe(wanted, "shiny", [(1, 60.0)]),
-    recipe(wanted, "pass", [(0, 88.0)]),
+    recipe(wanted, "barely dark", [("Hazy", 95.0)]),
+    recipe(wanted, "padded", [("Hazy", 105.0), ("glass", 30.0)]),
+    recipe(wanted, "B", [("Hazy", 105.0)]),
+    recipe(wanted, "A", [("Hazy", 105.0)]),
+    recipe(wanted, "shiny", [("MgF2", 60.0)]),
+    recipe(wanted, "pass", [("Hazy", 88.0)]),
   ]
   expect ranked_names(of(wanted, given)) == ["pass", "shiny", "B", "A", "padded", "barely dark"]
 

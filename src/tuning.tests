@@ -1,13 +1,13 @@
 import ./medium { IndexRow }
 import ./samples
 
-fn tuned(wanted: Brief, layers: [(Int, F64)], spread: Spread = :anywhere, seed: Int = 0) -> Tuned {
+fn tuned(wanted: Brief, layers: [(Str, F64)], spread: Spread = :anywhere, seed: Int = 0) -> Tuned {
   var rng = random.new(seed)
   tune(wanted, wanted, samples.stack_of(wanted, layers), spread, 8, edit rng)
 }
 
 // Returns the best of several tries.
-fn best_of(wanted: Brief, layers: [(Int, F64)]) -> Assessment {
+fn best_of(wanted: Brief, layers: [(Str, F64)]) -> Assessment {
   tries = [0, 1, 2, 3].filter_map(seed => tuned(wanted, layers, seed: seed).best)
   tries.min_by(each => each.worst_reflection()) else panic("nothing here creates light")
 }
@@ -16,13 +16,13 @@ test "one layer settles on a quarter wave, however thick it may be" {
   var wanted = Brief { ..samples.small(), angles_deg: [0.0] }
   wanted.wavelengths_nm = [500.0, 552.0, 616.071]  // These are symmetric in frequency.
   wanted.materials[0].max_nm = each(150, 1_000_000)
-  expect best_of(wanted, [(0, 20.0)]).stack.thicknesses_nm() == [100.0]
+  expect best_of(wanted, [("MgF2", 20.0)]).stack.thicknesses_nm() == [100.0]
 }
 
 test "a nearby search stays in its valley" {
   var wanted = Brief { ..samples.small(), wavelengths_nm: [552.0], angles_deg: [0.0] }
   wanted.materials[0].max_nm = 1000
-  expect tuned(wanted, [(0, 480.0)], :nearby).best?.stack.thicknesses_nm() == [500.0]
+  expect tuned(wanted, [("MgF2", 480.0)], :nearby).best?.stack.thicknesses_nm() == [500.0]
 }
 
 test "two layers do as well as trying every pair of thicknesses" {
@@ -30,19 +30,19 @@ test "two layers do as well as trying every pair of thicknesses" {
   var least = 1.0
   for outer in 3..=30 {
     for inner in 2..=21 {
-      stack = samples.stack_of(wanted, [(0, 5.0 * F64(outer)), (1, 7.5 * F64(inner))])
+      stack = samples.stack_of(wanted, [("MgF2", 5.0 * F64(outer)), ("ZrO2", 7.5 * F64(inner))])
       least = min(least, assessment.assess(wanted, stack).worst_reflection())
     }
   }
 
-  expect best_of(wanted, [(0, 20.0), (1, 80.0)]).worst_reflection() == least
+  expect best_of(wanted, [("MgF2", 20.0), ("ZrO2", 80.0)]).worst_reflection() == least
 }
 
 test "a loose tolerance gives up some ideal performance for a design that survives it" {
   exact = Brief { ..samples.small(), wavelengths_nm: [550.0], tolerance_nm: 0 }
   loose = Brief { ..exact, tolerance_nm: 15 }
-  fragile = assessment.assess(loose, best_of(exact, [(0, 20.0), (1, 80.0)]).stack)
-  sturdy = best_of(loose, [(0, 20.0), (1, 80.0)])
+  fragile = assessment.assess(loose, best_of(exact, [("MgF2", 20.0), ("ZrO2", 80.0)]).stack)
+  sturdy = best_of(loose, [("MgF2", 20.0), ("ZrO2", 80.0)])
   expect fragile.exact_reflection() < sturdy.exact_reflection()
   expect sturdy.worst_reflection() < fragile.worst_reflection()
 }
@@ -51,11 +51,11 @@ test "stacks whose calculation breaks down are counted and never chosen" {
   var wanted = samples.small()
   wanted.materials[0].index = Frozen.of([IndexRow { n: 1.2, k: 1.0 }])
   wanted.materials[0].max_nm = 1_000_000
-  some_rejected = tuned(wanted, [(0, 28_250.0)], :nearby)
+  some_rejected = tuned(wanted, [("MgF2", 28_250.0)], :nearby)
   expect some_rejected.rejected_count > 0 and some_rejected.best is not none
 
   wanted.materials[0].min_nm = 500_000
-  expect tuned(wanted, [(0, 900_000.0)]).best is none
+  expect tuned(wanted, [("MgF2", 900_000.0)]).best is none
 }
 
 test "a row in the far ultraviolet doesn't make a layer for visible light any thicker" {
@@ -63,10 +63,10 @@ test "a row in the far ultraviolet doesn't make a layer for visible light any th
   wanted.materials[0] = Material { ..wanted.materials[0], min_nm: 150, max_nm: 3000 }
   visible: List<IndexRow> = [IndexRow { nm: 400.0, n: 1.38 }, IndexRow { nm: 700.0, n: 1.38 }]
   wanted.materials[0].index = Frozen.of(visible)
-  expected = best_of(wanted, [(0, 150.0)]).stack.thicknesses_nm()
+  expected = best_of(wanted, [("MgF2", 150.0)]).stack.thicknesses_nm()
 
   wanted.materials[0].index = Frozen.of([IndexRow { nm: 60.0, n: 0.4 }] + visible)
-  expect best_of(wanted, [(0, 150.0)]).stack.thicknesses_nm() == expected
+  expect best_of(wanted, [("MgF2", 150.0)]).stack.thicknesses_nm() == expected
 }
 
 test "a walk down tens of thousands of fine steps takes few calculations" {
@@ -78,15 +78,15 @@ test "a walk down tens of thousands of fine steps takes few calculations" {
   }
 
   for edit material in wanted.materials { material.step_nm = 0.001 }
-  start = assessment.assess(wanted, samples.stack_of(wanted, [(0, 70.0), (1, 15.0)]))
+  start = assessment.assess(wanted, samples.stack_of(wanted, [("MgF2", 70.0), ("ZrO2", 15.0)]))
   expect start.worst_reflection() > 0.03
   expect descend(wanted, start, start.worst_reflection()).worst_reflection() < 1e-8
   expect Optics.shine.calls.size < 300
 }
 
 test "thicknesses that transmit enough are preferred, and otherwise reflection decides" {
-  expect best_of(samples.hazy(96.0), [(0, 20.0)]).stack.thicknesses_nm() == [94.0]
-  expect best_of(samples.hazy(each(none, 95.0, 99.0)), [(0, 20.0)]).stack.thicknesses_nm()
+  expect best_of(samples.hazy(96.0), [("Hazy", 20.0)]).stack.thicknesses_nm() == [94.0]
+  expect best_of(samples.hazy(each(none, 95.0, 99.0)), [("Hazy", 20.0)]).stack.thicknesses_nm()
     == [105.0]
 }
 
@@ -94,14 +94,14 @@ test "thicknesses that transmit enough are found though they're few and reflect 
   // Only about 10 to 11 nm will do.
   var wanted = samples.hazy(93.52)
   wanted.materials[0] = Material { ..samples.absorbing("smoky", 1.38, 0.05), step_nm: 0.1 }
-  found =
-    tuned(wanted, [(0, 100.0)], each(Spread.all), each(0..4)).best else panic("no light is made")
+  found = tuned(wanted, [("smoky", 100.0)], each(Spread.all), each(0..4)).best
+    else panic("no light is made")
   expect not found.is_too_dark(wanted) and found.stack.layers[0].thickness < 12
 }
 
 test "the guide chooses what's tested, and the brief which of those is best" {
   guide = samples.hazy(none)
-  start = samples.stack_of(guide, [(0, 20.0), (1, 80.0), (0, 20.0)])
+  start = samples.stack_of(guide, [("Hazy", 20.0), ("MgF2", 80.0), ("Hazy", 20.0)])
   seed = each(0..4)
   var rng = random.new(seed), same_rng = random.new(seed)
   alone = tune(guide, guide, start, :anywhere, 8, edit rng)
