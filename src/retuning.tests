@@ -22,16 +22,10 @@ test "a layer moves toward its best thickness, by as many whole steps as it may"
 
 test "two layers move together where neither can gain alone" {
   wanted = samples.small()
-  var least = 1.0, stalled = List<Assessment>()
-  for outer in 3..=30 {
-    for inner in 2..=21 {
-      tested = confined(wanted, [("MgF2", 5.0 * F64(outer)), ("ZrO2", 7.5 * F64(inner))], 1000)
-      least = min(least, tested.worst_reflection())
-      if better_by_one_step(wanted, tested, tested.worst_reflection()) is none {
-        stalled.push(tested)
-      }
-    }
-  }
+  least = samples.least_possible(wanted, ["MgF2", "ZrO2"])
+  stalled = samples.every_thickness(wanted, ["MgF2", "ZrO2"])
+    .map(stack => assessment.assess(wanted, stack.confined(1000, [false, false])))
+    .filter(tested => better_by_one_step(wanted, tested, tested.worst_reflection()) is none)
 
   expect stalled.any(given => given.worst_reflection() > least)
   for given in stalled { expect retune(wanted, given, 0).worst_reflection() == least }

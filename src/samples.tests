@@ -1,4 +1,5 @@
-// Briefs that the tests share.
+// Briefs and stacks that the tests share.
+import ./assessment
 import ./brief { Brief, Material }
 import ./medium { IndexRow }
 import ./recipes { Recipe }
@@ -76,6 +77,29 @@ pub fn alternating(wanted: Brief, thicknesses_nm: [F64]) -> Stack {
     wanted,
     List.filled_by(thicknesses_nm.size, i => (wanted.materials[i % 2].name[..], thicknesses_nm[i])),
   )
+}
+
+// Returns every stack of these materials that the factory can make.
+pub fn every_thickness(wanted: Brief, names: [Str]) -> List<Stack> {
+  var all: List<List<Layer>> = [[]]
+  for name in names {
+    material = material_named(wanted, name)
+    most_steps = material.max_nm.units / material.step_nm.units
+    choices = List
+      .filled_by(most_steps + 1, steps => material.step_nm * steps)
+      .filter_map(thickness => Layer.exactly(material, thickness))
+    all = all.flat_map(outer => choices.map(layer => outer + [layer]))
+  }
+
+  all.map(layers => Stack.of(layers) else panic("neighbors have to differ"))
+}
+
+// Returns the least worst reflection that any thicknesses of these materials have.
+pub fn least_possible(wanted: Brief, names: [Str]) -> F64 {
+  every_thickness(wanted, names)
+      .map(each => assessment.assess(wanted, each).worst_reflection())
+      .min()
+    else panic("every material has a thickness")
 }
 
 // A given stack with no layer fixed.

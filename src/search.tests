@@ -5,30 +5,20 @@ fn names(found: Assessment) -> Text {
   found.stack.layers.map(layer => layer.material.name).join(" ")
 }
 
-// Tries every thickness of these materials, after the layers that are already chosen.
-fn least_worst(wanted: Brief, chosen: List<(Str, F64)>, rest: [Int]) -> F64 {
-  next = rest.first()
-    else return assessment.assess(wanted, samples.stack_of(wanted, chosen)).worst_reflection()
-  material = wanted.materials[next]
-  var least = 1.0, thickness = brief.Nanometers(0)
-  while thickness <= material.max_nm {
-    if thickness >= material.min_nm {
-      least = min(least, least_worst(wanted, chosen + [(material.name, F64(thickness))], rest[1..]))
-    }
-
-    thickness += material.step_nm
-  }
-
-  least
-}
-
 test "the search finds the best of all the stacks in a small world" {
   set_time_limit(120s)
   var wanted = Brief { ..samples.small(), max_layers: 3, tolerance_nm: each(0, 6) }
   for edit material in wanted.materials { material.step_nm = 15 }
 
-  sequences: List<List<Int>> = [[0], [1], [0, 1], [1, 0], [0, 1, 0], [1, 0, 1]]
-  best = sequences.map(sequence => least_worst(wanted, [], sequence)).sorted()
+  sequences: List<List<Str>> = [
+    ["MgF2"],
+    ["ZrO2"],
+    ["MgF2", "ZrO2"],
+    ["ZrO2", "MgF2"],
+    ["MgF2", "ZrO2", "MgF2"],
+    ["ZrO2", "MgF2", "ZrO2"],
+  ]
+  best = sequences.map(sequence => samples.least_possible(wanted, sequence)).sorted()
   findings = search(wanted, 0)
   expect findings.ranked.map(each => each.worst_reflection()) == best
   expect findings.rejected_count == 0

@@ -48,3 +48,9 @@ test "each layer can take a step either way, unless it's at a limit" {
   expect start.one_step_away().map(each => each.thicknesses_nm())
     == [[20.0, 157.5, 100.0], [15.0, 150.0, 100.0], [15.0, 157.5, 95.0], [15.0, 157.5, 105.0]]
 }
+
+test "the tests that try every thickness miss none" {
+  all = samples.every_thickness(samples.small(), ["MgF2", "ZrO2"])
+    .map(each => each.thicknesses_nm())
+  expect all.size == 28 * 20 and all[0] == [15.0, 15.0] and all[all.size - 1] == [150.0, 157.5]
+}

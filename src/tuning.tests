@@ -27,14 +27,7 @@ test "a nearby search stays in its valley" {
 
 test "two layers do as well as trying every pair of thicknesses" {
   wanted = Brief { ..samples.small(), tolerance_nm: each(0, 2, 20) }
-  var least = 1.0
-  for outer in 3..=30 {
-    for inner in 2..=21 {
-      stack = samples.stack_of(wanted, [("MgF2", 5.0 * F64(outer)), ("ZrO2", 7.5 * F64(inner))])
-      least = min(least, assessment.assess(wanted, stack).worst_reflection())
-    }
-  }
-
+  least = samples.least_possible(wanted, ["MgF2", "ZrO2"])
   expect best_of(wanted, [("MgF2", 20.0), ("ZrO2", 80.0)]).worst_reflection() == least
 }
 
