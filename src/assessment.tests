@@ -1,12 +1,12 @@
 import ./samples { reflecting_at_most }
 
-fn two_layers(wanted: Brief) -> Assessment {
-  assess(wanted, samples.stack_of(wanted, [("MgF2", 120.0), ("ZrO2", 15.0)]))
+fn two_layers(wanted: Brief) -> Stack {
+  samples.stack_of(wanted, [("MgF2", 120.0), ("ZrO2", 15.0)])
 }
 
 test "every color is paired with every angle, and has its own indexes" {
   wanted = samples.small()
-  rays = rays_for(wanted, samples.stack_of(wanted, [("MgF2", 120.0), ("ZrO2", 15.0)]))
+  rays = rays_for(wanted, two_layers(wanted))
   expect rays.map(ray => (ray.wavelength_nm, ray.angle_deg))
     == [(500.0, 0.0), (500.0, 20.0), (600.0, 0.0), (600.0, 20.0)]
   expect rays.map(ray => ray.layers[1].n.to_fixed(3)) == ["2.067", "2.067", "2.033", "2.033"]
@@ -21,7 +21,7 @@ test "bare glass has one trial and no layer to control" {
 }
 
 test "a design fails if only a corner fails" {
-  tested = two_layers(samples.small())
+  tested = assess(samples.small(), two_layers(samples.small()))
   alone = max(tested.worst_alone(0), tested.worst_alone(1))
   expect tested.exact_reflection() < alone < tested.worst_reflection()
   expect not tested.worst().variation.has(:exact)
@@ -50,50 +50,51 @@ test "the critical layer is the one whose error does most harm" {
   // An outer layer with the index of air can have any thickness.
   var wanted = samples.small()
   wanted.materials[0].index = Frozen.of([medium.IndexRow { n: 1.0 }])
-  tested = two_layers(wanted)
+  tested = assess(wanted, two_layers(wanted))
   expect tested.critical_layer(wanted) == 1
   expect tested.worst_alone(0).is_near(tested.exact_reflection(), 1e-12)
 
   // So can an inner layer with the index of the glass.
   wanted = samples.small()
   wanted.materials[1].index = Frozen.of(wanted.glass)
-  expect two_layers(wanted).critical_layer(wanted) == 0
+  expect assess(wanted, two_layers(wanted)).critical_layer(wanted) == 0
 }
 
 test "one copy that creates light rejects the stack" {
   wanted = samples.small()
-  sound = List.filled(8, Light { reflected: 0.001, transmitted: 0.999 })
+  sound = samples.lights(0.001, 0.999)
   var unsound = sound
   unsound[7].transmitted = 1.0
-  for _ in 0..each(0..9) { Optics.shine.answer_next([sound]) }
-  Optics.shine.answer_next([unsound])
-  expect two_layers(wanted) fails energy.CreatedEnergy {}
+  flawed = each(0..9)
+  expect samples.made_up(wanted, two_layers(wanted), at => if at == flawed {
+    unsound
+  } else {
+    sound
+  }) fails energy.CreatedEnergy {}
 }
 
 test "each figure comes from the answer for its own variation" {
   // The answers are for 00, -0, +0, 0-, 0+, --, +-, -+ and ++.
-  for at, reflected in [0.01, 0.04, 0.02, 0.03, 0.05, 0.06, 0.09, 0.07, 0.08] {
-    var lights = List.filled(8, Light { reflected: 0.0, transmitted: 0.9 })
-    lights[at % 8].reflected = reflected
+  reflections = [0.01, 0.04, 0.02, 0.03, 0.05, 0.06, 0.09, 0.07, 0.08]
+  wanted = samples.small()
+  tested = samples.made_up(wanted, two_layers(wanted), at => {
+    var lights = samples.lights(0.0, 0.9)
+    lights[at % 8].reflected = reflections[at]
     if at == 3 { lights[5].transmitted = 0.5 }
-    Optics.shine.answer_next([lights])
-  }
+    lights
+  })
 
-  tested = two_layers(samples.small())
   expect Optics.shine.calls[6].args.copies == [[122.0, 13.0]]
   expect tested.worst().variation == [:thick, :thin] and tested.worst().peak.sample == 6
   expect tested.exact_reflection() == 0.01 and tested.worst_reflection() == 0.09
   expect tested.worst_alone(0) == 0.04 and tested.worst_alone(1) == 0.05
-  expect tested.least_transmission() == 0.5 and tested.critical_layer(samples.small()) == 1
+  expect tested.least_transmission() == 0.5 and tested.critical_layer(wanted) == 1
 }
 
 test "a tie for closest control goes to the outer layer, and a tie with the goal passes" {
-  for _ in 0..9 {
-    Optics.shine.answer_next([List.filled(8, Light { reflected: 0.25, transmitted: 0.75 })])
-  }
-
-  tested = two_layers(samples.small())
-  expect tested.critical_layer(samples.small()) == 0
+  wanted = samples.small()
+  tested = samples.made_up(wanted, two_layers(wanted), _ => samples.lights(0.25, 0.75))
+  expect tested.critical_layer(wanted) == 0
   expect tested.passes(reflecting_at_most(25.0))
     and not tested.passes(reflecting_at_most(24.999999))
 }
@@ -109,13 +110,12 @@ test "of two layers that mirror each other, the outer one is named for closest c
 test "one sample of one copy that transmits too little fails the stack" {
   wanted = Brief { ..samples.small(), min_transmission_percent: 90.0 }
   (dark_copy, dark_sample) = (each(0..9), each(0..8))
-  for at in 0..9 {
-    var lights = List.filled(8, Light { reflected: 0.0, transmitted: 0.95 })
+  tested = samples.made_up(wanted, two_layers(wanted), at => {
+    var lights = samples.lights(0.0, 0.95)
     if at == dark_copy { lights[dark_sample].transmitted = 0.899 }
-    Optics.shine.answer_next([lights])
-  }
+    lights
+  })
 
-  tested = two_layers(wanted)
   expect tested.is_too_dark(wanted) and not tested.passes(wanted)
   expect tested.passes(Brief { ..wanted, min_transmission_percent: each(none, 0.0, 89.9) })
 }
@@ -137,9 +137,9 @@ test "a stack that transmits just the goal passes, whatever the arithmetic's err
 }
 
 // Returns whether one layer passes, if the C always gives this answer.
-fn passes_with(wanted: Brief, light: Light) -> Bool {
-  for _ in 0..3 { Optics.shine.answer_next([List.filled(8, light)]) }
-  assess(wanted, samples.stack_of(wanted, [("MgF2", 100.0)])).passes(wanted)
+fn passes_with(wanted: Brief, reflected: F64, transmitted: F64) -> Bool {
+  stack = samples.stack_of(wanted, [("MgF2", 100.0)])
+  samples.made_up(wanted, stack, _ => samples.lights(reflected, transmitted)).passes(wanted)
 }
 
 type Billionths = Int where 1 <= it < 100_000_000_000  // of a percent
@@ -154,10 +154,10 @@ test "whatever the goal, a tie meets it, and a billionth of a percent worse does
   share = F64(figure) / 1e11
 
   shiny = reflecting_at_most(goal)
-  expect passes_with(shiny, Light { reflected: share, transmitted: 0.0 })
-  expect passes_with(shiny, Light { reflected: share + 1e-11, transmitted: 0.0 }) == (offset == 5)
+  expect passes_with(shiny, reflected: share, transmitted: 0.0)
+  expect passes_with(shiny, reflected: share + 1e-11, transmitted: 0.0) == (offset == 5)
 
   dark = Brief { ..samples.small(), min_transmission_percent: goal }
-  expect passes_with(dark, Light { reflected: 0.0, transmitted: share })
-  expect passes_with(dark, Light { reflected: 0.0, transmitted: share - 1e-11 }) == (offset == -5)
+  expect passes_with(dark, reflected: 0.0, transmitted: share)
+  expect passes_with(dark, reflected: 0.0, transmitted: share - 1e-11) == (offset == -5)
 }

@@ -5,7 +5,6 @@ import ./brief { Brief, Count, nanometers }
 import ./search { Findings }
 import ./stack { Stack }
 import ./standings { Standings }
-import ./variations
 
 // No stack that passes has fewer layers, or as few and a better rank.
 spec fn is_simplest_pass(ranked: [Assessment], at: Int, brief: Brief) -> Bool {

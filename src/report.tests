@@ -1,4 +1,3 @@
-import ./optics
 import ./samples { reflecting_at_most }
 
 // A stack of two layers, and then a worse one of one layer.
@@ -72,12 +71,8 @@ test "the simplest is the best of the passing stacks with the fewest layers" {
   wanted = samples.small()
   var ranked = List<Assessment>()
   for rank, layer_count in [3, 4, 2, 2, 1] {
-    reflected = F64(rank + 1) / 100.0
-    lights = List.filled(8, optics.Light { reflected, transmitted: 0.5 })
-    for _ in variations.to_test(layer_count) { optics.Optics.shine.answer_next([lights]) }
-    ranked.push(
-      assessment.assess(wanted, samples.alternating(wanted, List.filled(layer_count, 30.0)))
-    )
+    stack = samples.alternating(wanted, List.filled(layer_count, 30.0))
+    ranked.push(samples.made_up(wanted, stack, _ => samples.lights(F64(rank + 1) / 100.0, 0.5)))
   }
 
   expect shortlist(ranked, 1, reflecting_at_most(2.5)) == [0]
@@ -124,13 +119,12 @@ test "the layer to watch is the one whose error alone does most harm to the goal
     min_transmission_percent: most_shade.map(shade => F64(90 - shade)),
   }
 
-  for answer in answers {
-    reflected = F64(answer.shine) / 100.0
+  tested = samples.made_up(wanted, samples.alternating(wanted, [50.0, 30.0, 50.0]), at => {
+    answer = answers[at]
     transmitted = F64(90 - answer.shade) / 100.0 + F64(answer.noise) * 1e-13
-    optics.Optics.shine.answer_next([List.filled(8, optics.Light { reflected, transmitted })])
-  }
+    samples.lights(F64(answer.shine) / 100.0, transmitted)
+  })
 
-  tested = assessment.assess(wanted, samples.alternating(wanted, [50.0, 30.0, 50.0]))
   is_only_too_dark = most_shade is some(limit)
     and answers.any(answer => answer.shade > limit)
     and answers.all(answer => answer.shine <= most_shine)

@@ -1,9 +1,11 @@
-// Briefs and stacks that the tests share.
-import ./assessment
+// Briefs, stacks and made-up figures that the tests share.
+import ./assessment { Assessment }
 import ./brief { Brief, Material }
 import ./medium { IndexRow }
+import ./optics { Light, Optics }
 import ./recipes { Recipe }
 import ./stack { Layer, Stack }
+import ./variations
 
 pub const small_json = """
   \{
@@ -105,4 +107,16 @@ pub fn least_possible(wanted: Brief, names: [Str]) -> F64 {
 // A given stack with no layer fixed.
 pub fn recipe(wanted: Brief, name: Str, layers: [(Str, F64)]) -> Recipe {
   Recipe { name, stack: stack_of(wanted, layers), is_fixed: List.filled(layers.size, false) }
+}
+
+// Tests a stack with answers that are made up in place of the C's. The function gets a variation's
+// position in the test, and returns its lights.
+pub fn made_up(wanted: Brief, stack: Stack, answer_for: fn(Int) -> List<Light>) -> Assessment {
+  for at, _ in variations.to_test(stack.layers.size) { Optics.shine.answer_next([answer_for(at)]) }
+  assessment.assess(wanted, stack)
+}
+
+// The same light for each of the small brief's two colors, two angles and two polarizations.
+pub fn lights(reflected: F64, transmitted: F64) -> List<Light> {
+  List.filled(8, Light { reflected, transmitted })
 }
