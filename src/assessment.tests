@@ -43,7 +43,7 @@ test "eleven layers fail for a corner in which layers 3, 5, 6, 7 and 9 are thick
   nm = [10.0, 60.0, 10.0, 21.0, 40.0, 22.0, 60.0, 33.0, 31.0, 55.0, 10.0]
   tested = assess(wanted, samples.alternating(wanted, nm))
   expect not tested.passes(wanted) and 0.02659 < tested.worst_reflection() <= 0.0266
-  expect tested.worst().variation.map(drift => drift.symbol).join("") == "--+-+++-+--"
+  expect samples.spelled(tested.worst().variation) == "--+-+++-+--"
 }
 
 test "the critical layer is the one whose error does most harm" {

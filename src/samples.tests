@@ -120,3 +120,12 @@ pub fn made_up(wanted: Brief, stack: Stack, answer_for: fn(Int) -> List<Light>) 
 pub fn lights(reflected: F64, transmitted: F64) -> List<Light> {
   List.filled(8, Light { reflected, transmitted })
 }
+
+// Writes a variation as a sign for each layer, as in "-0+".
+pub fn spelled(variation: variations.Variation) -> Text { variation.map(sign_of).join("") }
+
+table sign_of(drift: variations.Drift) -> Str {
+  :thin  => "-"
+  :exact => "0"
+  :thick => "+"
+}

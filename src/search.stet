@@ -93,6 +93,7 @@ spec fn went_deep_enough(brief: Brief, kept: [Assessment]) -> Bool {
   }
 }
 
+// Only tests pass `fresh_tries`, to make a search quicker.
 pub fn search(brief: Brief, seed: Int, fresh_tries: Size = fresh_tries_per_depth) -> Findings {
   // Some stack is tested, so the ranking is only empty if every test was rejected.
   claim assessment.assess called

@@ -4,11 +4,7 @@ import ./brief { Tolerance }
 part proofs/variations
 
 // How one layer comes out of the factory.
-pub table Drift | symbol: Str {
-  thin          | "-"
-  exact         | "0"
-  thick         | "+"
-}
+pub type Drift = thin | exact | thick
 
 // One drift for each layer.
 pub type Variation = List<Drift>
@@ -66,7 +62,7 @@ pub fn to_test(layer_count: Size) -> List<Variation> {
   all
 }
 
-pub fn alone(layer_count: Size, layer: Int, drift: Drift) -> Variation {
+fn alone(layer_count: Size, layer: Int, drift: Drift) -> Variation {
   claim result.size == layer_count and is_alone(result, layer, drift)
 
   List.filled_by(layer_count, i => if i == layer { drift } else { Drift.exact })

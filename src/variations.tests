@@ -1,6 +1,6 @@
-fn spelled(layer_count: Size) -> List<Text> {
-  to_test(layer_count).map(variation => variation.map(drift => drift.symbol).join(""))
-}
+import ./samples
+
+fn spelled(layer_count: Size) -> List<Text> { to_test(layer_count).map(samples.spelled) }
 
 test "small stacks have these variations" {
   expect spelled(0) == [""]
