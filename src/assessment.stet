@@ -1,6 +1,7 @@
 // Tests a stack's perturbed copies, and gives the verdict. Every reported figure comes from here.
-import ./brief { Brief, rounded_percent }
+import ./brief { Brief }
 import ./energy { Peak }
+import ./goals { reflects_little, rounded_percent, transmits_enough }
 import ./medium { Index, IndexTable }
 import ./optics { Light, Optics, Ray }
 import ./stack { Stack }
@@ -200,56 +201,30 @@ pub fn Assessment.least_transmission(self) -> F64 {
   @darkest().peak.least_transmitted
 }
 
+// Some variation misses the goal for reflection.
+fn Assessment.is_too_shiny(self, brief: Brief) -> Bool {
+  not goals.meets_reflection(@worst_reflection(), brief.max_reflection_percent)
+}
+
+// Some variation misses the goal for transmission.
 pub fn Assessment.is_too_dark(self, brief: Brief) -> Bool {
   claim result == any trial in @trials { not transmits_enough(trial.peak.least_transmitted, brief) }
 
-  brief.min_transmission_percent is not none
-    and @trials.any(trial => brief.is_too_dark(trial.peak.least_transmitted))
-}
-
-// Transmission counts to the nearest billionth of a percent.
-spec fn transmits_enough(share: F64, brief: Brief) -> Bool {
-  goal = brief.min_transmission_percent else return true
-  (share * 1e11).round() / 1e9 >= goal - 0.501e-9
-}
-
-spec fn reflects_little(share: F64, brief: Brief) -> Bool {
-  share <= (brief.max_reflection_percent + 0.501e-9) / 100.0
-}
-
-pub spec fn meets_goals(peak: Peak, brief: Brief) -> Bool {
-  reflects_little(peak.reflected, brief) and transmits_enough(peak.least_transmitted, brief)
-}
-
-// It misses neither goal by more than this many percent.
-spec fn is_within(margin: F64, peak: Peak, brief: Brief) -> Bool {
-  peak.reflected * 100.0 <= brief.max_reflection_percent + margin
-    and if brief.min_transmission_percent is some(goal) {
-      (peak.least_transmitted * 1e11).round() / 1e9 >= goal - margin
-    }
-}
-
-proof fn ties_meet_goals(brief: Brief) {
-  claim every peak: Peak {
-    if is_within(0.5e-9, peak, brief) { meets_goals(peak, brief) }
-  }
-
-  claim every peak: Peak {
-    if meets_goals(peak, brief) { is_within(0.51e-9, peak, brief) }
-  }
+  goal = brief.min_transmission_percent else return false
+  @trials.any(trial => not goals.meets_transmission(trial.peak.least_transmitted, goal))
 }
 
 pub fn Assessment.passes(self, brief: Brief) -> Bool {
-  claim result == every trial in @trials { meets_goals(trial.peak, brief) }
+  claim result == every trial in @trials { goals.meets_goals(trial.peak, brief) }
 
   // A figure that's the goal to the nearest billionth of a percent meets it, and no worse one does.
-  claim if @trials.all(trial => is_within(0.5e-9, trial.peak, brief)) { result }
+  claim if @trials.all(trial => goals.ties_or_beats_goals(trial.peak, brief)) { result }
   claim if result {
-    every trial in @trials { is_within(0.51e-9, trial.peak, brief) }
+    every trial in @trials { not goals.clearly_misses_a_goal(trial.peak, brief) }
   }
 
-  proof ties_meet_goals(brief)
-  @worst_reflection() <= brief.most_reflected() and not @is_too_dark(brief)
+  proof goals.ties_meet_goals(brief)
+  not @is_too_shiny(brief) and not @is_too_dark(brief)
 }
 
 // It meets the goal for reflection, and would pass if it transmitted more.
@@ -258,7 +233,7 @@ pub fn Assessment.is_only_too_dark(self, brief: Brief) -> Bool {
     == (@is_too_dark(brief)
       and every trial in @trials { reflects_little(trial.peak.reflected, brief) })
 
-  @worst_reflection() <= brief.most_reflected() and @is_too_dark(brief)
+  not @is_too_shiny(brief) and @is_too_dark(brief)
 }
 
 // The lower key has the better rank.

@@ -53,20 +53,6 @@ pub data Brief {
 
 Brief is Json
 
-// Figures count to the nearest billionth of a percent, so one that's within half of that of a goal
-// ties with it. The little extra keeps the arithmetic's own errors from breaking a tie.
-const tie_percent = 0.501e-9
-
-// Returns the highest share that meets the goal for reflection.
-pub fn Brief.most_reflected(self) -> F64 { (@max_reflection_percent + tie_percent) / 100.0 }
-
-// The share is rounded to 11 places, as the C rounds a reflection.
-pub fn rounded_percent(share: F64) -> F64 { (share * 1e11).round() / 1e9 }
-
-pub fn Brief.is_too_dark(self, transmitted: F64) -> Bool {
-  @min_transmission_percent is some(goal) and rounded_percent(transmitted) < goal - tie_percent
-}
-
 pub data InvalidBrief { message: Text }
 
 pub fn parse(source: [u8]) -> Brief {

@@ -94,13 +94,3 @@ test "the goal for transmission is optional, and is a number from 0 to 100" {
     expect complaint_at_goal(other).starts_with(`"min_transmission_percent": `)
   }
 }
-
-test "transmission is judged to the nearest billionth of a percent" {
-  for hundredths in 9900..=10_000 {
-    wanted = samples.hazy(F64(hundredths) / 100.0)
-    share = F64(hundredths) / 10_000.0
-    expect not wanted.is_too_dark(share - 4e-12) and wanted.is_too_dark(share - 6e-12)
-  }
-
-  expect not samples.hazy(each(none, 0.0)).is_too_dark(-1e-15)
-}

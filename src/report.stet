@@ -2,6 +2,7 @@
 import unicode
 import ./assessment { Assessment }
 import ./brief { Brief, Count, nanometers }
+import ./goals
 import ./search { Findings }
 import ./stack { Stack }
 import ./standings { Standings }
@@ -170,7 +171,7 @@ fn indented(block: Str) -> Text {
 
 fn headline(brief: Brief, tested: Assessment) -> Text {
   claim result.starts_with("PASS")
-    == every trial in tested.trials { assessment.meets_goals(trial.peak, brief) }
+    == every trial in tested.trials { goals.meets_goals(trial.peak, brief) }
 
   verdict = if tested.passes(brief) { "PASS" } else { "FAIL" }
   layers = tested.stack.layers.size.with_noun("layer", "layers")

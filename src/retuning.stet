@@ -4,6 +4,7 @@ import cores
 import random
 import ./assessment { Assessment }
 import ./brief { Brief }
+import ./goals
 import ./stack { Stack }
 import ./tuning { Spread, has_best_pass }
 
@@ -68,7 +69,7 @@ fn pass_near(brief: Brief, given: Assessment, seed: Int) -> Assessment? {
 
   claim has_best_pass(result else given, brief)
 
-  ceiling = brief.most_reflected()
+  ceiling = goals.most_reflected(brief.max_reflection_percent)
   proof assessment.passes_are_kept(brief)
   stepped = better_by_one_step(brief, given, ceiling) else given
   best = better_by_tuning(brief, stepped, ceiling, seed) else stepped

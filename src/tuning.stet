@@ -10,6 +10,7 @@ import random { Rng }
 import ./assessment { Assessment }
 import ./brief { Brief, Material, Percent }
 import ./energy
+import ./goals
 import ./medium
 import ./optics { Optics, Ray }
 import ./stack { Stack }
@@ -309,7 +310,10 @@ fn Scorer.score_of(self, answers: [List<optics.Light>]) -> Score {
     transmitted = min(transmitted, peak.least_transmitted)
   }
 
-  if not @brief.is_too_dark(transmitted) and reflected <= @ceiling { return (false, reflected) }
+  if goals.meets_transmission(transmitted, @brief.min_transmission_percent)
+      and reflected <= @ceiling {
+    return (false, reflected)
+  }
 
   goal = @sought_percent else return (true, reflected)
   (true, max(goal / 100.0 - transmitted, reflected - @ceiling))
