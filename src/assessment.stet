@@ -1,7 +1,7 @@
 // Tests a stack's perturbed copies, and gives the verdict. Every reported figure comes from here.
 import ./brief { Brief }
 import ./energy { Peak }
-import ./goals { reflects_little, rounded_percent, transmits_enough }
+import ./goals { reflects_little, transmits_enough }
 import ./medium { Index, IndexTable }
 import ./optics { Light, Optics, Ray }
 import ./stack { Stack }
@@ -250,71 +250,29 @@ pub spec fn Assessment.is_no_worse(self, other: Assessment, brief: Brief) -> Boo
   }
 }
 
-// Returns the worst reflection when this layer is off, either way, and the others are exact.
-pub fn Assessment.worst_alone(self, layer: Int) -> F64 {
+// Returns the worst figures when this layer is off, either way, and the others are exact.
+pub fn Assessment.off_alone(self, layer: Int) -> Light {
   require 0 <= layer < @stack.layers.size
 
   claim any thin in @trials {
     any thick in @trials {
       variations.is_alone(thin.variation, layer, :thin)
         and variations.is_alone(thick.variation, layer, :thick)
-        and identical(result, max(thin.peak.reflected, thick.peak.reflected))
+        and identical(result.reflected, max(thin.peak.reflected, thick.peak.reflected))
+        and identical(
+          result.transmitted,
+          min(thin.peak.least_transmitted, thick.peak.least_transmitted),
+        )
     }
   }
 
-  max(@trials[1 + 2 * layer].peak.reflected, @trials[2 + 2 * layer].peak.reflected)
-}
-
-// Returns the least transmission when this layer is off, either way, and the others are exact.
-fn Assessment.least_alone(self, layer: Int) -> F64 {
-  require 0 <= layer < @stack.layers.size
-
-  claim any thin in @trials {
-    any thick in @trials {
-      variations.is_alone(thin.variation, layer, :thin)
-        and variations.is_alone(thick.variation, layer, :thick)
-        and identical(result, min(thin.peak.least_transmitted, thick.peak.least_transmitted))
-    }
+  (thin_at, thick_at) = variations.positions_alone(layer)
+  thinner = @trials[thin_at].peak
+  thicker = @trials[thick_at].peak
+  Light {
+    reflected: max(thinner.reflected, thicker.reflected),
+    transmitted: min(thinner.least_transmitted, thicker.least_transmitted),
   }
-
-  min(@trials[1 + 2 * layer].peak.least_transmitted, @trials[2 + 2 * layer].peak.least_transmitted)
-}
-
-// Measures what an error in this layer alone does to the goal that matters. More is worse.
-fn Assessment.harm_alone(self, layer: Int, brief: Brief) -> F64 {
-  require 0 <= layer < @stack.layers.size
-
-  claim not result.is_nan()
-  claim if @is_only_too_dark(brief) {
-    identical(result, -((@least_alone(layer) * 1e11).round() / 1e9))
-  } else {
-    identical(result, @worst_alone(layer))
-  }
-
-  if @is_only_too_dark(brief) { -rounded_percent(@least_alone(layer)) } else { @worst_alone(layer) }
-}
-
-// Returns the layer that needs the closest control. A tie goes to the outer one.
-pub fn Assessment.critical_layer(self, brief: Brief) -> Size? {
-  claim (result is none) == @stack.layers.is_empty()
-  claim if result is some(critical) {
-    critical < @stack.layers.size and every layer in 0..@stack.layers.size {
-      @harm_alone(layer, brief) <= @harm_alone(critical, brief)
-    }
-  }
-
-  claim if result is some(critical) {
-    every layer in 0..critical { @harm_alone(layer, brief) < @harm_alone(critical, brief) }
-  }
-
-  if @stack.layers.is_empty() { return none }
-
-  var critical: Size = 0
-  for layer in 1..@stack.layers.size {
-    if @harm_alone(layer, brief) > @harm_alone(critical, brief) { critical = layer }
-  }
-
-  critical
 }
 
 // Nothing is lost by keeping only this one, since it has the same materials and is no worse.

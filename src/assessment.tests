@@ -1,8 +1,5 @@
-import ./samples { reflecting_at_most }
-
-fn two_layers(wanted: Brief) -> Stack {
-  samples.stack_of(wanted, [("MgF2", 120.0), ("ZrO2", 15.0)])
-}
+import ./control { critical_layer }
+import ./samples { reflecting_at_most, two_layers }
 
 test "every color is paired with every angle, and has its own indexes" {
   wanted = samples.small()
@@ -15,14 +12,14 @@ test "every color is paired with every angle, and has its own indexes" {
 
 test "bare glass has one trial and no layer to control" {
   bare = assess(Brief { ..samples.small(), angles_deg: [0.0] }, Stack.bare())
-  expect bare.trials.size == 1 and bare.critical_layer(samples.small()) is none
+  expect bare.trials.size == 1 and critical_layer(bare, samples.small()) is none
   expect bare.worst_reflection().is_near((0.52 / 2.52).powi(2), 1e-12)
   expect bare.least_transmission().is_near(1.0 - (0.52 / 2.52).powi(2), 1e-12)
 }
 
 test "a design fails if only a corner fails" {
   tested = assess(samples.small(), two_layers(samples.small()))
-  alone = max(tested.worst_alone(0), tested.worst_alone(1))
+  alone = max(tested.off_alone(0).reflected, tested.off_alone(1).reflected)
   expect tested.exact_reflection() < alone < tested.worst_reflection()
   expect not tested.worst().variation.has(:exact)
   expect not tested.passes(reflecting_at_most(100.0 * (alone + tested.worst_reflection()) / 2.0))
@@ -44,20 +41,6 @@ test "eleven layers fail for a corner in which layers 3, 5, 6, 7 and 9 are thick
   tested = assess(wanted, samples.alternating(wanted, nm))
   expect not tested.passes(wanted) and 0.02659 < tested.worst_reflection() <= 0.0266
   expect samples.spelled(tested.worst().variation) == "--+-+++-+--"
-}
-
-test "the critical layer is the one whose error does most harm" {
-  // An outer layer with the index of air can have any thickness.
-  var wanted = samples.small()
-  wanted.materials[0].index = Frozen.of([medium.IndexRow { n: 1.0 }])
-  tested = assess(wanted, two_layers(wanted))
-  expect tested.critical_layer(wanted) == 1
-  expect tested.worst_alone(0).is_near(tested.exact_reflection(), 1e-12)
-
-  // So can an inner layer with the index of the glass.
-  wanted = samples.small()
-  wanted.materials[1].index = Frozen.of(wanted.glass)
-  expect assess(wanted, two_layers(wanted)).critical_layer(wanted) == 0
 }
 
 test "one copy that creates light rejects the stack" {
@@ -87,24 +70,16 @@ test "each figure comes from the answer for its own variation" {
   expect Optics.shine.calls[6].args.copies == [[122.0, 13.0]]
   expect tested.worst().variation == [:thick, :thin] and tested.worst().peak.sample == 6
   expect tested.exact_reflection() == 0.01 and tested.worst_reflection() == 0.09
-  expect tested.worst_alone(0) == 0.04 and tested.worst_alone(1) == 0.05
-  expect tested.least_transmission() == 0.5 and tested.critical_layer(wanted) == 1
+  expect tested.off_alone(0).reflected == 0.04 and tested.off_alone(1).reflected == 0.05
+  expect tested.least_transmission() == 0.5 and critical_layer(tested, wanted) == 1
 }
 
 test "a tie for closest control goes to the outer layer, and a tie with the goal passes" {
   wanted = samples.small()
   tested = samples.made_up(wanted, two_layers(wanted), _ => samples.lights(0.25, 0.75))
-  expect tested.critical_layer(wanted) == 0
+  expect critical_layer(tested, wanted) == 0
   expect tested.passes(reflecting_at_most(25.0))
     and not tested.passes(reflecting_at_most(24.999999))
-}
-
-test "of two layers that mirror each other, the outer one is named for closest control" {
-  var wanted = Brief { ..samples.small(), ambient_n: 1.52 }
-  wanted.materials = [samples.clear("high", 2.3), samples.clear("spacer", 1.52)]
-  nm = F64(each(10..30))
-  tested = assess(wanted, samples.stack_of(wanted, [("high", nm), ("spacer", 10.0), ("high", nm)]))
-  expect tested.critical_layer(wanted) != 2
 }
 
 test "one sample of one copy that transmits too little fails the stack" {

@@ -2,6 +2,7 @@
 import unicode
 import ./assessment { Assessment }
 import ./brief { Brief, Count, nanometers }
+import ./control
 import ./goals
 import ./search { Findings }
 import ./stack { Stack }
@@ -214,7 +215,7 @@ fn layer_table(tested: Assessment) -> Text {
       layer.material.name,
       nanometers(layer.thickness),
       "{layer.thickness.units / layer.material.step_nm.units}",
-      reflection(tested.worst_alone(i)),
+      reflection(tested.off_alone(i).reflected),
       tested.worst().variation[i].name,
     ])
   }
@@ -225,7 +226,7 @@ fn layer_table(tested: Assessment) -> Text {
 fn closest_control(brief: Brief, tested: Assessment) -> Text {
   if brief.tolerance_nm == 0 { return "none, since the tolerance is 0" }
 
-  critical = tested.critical_layer(brief) else panic("no empty stack is found or accepted")
+  critical = control.critical_layer(tested, brief) else panic("no empty stack is found or accepted")
   remark = if tested.is_only_too_dark(brief) { ", for transmission" } else { "" }
   "layer {critical + 1} ({tested.stack.layers[critical].material.name}){remark}"
 }

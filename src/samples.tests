@@ -73,6 +73,9 @@ pub fn stack_of(wanted: Brief, layers: [(Str, F64)]) -> Stack {
     else panic("neighbors have to differ")
 }
 
+// For the small brief.
+pub fn two_layers(wanted: Brief) -> Stack { stack_of(wanted, [("MgF2", 120.0), ("ZrO2", 15.0)]) }
+
 // Has a layer for each thickness, of the brief's first two materials by turns.
 pub fn alternating(wanted: Brief, thicknesses_nm: [F64]) -> Stack {
   stack_of(

@@ -62,6 +62,9 @@ pub fn to_test(layer_count: Size) -> List<Variation> {
   all
 }
 
+// Returns where `to_test` has this layer alone too thin, and alone too thick.
+pub fn positions_alone(layer: Size) -> (Int, Int) { (1 + 2 * layer, 2 + 2 * layer) }
+
 fn alone(layer_count: Size, layer: Int, drift: Drift) -> Variation {
   claim result.size == layer_count and is_alone(result, layer, drift)
 
