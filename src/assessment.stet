@@ -4,6 +4,7 @@ import ./energy { Peak }
 import ./goals { reflects_little, transmits_enough }
 import ./medium { Index, IndexTable }
 import ./optics { Light, Optics, Ray }
+import ./ranking
 import ./stack { Stack }
 import ./variations { Variation }
 
@@ -236,20 +237,6 @@ pub fn Assessment.is_only_too_dark(self, brief: Brief) -> Bool {
   not @is_too_shiny(brief) and @is_too_dark(brief)
 }
 
-// The lower key has the better rank.
-pub fn Assessment.rank_key(self, brief: Brief) -> (Bool, F64) {
-  (@is_too_dark(brief), @worst_reflection())
-}
-
-// Stacks that are too dark come after all the others. Within each group, reflection decides.
-pub spec fn Assessment.is_no_worse(self, other: Assessment, brief: Brief) -> Bool {
-  if @is_too_dark(brief) == other.is_too_dark(brief) {
-    @worst_reflection() <= other.worst_reflection()
-  } else {
-    other.is_too_dark(brief)
-  }
-}
-
 // Returns the worst figures when this layer is off, either way, and the others are exact.
 pub fn Assessment.off_alone(self, layer: Int) -> Light {
   require 0 <= layer < @stack.layers.size
@@ -275,23 +262,6 @@ pub fn Assessment.off_alone(self, layer: Int) -> Light {
   }
 }
 
-// Nothing is lost by keeping only this one, since it has the same materials and is no worse.
-pub spec fn Assessment.stands_for(self, other: Assessment, brief: Brief) -> Bool {
-  opaque
-
-  @stack.material_names() == other.stack.material_names() and @is_no_worse(other, brief)
-}
-
-pub proof fn standing_for_is_transitive(brief: Brief) {
-  claim every a: Assessment {
-    every b: Assessment {
-      every c: Assessment {
-        if a.stands_for(b, brief) and b.stands_for(c, brief) { a.stands_for(c, brief) }
-      }
-    }
-  }
-}
-
 // Only a stack that passes may reflect more than the ceiling.
 pub fn Assessment.is_allowed(self, brief: Brief, ceiling: F64) -> Bool {
   @worst_reflection() <= ceiling or @passes(brief)
@@ -299,9 +269,9 @@ pub fn Assessment.is_allowed(self, brief: Brief, ceiling: F64) -> Bool {
 
 // It has a strictly better rank than the other, and the ceiling allows it.
 pub fn Assessment.betters(self, other: Assessment, brief: Brief, ceiling: F64) -> Bool {
-  claim result == (@is_allowed(brief, ceiling) and not other.is_no_worse(self, brief))
+  claim result == (@is_allowed(brief, ceiling) and not ranking.is_no_worse(other, self, brief))
 
-  @is_allowed(brief, ceiling) and @rank_key(brief) < other.rank_key(brief)
+  @is_allowed(brief, ceiling) and ranking.rank_key(self, brief) < ranking.rank_key(other, brief)
 }
 
 // It's the other, or has the same materials and is better.
@@ -327,7 +297,7 @@ pub spec fn Assessment.keeps_pass_of(self, other: Assessment, brief: Brief) -> B
 pub proof fn passes_are_kept(brief: Brief) {
   claim every a: Assessment {
     every b: Assessment {
-      a.keeps_pass_of(b, brief) == (not b.passes(brief) or a.is_no_worse(b, brief))
+      a.keeps_pass_of(b, brief) == (not b.passes(brief) or ranking.is_no_worse(a, b, brief))
     }
   }
 

@@ -4,6 +4,7 @@ import ./assessment { Assessment }
 import ./brief { Brief, Count, nanometers }
 import ./control
 import ./goals
+import ./ranking
 import ./search { Findings }
 import ./stack { Stack }
 import ./standings { Standings }
@@ -32,10 +33,10 @@ fn shortlist(ranked: [Assessment], top: Count, brief: Brief) -> List<Int> {
   }
 
   // No stack is hidden that beats one of those that are shown as the best.
-  claim if search.is_ranked(brief, ranked) {
+  claim if ranking.is_ranked(brief, ranked) {
     every hidden, other in ranked {
       result.has(hidden)
-        or every at in result.first_items(top) { ranked[at].is_no_worse(other, brief) }
+        or every at in result.first_items(top) { ranking.is_no_worse(ranked[at], other, brief) }
     }
   }
 

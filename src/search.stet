@@ -5,6 +5,9 @@ import random { Rng }
 import ./assessment { Assessment }
 import ./brief { Brief, Material }
 import ./medium
+import ./ranking {
+  best_of_each, has_depth, has_no_repeats, is_ranked, rank_key, ranked, stands_for,
+}
 import ./stack { Layer, Stack, is_supplied }
 import ./tuning { Spread }
 
@@ -25,22 +28,10 @@ pub data Findings {
 
 data Job { start: Stack, spread: Spread }
 
-pub spec fn is_ranked(brief: Brief, found: [Assessment]) -> Bool {
-  every later in 0..found.size {
-    every at in 0..later { found[at].is_no_worse(found[later], brief) }
-  }
-}
-
-spec fn covers(brief: Brief, kept: [Assessment], found: [Assessment]) -> Bool {
-  every tested in found {
-    any each in kept { each.stands_for(tested, brief) }
-  }
-}
-
 // Every stack that has had a full test is here, or else one of the same materials that's no worse.
 spec fn has_every_test(brief: Brief, kept: [Assessment]) -> Bool {
   every assessment.assess(_, _) returned tested {
-    any each in kept { each.stands_for(tested, brief) }
+    any each in kept { stands_for(each, tested, brief) }
   }
 }
 
@@ -50,26 +41,12 @@ spec fn were_tested(kept: [Assessment]) -> Bool {
   }
 }
 
-spec fn are_among(kept: [Assessment], found: [Assessment]) -> Bool {
-  every each in kept {
-    any tested in found { identical(each, tested) }
-  }
-}
-
-spec fn has_no_repeats(kept: [Assessment]) -> Bool {
-  kept.all_distinct(each => each.stack.material_names())
-}
-
 spec fn is_design(brief: Brief, stack: Stack, depth: Int) -> Bool {
   stack.layers.size == depth and every layer in stack.layers { is_supplied(brief, layer) }
 }
 
 spec fn has_two_materials(brief: Brief) -> Bool {
   brief.materials.size > 1 and brief.materials[0].name != brief.materials[1].name
-}
-
-spec fn has_depth(found: [Assessment], depth: Int) -> Bool {
-  any each in found { each.stack.layers.size == depth }
 }
 
 // It has the best test of each sequence of materials, once and in order, and nothing else.
@@ -117,7 +94,7 @@ pub fn search(brief: Brief, seed: Int, fresh_tries: Size = fresh_tries_per_depth
   // Heading for the goal for transmission can lead away from a stack that meets it. So this tests
   // every stack that a search without that goal would.
   plain = explore(brief, Brief { ..brief, min_transmission_percent: none }, seed, fresh_tries)
-  proof assessment.standing_for_is_transitive(brief)
+  proof ranking.standing_for_is_transitive(brief)
   Findings {
     ranked: ranked(brief, best_of_each(brief, steered.ranked + plain.ranked)),
     rejected_count: steered.rejected_count + plain.rejected_count,
@@ -163,7 +140,7 @@ fn explore(brief: Brief, guide: Brief, seed: Int, fresh_tries: Size) -> Findings
     prove every job in finals { is_design(brief, job.start, depth) }
     polished = run(brief, guide, finals, polishing_rounds, edit rng, edit findings.rejected_count)
     prove every each in polished { is_design(brief, each.stack, depth) }
-    proof assessment.standing_for_is_transitive(brief)
+    proof ranking.standing_for_is_transitive(brief)
     tested = polished + screened
     found = best_of_each(brief, tested)
     prove every each in found { is_design(brief, each.stack, depth) }
@@ -198,7 +175,7 @@ fn most_promising(brief: Brief, tested: [Assessment], count: Size) -> List<Stack
 
   found = best_of_each(brief, copy tested)
   losses = found.map(each => {
-    if each.is_too_dark(brief) { (true, -each.least_transmission()) } else { each.rank_key(brief) }
+    if each.is_too_dark(brief) { (true, -each.least_transmission()) } else { rank_key(each, brief) }
   })
 
   order = List.filled_by(found.size, at => at).sorted_by(at => losses[at])
@@ -311,7 +288,7 @@ fn run(
   })
 
   prove every assessment.assess(_, _) returned tested {
-    any each in results { each.best is some(kept) and kept.stands_for(tested, brief) }
+    any each in results { each.best is some(kept) and stands_for(kept, tested, brief) }
   }
 
   prove every i, each in results {
@@ -332,55 +309,4 @@ fn run(
   }
 
   leads + bests
-}
-
-// Ranks the stacks, and keeps only the best for each sequence of materials.
-fn best_of_each(brief: Brief, take found: List<Assessment>) -> List<Assessment> {
-  claim covers(brief, result, old found) and are_among(result, old found)
-  claim has_no_repeats(result)
-
-  var seen = Set<List<Text>>(), kept = List<Assessment>()
-  in_order = ranked(brief, found)
-  spec all = in_order
-  for at, each in take in_order {
-    // Each stack so far is kept, or one that stands for it is.
-    invariant covers(brief, kept, all[..at]) and are_among(kept, all)
-    invariant has_no_repeats(kept)
-    invariant every first in kept { seen.has(first.stack.material_names()) }
-    invariant every known in seen {
-      any first in kept { first.stack.material_names() == known }
-    }
-
-    invariant every first in kept {
-      every later in at..all.size { first.is_no_worse(all[later], brief) }
-    }
-
-    names = each.stack.material_names()
-
-    // The first stack with these materials stands for the rest. Without this, the proof is slow.
-    prove each.stands_for(each, brief)
-      and if seen.has(names) {
-        any first in kept { first.stands_for(each, brief) }
-      }
-
-    if seen.has(names) { continue }
-    seen.add(names)
-    kept.push(each)
-  }
-
-  kept
-}
-
-// A tie goes to fewer layers, and then to the stack that was found first.
-fn ranked(brief: Brief, take found: List<Assessment>) -> List<Assessment> {
-  claim is_ranked(brief, result) and is_permutation(result, old found)
-  claim covers(brief, result, old found) and are_among(result, old found)
-  claim every depth: Int {
-    if has_depth(old found, depth) { has_depth(result, depth) }
-  }
-
-  claim if has_no_repeats(old found) { has_no_repeats(result) }
-
-  found.sort_by(each => (each.rank_key(brief), each.stack.layers.size))
-  found
 }

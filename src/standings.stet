@@ -2,6 +2,7 @@
 import cores
 import ./assessment { Assessment }
 import ./brief { Brief, Name, Thickness }
+import ./ranking { is_no_worse, order_key }
 import ./recipes { Recipe }
 import ./retuning
 import ./stack { Stack }
@@ -45,7 +46,7 @@ spec fn is_entry_for(brief: Brief, entry: Entry, recipe: Recipe, reach: Thicknes
         and entry.before is some(first)
         and is_within(first.stack, recipe, 0)
         and is_within(entry.tested.stack, recipe, nm.units)
-        and (identical(entry.tested, first) or not first.is_no_worse(entry.tested, brief))
+        and (identical(entry.tested, first) or not is_no_worse(first, entry.tested, brief))
         and (entry.tested.worst_reflection() <= first.worst_reflection()
           or (entry.tested.passes(brief) and not first.passes(brief)))
         and (entry.tested.passes(brief) or not first.passes(brief))
@@ -77,7 +78,7 @@ pub fn of(brief: Brief, given: [Recipe], reach: Thickness? = none, seed: Int = 0
   }
 
   claim every later, worse in result.ranked {
-    every at in 0..later { result.ranked[at].tested.is_no_worse(worse.tested, brief) }
+    every at in 0..later { is_no_worse(result.ranked[at].tested, worse.tested, brief) }
   }
 
   tests = cores.map(given, recipe => assessment.unless_rejected(brief, start_of(recipe, reach)))
@@ -113,7 +114,7 @@ pub fn of(brief: Brief, given: [Recipe], reach: Thickness? = none, seed: Int = 0
   }
 
   // The sort is stable, so a whole tie keeps the file's order.
-  entries.sort_by(each => (each.tested.rank_key(brief), each.tested.stack.layers.size))
+  entries.sort_by(each => order_key(each.tested, brief))
   Standings { ranked: entries, rejected }
 }
 

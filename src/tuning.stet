@@ -13,6 +13,7 @@ import ./energy
 import ./goals
 import ./medium
 import ./optics { Optics, Ray }
+import ./ranking { stands_for }
 import ./stack { Stack }
 import ./variations { Variation }
 
@@ -48,7 +49,8 @@ data Scorer {
 
 spec fn is_best_tested(best: Assessment?, brief: Brief, ceiling: F64) -> Bool {
   every assessment.assess(_, _) returned tested {
-    not tested.is_allowed(brief, ceiling) or (best is some(kept) and kept.stands_for(tested, brief))
+    not tested.is_allowed(brief, ceiling)
+      or (best is some(kept) and stands_for(kept, tested, brief))
   }
 }
 
@@ -114,7 +116,7 @@ pub fn tune(
       }
 
       // A new best stands for all that the old one did.
-      proof assessment.standing_for_is_transitive(brief)
+      proof ranking.standing_for_is_transitive(brief)
 
       if not tested.is_allowed(brief, ceiling) { continue }
       if best is not some(known) or tested.betters(known, brief, ceiling) { best = tested }

@@ -107,5 +107,5 @@ test "the guide chooses what's tested, and the brief which of those is best" {
 
   (some(lead), some(best)) = (guided.lead, guided.best) else panic("no light is made")
   expect lead.stack.thicknesses_nm() == alone.best?.stack.thicknesses_nm()
-  expect best.rank_key(wanted) <= lead.rank_key(wanted)
+  expect ranking.rank_key(best, wanted) <= ranking.rank_key(lead, wanted)
 }
