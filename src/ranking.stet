@@ -69,36 +69,38 @@ pub fn best_of_each(brief: Brief, take found: List<Assessment>) -> List<Assessme
   claim covers(brief, result, old found) and are_among(result, old found)
   claim has_no_repeats(result)
 
+  first_of_each(ranked(brief, found))
+}
+
+// Keeps only the first stack with each sequence of materials.
+pub fn first_of_each(take found: List<Assessment>) -> List<Assessment> {
+  claim are_among(result, old found) and has_no_repeats(result)
+  claim has_first_of_each(result, old found)
+
   var seen = Set<List<Text>>(), kept = List<Assessment>()
-  in_order = ranked(brief, found)
-  spec all = in_order
-  for at, each in take in_order {
-    // Each stack so far is kept, or one that stands for it is.
-    invariant covers(brief, kept, all[..at]) and are_among(kept, all)
+  spec all = found
+  for at, each in take found {
+    invariant has_first_of_each(kept, all[..at]) and are_among(kept, all[..at])
     invariant has_no_repeats(kept)
     invariant every first in kept { seen.has(first.stack.material_names()) }
     invariant every known in seen {
       any first in kept { first.stack.material_names() == known }
     }
 
-    invariant every first in kept {
-      every later in at..all.size { is_no_worse(first, all[later], brief) }
-    }
-
-    names = each.stack.material_names()
-
-    // The first stack with these materials stands for the rest. Without this, the proof is slow.
-    prove stands_for(each, each, brief)
-      and if seen.has(names) {
-        any first in kept { stands_for(first, each, brief) }
-      }
-
-    if seen.has(names) { continue }
-    seen.add(names)
-    kept.push(each)
+    if seen.add(each.stack.material_names()) { kept.push(each) }
   }
 
   kept
+}
+
+// Each stack is kept, or else an earlier one with the same materials is.
+spec fn has_first_of_each(kept: [Assessment], found: [Assessment]) -> Bool {
+  every at, tested in found {
+    any earlier in 0..=at {
+      found[earlier].stack.material_names() == tested.stack.material_names()
+        and any each in kept { identical(each, found[earlier]) }
+    }
+  }
 }
 
 // A whole tie goes to the stack that was found first.

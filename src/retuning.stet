@@ -2,6 +2,7 @@
 // material's limits, so narrow those first, by Stack.confined.
 import cores
 import random
+import ./aim { Aim }
 import ./assessment { Assessment }
 import ./brief { Brief }
 import ./goals
@@ -82,20 +83,22 @@ fn better_by_tuning(brief: Brief, known: Assessment, ceiling: F64, seed: Int) ->
   claim if result is some(found) { found.keeps_or_betters(known, brief, ceiling) }
   claim has_best_pass(result else known, brief)
 
+  aim = Aim { min_transmission_percent: brief.min_transmission_percent, most_reflected: ceiling }
   tuned = cores.map(List.filled_by(try_count, i => i), i => {
     var rng = random.stream(seed, i)
     spread = if i < nearby_try_count { Spread.nearby } else { Spread.anywhere }
-    tuning.tune(brief, brief, known.stack, spread, rounds_per_try, edit rng, ceiling).best
+    tests = tuning.tune(brief, aim, known.stack, spread, rounds_per_try, edit rng).tests
+    best_gain(brief, known, ceiling, tests)
   })
 
   // Each try's best keeps that try's passes. Without this, the proof takes a long search.
   proof assessment.passes_are_kept(brief)
   prove every assessment.assess(_, _) returned tested {
-    not tested.passes(brief)
+    known.keeps_pass_of(tested, brief)
       or any each in tuned { each is some(kept) and kept.keeps_pass_of(tested, brief) }
   }
 
-  best_gain(brief, known, ceiling, tuned)
+  best_gain(brief, known, ceiling, tuned.filter_map(each => each))
 }
 
 // Returns none if no move of one layer by one step is better.
@@ -122,7 +125,7 @@ fn better_by_one_step(brief: Brief, known: Assessment, ceiling: F64) -> Assessme
     any each in tests { each is some(kept) and identical(kept, tested) }
   }
 
-  best_gain(brief, known, ceiling, tests)
+  best_gain(brief, known, ceiling, tests.filter_map(each => each))
 }
 
 spec fn is_gain(outcome: Assessment?, known: Assessment, brief: Brief, ceiling: F64) -> Bool {
@@ -134,21 +137,19 @@ fn best_gain(
   brief: Brief,
   known: Assessment,
   ceiling: F64,
-  take tries: List<Assessment?>,
+  take tries: List<Assessment>,
 ) -> Assessment? {
   claim if result is none {
     every each in old tries { not is_gain(each, known, brief, ceiling) }
   } else {
-    is_gain(result, known, brief, ceiling) and any each in old tries { identical(each, result) }
+    is_gain(result, known, brief, ceiling)
+      and any each in old tries { result is some(found) and identical(each, found) }
   }
 
-  claim every each in old tries {
-    if each is some(tested) { (result else known).keeps_pass_of(tested, brief) }
-  }
+  claim every tested in old tries { (result else known).keeps_pass_of(tested, brief) }
 
   var best: Assessment? = none
-  for each in take tries {
-    tested = each else continue
+  for tested in take tries {
     if tested.betters(best else known, brief, ceiling) { best = tested }
   }
 

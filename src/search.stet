@@ -2,6 +2,7 @@
 // briefly, and gives the most promising a longer tuning.
 import cores
 import random { Rng }
+import ./aim { Aim }
 import ./assessment { Assessment }
 import ./brief { Brief, Material }
 import ./medium
@@ -27,6 +28,14 @@ pub data Findings {
 }
 
 data Job { start: Stack, spread: Spread }
+
+// What's kept of a job's tests. The two are none if every test was rejected, and only differ if the
+// aim ignores the brief's goal for transmission.
+data Outcome {
+  lead: Assessment?,  // the best for the aim, which the search builds on
+  best: Assessment?,  // the best for the brief, which the ranking mustn't lose
+  rejected_count: Int,
+}
 
 // Every stack that has had a full test is here, or else one of the same materials that's no worse.
 spec fn has_every_test(brief: Brief, kept: [Assessment]) -> Bool {
@@ -80,20 +89,25 @@ pub fn search(brief: Brief, seed: Int, fresh_tries: Size = fresh_tries_per_depth
 
   // It only gives up after a search, with the same seed, that ignores the goal for transmission.
   claim result.ranked.any(each => each.passes(brief))
-    or any explore(_, guide, used, tries) returned _ {
+    or any explore(_, aim, used, tries) returned _ {
       used == seed
         and tries == fresh_tries
-        and identical(guide, Brief { ..brief, min_transmission_percent: none })
+        and identical(aim, Aim { min_transmission_percent: none, most_reflected: F64.infinity() })
     }
 
-  steered = explore(brief, brief, seed, fresh_tries)
+  steered = explore(
+    brief,
+    Aim { min_transmission_percent: brief.min_transmission_percent },
+    seed,
+    fresh_tries,
+  )
   if brief.min_transmission_percent is none or steered.ranked.any(each => each.passes(brief)) {
     return steered
   }
 
   // Heading for the goal for transmission can lead away from a stack that meets it. So this tests
   // every stack that a search without that goal would.
-  plain = explore(brief, Brief { ..brief, min_transmission_percent: none }, seed, fresh_tries)
+  plain = explore(brief, Aim {}, seed, fresh_tries)
   proof ranking.standing_for_is_transitive(brief)
   Findings {
     ranked: ranked(brief, best_of_each(brief, steered.ranked + plain.ranked)),
@@ -101,9 +115,9 @@ pub fn search(brief: Brief, seed: Int, fresh_tries: Size = fresh_tries_per_depth
   }
 }
 
-// The guide is the brief, perhaps with other goals. Its goals decide which stacks are tested, and
-// the brief's how they're ranked, and whether to stop early.
-fn explore(brief: Brief, guide: Brief, seed: Int, fresh_tries: Size) -> Findings {
+// The aim decides which stacks are tuned further and grown. The brief decides how they're ranked,
+// and whether to stop early.
+fn explore(brief: Brief, aim: Aim, seed: Int, fresh_tries: Size) -> Findings {
   claim assessment.assess called
   claim before assessment.assess(given, _) { identical(given, brief) }
   claim ranks_the_tests(brief, result.ranked)
@@ -129,16 +143,16 @@ fn explore(brief: Brief, guide: Brief, seed: Int, fresh_tries: Size) -> Findings
 
     jobs = jobs_for(grown(brief, parents, grandparents, proof_only(depth)), fresh_tries, edit rng)
     prove every job in jobs { is_design(brief, job.start, depth) }
-    screened = run(brief, guide, jobs, screening_rounds, edit rng, edit findings.rejected_count)
+    screened = run(brief, aim, jobs, screening_rounds, edit rng, edit findings.rejected_count)
     prove every each in screened { is_design(brief, each.stack, depth) }
 
     // Polishing starts from a finalist, but is scored on probes, so it may end up worse.
-    finals = most_promising(guide, screened, finalists_per_depth)
+    finals = most_promising(aim, screened, finalists_per_depth)
       .map(start => Job { start, spread: :nearby })
 
     // Without this step, the next one takes a long search.
     prove every job in finals { is_design(brief, job.start, depth) }
-    polished = run(brief, guide, finals, polishing_rounds, edit rng, edit findings.rejected_count)
+    polished = run(brief, aim, finals, polishing_rounds, edit rng, edit findings.rejected_count)
     prove every each in polished { is_design(brief, each.stack, depth) }
     proof ranking.standing_for_is_transitive(brief)
     tested = polished + screened
@@ -150,7 +164,7 @@ fn explore(brief: Brief, guide: Brief, seed: Int, fresh_tries: Size) -> Findings
     }
 
     grandparents = parents
-    parents = most_promising(guide, tested, parents_per_depth)
+    parents = most_promising(aim, tested, parents_per_depth)
     prove has_no_repeats(findings.ranked + found)
     prove has_every_test(brief, findings.ranked + found)
     findings.ranked = ranked(brief, findings.ranked + found)
@@ -164,18 +178,22 @@ fn explore(brief: Brief, guide: Brief, seed: Int, fresh_tries: Size) -> Findings
   findings
 }
 
-// Returns the stacks that are most worth more work, each with other materials. Those that are too
-// dark go by how much they transmit, and not by rank. Otherwise, until a stack met the goal, the
-// search would grow only those that hide their reflections by absorbing the light.
-fn most_promising(brief: Brief, tested: [Assessment], count: Size) -> List<Stack> {
+// Returns the stacks that are most worth more work, each with other materials. Those that miss
+// the aim go by how much they transmit, and not by reflection. Otherwise, until a stack met the
+// goal, the search would grow only those that hide their reflections by absorbing the light.
+fn most_promising(aim: Aim, tested: [Assessment], count: Size) -> List<Stack> {
   claim result.size <= count and (result.is_empty() == (count == 0 or tested.is_empty()))
   claim every chosen in result {
     any each in tested { identical(chosen, each.stack) }
   }
 
-  found = best_of_each(brief, copy tested)
+  found = ranking.first_of_each(tested.sorted_by(each => aim.key(each)))
   losses = found.map(each => {
-    if each.is_too_dark(brief) { (true, -each.least_transmission()) } else { rank_key(each, brief) }
+    if aim.is_met_by(each) {
+      (false, each.worst_reflection())
+    } else {
+      (true, -each.least_transmission())
+    }
   })
 
   order = List.filled_by(found.size, at => at).sorted_by(at => losses[at])
@@ -268,7 +286,7 @@ fn jobs_for(take stacks: List<Stack>, fresh_tries: Size, edit rng: Rng) -> List<
 // Each job has its own random numbers, so the results don't depend on the number of cores.
 fn run(
   brief: Brief,
-  guide: Brief,
+  aim: Aim,
   jobs: [Job],
   rounds: Int,
   edit rng: Rng,
@@ -284,7 +302,7 @@ fn run(
   seed = rng.next()
   results = cores.map(List.filled_by(jobs.size, i => i), i => {
     var own_rng = random.stream(seed, i)
-    tuning.tune(brief, guide, jobs[i].start, jobs[i].spread, rounds, edit own_rng)
+    run_one(brief, aim, jobs[i], rounds, edit own_rng)
   })
 
   prove every assessment.assess(_, _) returned tested {
@@ -292,12 +310,13 @@ fn run(
   }
 
   prove every i, each in results {
-    tuning.is_test_of(each.lead, jobs[i].start) and tuning.is_test_of(each.best, jobs[i].start)
+    is_test_of(each.lead, jobs[i].start) and is_test_of(each.best, jobs[i].start)
   }
 
   rejected_count += results.sum(each => each.rejected_count)
 
-  // The leads come first, so that they win any tie by the guide's goals.
+  // The leads come first and so win any tie, which keeps the brief's goals from steering the
+  // search.
   leads = results.filter_map(each => each.lead)
   bests = results.filter_map(each => each.best)
   prove every each in leads {
@@ -309,4 +328,27 @@ fn run(
   }
 
   leads + bests
+}
+
+spec fn is_test_of(kept: Assessment?, start: Stack) -> Bool {
+  if kept is some(each) {
+    each.stack.has_materials_of(start)
+      and any assessment.assess(_, _) returned tested { identical(each, tested) }
+  }
+}
+
+fn run_one(brief: Brief, aim: Aim, job: Job, rounds: Int, edit rng: Rng) -> Outcome {
+  claim if rounds > 0 { assessment.assess called }
+  claim every assessment.assess(_, _) returned tested {
+    result.best is some(kept) and stands_for(kept, tested, brief)
+  }
+
+  claim is_test_of(result.lead, job.start) and is_test_of(result.best, job.start)
+
+  tuned = tuning.tune(brief, aim, job.start, job.spread, rounds, edit rng)
+  Outcome {
+    lead: tuned.tests.min_by(each => aim.key(each)),
+    best: tuned.tests.min_by(each => rank_key(each, brief)),
+    rejected_count: tuned.rejected_count,
+  }
 }

@@ -1,4 +1,5 @@
 import sim
+import ./optics { Optics }
 import ./samples
 
 fn names(found: Assessment) -> Text {
@@ -187,4 +188,22 @@ fn expect_nothing_hidden(absorptions: [Absorption; 2], seed: Int, fresh_tries: S
 
     expect known.passes(both) and search(both, seed, fresh_tries).ranked[0].passes(both)
   }
+}
+
+test "the aim chooses what's tested, and the brief which of those is best" {
+  no_goal = samples.hazy(none)
+  job = Job { start: samples.alternating(no_goal, [20.0, 80.0, 20.0]), spread: :anywhere }
+  seed = each(0..4)
+  var rng = random.new(seed), same_rng = random.new(seed)
+  alone = run_one(no_goal, Aim {}, job, 8, edit rng)
+  call_count = Optics.shine.calls.size
+
+  wanted = samples.hazy(97.0)
+  outcome = run_one(wanted, Aim {}, job, 8, edit same_rng)
+  copies = Optics.shine.calls.map(call => call.args.copies)
+  expect copies[call_count..] == copies[..call_count]
+
+  (some(lead), some(best)) = (outcome.lead, outcome.best) else panic("no light is made")
+  expect lead.stack.thicknesses_nm() == alone.best?.stack.thicknesses_nm()
+  expect rank_key(best, wanted) <= rank_key(lead, wanted)
 }

@@ -7,13 +7,12 @@
 //
 // One call settles in one valley, which may not be the deepest, so make several.
 import random { Rng }
+import ./aim { Aim }
 import ./assessment { Assessment }
 import ./brief { Brief, Material, Percent }
 import ./energy
-import ./goals
 import ./medium
 import ./optics { Optics, Ray }
-import ./ranking { stands_for }
 import ./stack { Stack }
 import ./variations { Variation }
 
@@ -25,110 +24,108 @@ const longest_stride = 4096  // in steps
 pub type Spread = nearby | anywhere
 
 pub data Tuned {
-  best: Assessment?,    // none if every stack that was tested was rejected or not allowed
-  lead: Assessment?,    // the best by the guide's goals, of those that aren't over the ceiling
-  rejected_count: Int,  // calculations that created light, even of the same stack
+  tests: List<Assessment>,  // in the order that they were made, without those that were rejected
+  rejected_count: Int,      // calculations that created light, even of the same stack
 }
 
-// Whether a candidate is too dark or over the ceiling, and then its worst reflection, or how far it
-// is from what's sought. The lower score is the better.
+// How candidates that miss the aim are compared: by how far they are from it, given its goal for
+// transmission, or by their reflection alone.
+type Heading = to_transmission(Percent) | to_least_reflection
+
+// Whether a candidate misses the aim, and then its worst reflection, or what the heading goes by.
+// The lower score is the better.
 type Score = (Bool, F64)
 
 // The wishes aren't rounded, so that small moves can add up, but the score is for rounded ones.
 data Candidate { wishes_nm: List<F64>, score: Score }
 
 data Scorer {
-  brief: read Brief,
+  brief: read Brief,  // for its light and its tolerance, and never its goals
+  aim: Aim,
   start: read Stack,
-  ceiling: F64,
   rays: List<Ray>,
   probes: List<Variation>,
-  sought_percent: Percent? = none,  // the transmission to head for, if there is one
   rejected_count: Int = 0,
 }
 
-spec fn is_best_tested(best: Assessment?, brief: Brief, ceiling: F64) -> Bool {
-  every assessment.assess(_, _) returned tested {
-    not tested.is_allowed(brief, ceiling)
-      or (best is some(kept) and stands_for(kept, tested, brief))
-  }
+fn Scorer.new(brief: Brief, aim: Aim, start: Stack, take probes: List<Variation>) -> Scorer {
+  Scorer { brief, aim, start, rays: assessment.rays_for(brief, start), probes }
 }
 
-pub spec fn is_test_of(kept: Assessment?, start: Stack) -> Bool {
-  if kept is some(each) {
-    each.stack.has_materials_of(start)
-      and any assessment.assess(_, _) returned tested { identical(each, tested) }
-  }
+// These are all the full tests that were made and no others, and each has the start's materials.
+spec fn are_the_tests(tests: [Assessment], start: Stack) -> Bool {
+  (every assessment.assess(_, _) returned tested {
+    any each in tests { identical(each, tested) }
+  })
+    and every each in tests {
+      each.stack.has_materials_of(start)
+        and each.stack.material_names() == start.material_names()
+        and any assessment.assess(_, _) returned tested { identical(each, tested) }
+    }
 }
 
-// Prefers thicknesses that transmit enough, and returns none over the ceiling, unless they pass.
-// The guide is the brief, perhaps with other goals. Only its goals decide which stacks are tested.
+// The aim decides which thicknesses are tested, and the caller chooses among them.
 pub fn tune(
   brief: Brief,
-  guide: Brief,
+  aim: Aim,
   start: Stack,
   spread: Spread,
   rounds: Int,
   edit rng: Rng,
-  ceiling: F64 = F64.infinity(),
 ) -> Tuned {
-  require not ceiling.is_nan()
-
   claim if rounds > 0 { assessment.assess called }
   claim before assessment.assess(given, _) { identical(given, brief) }
-  claim is_best_tested(result.best, brief, ceiling)
-  claim is_test_of(result.best, start) and is_test_of(result.lead, start)
+  claim are_the_tests(result.tests, start)
 
-  var scorer = Scorer {
-    brief: guide,
-    start,
-    ceiling,
-    rays: assessment.rays_for(brief, start),
-    probes: variations.all_alike(start.layers.size),
-  }
-
-  var best: Assessment? = none, lead: Assessment? = none
+  var scorer = Scorer(brief, aim, start, variations.all_alike(start.layers.size))
+  var tests = List<Assessment>()
 
   // Thicknesses that transmit enough may be few, and far from those that reflect least. So one
-  // attempt heads for them, and only if it finds none does another go by reflection.
-  attempt_count = if guide.min_transmission_percent is none { 1 } else { 2 }
-  for attempt in 0..attempt_count {
-    invariant if best is some(kept) { kept.stack.material_names() == start.material_names() }
-
-    scorer.sought_percent = if attempt == 0 { guide.min_transmission_percent } else { none }
-    var population = scorer.score(first_wishes(brief, start, spread, edit rng))
-    for round in 0..rounds {
-      invariant if round > 0 { assessment.assess called }
-
-      // No test so far is better than the best, unless the ceiling rules it out.
-      invariant is_best_tested(best, brief, ceiling)
-
-      for _ in 0..generations_per_round { evolve(edit population, edit scorer, edit rng) }
-
-      leader = population.min_by(each => each.score) else panic("the population is never empty")
-      tested = assessment.assess(brief, start.resized(leader.wishes_nm)) catch _ {
-        scorer.rejected_count += 1
-        continue
-      }
-
-      if scorer.learn_from(tested) {
-        population = scorer.score(population.map(each => each.wishes_nm))
-      }
-
-      // A new best stands for all that the old one did.
-      proof ranking.standing_for_is_transitive(brief)
-
-      if not tested.is_allowed(brief, ceiling) { continue }
-      if best is not some(known) or tested.betters(known, brief, ceiling) { best = tested }
-
-      if tested.worst_reflection() > ceiling { continue }
-      if lead is not some(known) or tested.betters(known, guide, ceiling) { lead = tested }
-    }
-
-    if lead is some(kept) and not kept.is_too_dark(guide) { break }
+  // attempt heads for them, and only if that misses the aim does another go by reflection.
+  if aim.min_transmission_percent is some(goal) {
+    tests = attempt(:to_transmission(goal), spread, rounds, edit scorer, edit rng)
   }
 
-  Tuned { best, lead, rejected_count: scorer.rejected_count }
+  if not tests.any(each => aim.is_met_by(each)) {
+    tests.append(attempt(:to_least_reflection, spread, rounds, edit scorer, edit rng))
+  }
+
+  Tuned { tests, rejected_count: scorer.rejected_count }
+}
+
+// Evolves a new population, and gives its leader a full test after each round.
+fn attempt(
+  heading: Heading,
+  spread: Spread,
+  rounds: Int,
+  edit scorer: Scorer,
+  edit rng: Rng,
+) -> List<Assessment> {
+  claim if rounds > 0 { assessment.assess called }
+  claim are_the_tests(result, old scorer.start)
+
+  var tests = List<Assessment>()
+  var population = scorer.score(first_wishes(scorer.brief, scorer.start, spread, edit rng), heading)
+  for round in 0..rounds {
+    invariant if round > 0 { assessment.assess called }
+    invariant are_the_tests(tests, scorer.start)
+
+    for _ in 0..generations_per_round { evolve(edit population, heading, edit scorer, edit rng) }
+
+    leader = population.min_by(each => each.score) else panic("the population is never empty")
+    tested = assessment.assess(scorer.brief, scorer.start.resized(leader.wishes_nm)) catch _ {
+      scorer.rejected_count += 1
+      continue
+    }
+
+    if scorer.learn_from(tested) {
+      population = scorer.score(population.map(each => each.wishes_nm), heading)
+    }
+
+    tests.push(tested)
+  }
+
+  tests
 }
 
 fn first_wishes(brief: Brief, start: Stack, spread: Spread, edit rng: Rng) -> List<List<F64>> {
@@ -164,24 +161,24 @@ fn random_wish(layer: stack.Layer, spread: Spread, wave_nm: F64, edit rng: Rng) 
 }
 
 // Each candidate has one child, which replaces it unless it's worse.
-fn evolve(edit population: List<Candidate>, edit scorer: Scorer, edit rng: Rng) {
+fn evolve(edit population: List<Candidate>, heading: Heading, edit scorer: Scorer, edit rng: Rng) {
   population.sort_by(each => each.score)
   wishes = population.map(parent => child_of(parent, population, scorer.start, edit rng))
-  for i, child in take scorer.score(wishes) {
+  for i, child in take scorer.score(wishes, heading) {
     if child.score <= population[i].score { population[i] = child }
   }
 }
 
 // Moves toward one of the best quarter, and by the difference between two others.
 fn child_of(parent: Candidate, ranked: [Candidate], start: Stack, edit rng: Rng) -> List<F64> {
-  guide = ranked[rng.below(ranked.size / 4)].wishes_nm
+  target = ranked[rng.below(ranked.size / 4)].wishes_nm
   from = ranked[rng.below(ranked.size)].wishes_nm
   to = ranked[rng.below(ranked.size)].wishes_nm
   stride = 0.5 + 0.5 * rng.float()
   List.filled_by(start.layers.size, i => {
     wish = parent.wishes_nm[i]
     if not rng.chance(crossover_rate) { return wish }
-    within_limits(start.layers[i].material, wish + stride * (guide[i] - wish + to[i] - from[i]))
+    within_limits(start.layers[i].material, wish + stride * (target[i] - wish + to[i] - from[i]))
   })
 }
 
@@ -201,15 +198,12 @@ pub fn descend(brief: Brief, known: Assessment, ceiling: F64) -> Assessment {
   claim before assessment.assess(given, _) { identical(given, brief) }
 
   start = known.stack
-  rays = assessment.rays_for(brief, start)
-  var scorer = Scorer {
-    brief,
-    start,
-    ceiling: max(ceiling, known.worst_reflection()),  // A pass may start above the ceiling.
-    rays,
-    probes: [known.worst().variation],
+  aim = Aim {
+    min_transmission_percent: brief.min_transmission_percent,
+    most_reflected: max(ceiling, known.worst_reflection()),  // A pass may start above the ceiling.
   }
 
+  var scorer = Scorer(brief, aim, start, [known.worst().variation])
   var best = copy known
   loop {
     invariant best.keeps_or_betters(known, brief, ceiling) and has_best_pass(best, brief)
@@ -223,9 +217,10 @@ pub fn descend(brief: Brief, known: Assessment, ceiling: F64) -> Assessment {
 
 // A pattern search, which ends where no single step lowers the score.
 fn Scorer.walk_down(edit self, from_nm: [F64]) -> List<F64> {
-  var trail = @score([copy from_nm]), stride = 1
+  var trail = @score([copy from_nm], :to_least_reflection), stride = 1
   while stride > 0 {
-    next = @score(moves_from(trail, @start, stride)).min_by(each => each.score)
+    next = @score(moves_from(trail, @start, stride), :to_least_reflection)
+        .min_by(each => each.score)
       else panic("every layer has a move")
     if next.score < trail[trail.size - 1].score {
       trail.push(next)
@@ -272,13 +267,13 @@ fn shifted(wishes_nm: [F64], start: Stack, change_nm: fn(Int) -> F64) -> List<F6
 fn Scorer.learn_from(edit self, tested: Assessment) -> Bool {
   known_count = @probes.size
   @probes.push_unique(tested.worst().variation)
-  if tested.is_too_dark(@brief) { @probes.push_unique(tested.darkest().variation) }
+  if not @aim.transmits_enough(tested) { @probes.push_unique(tested.darkest().variation) }
 
   @probes.size > known_count
 }
 
 // Scores each set of wishes by its worst figures over the probes, in one call of the C.
-fn Scorer.score(edit self, take all_wishes: List<List<F64>>) -> List<Candidate> {
+fn Scorer.score(edit self, take all_wishes: List<List<F64>>, heading: Heading) -> List<Candidate> {
   var copies = List<List<F64>>()
   for wishes_nm in all_wishes {
     rounded = List.filled_by(wishes_nm.size, i => {
@@ -293,7 +288,7 @@ fn Scorer.score(edit self, take all_wishes: List<List<F64>>) -> List<Candidate> 
   answers = Optics.shine(@rays, copies)
   var scored = List<Candidate>()
   for i, wishes_nm in take all_wishes {
-    score = @score_of(answers[i * @probes.size..(i + 1) * @probes.size]) catch _ {
+    score = @score_of(answers[i * @probes.size..(i + 1) * @probes.size], heading) catch _ {
       @rejected_count += 1
       (true, F64.infinity())
     }
@@ -304,7 +299,7 @@ fn Scorer.score(edit self, take all_wishes: List<List<F64>>) -> List<Candidate> 
   scored
 }
 
-fn Scorer.score_of(self, answers: [List<optics.Light>]) -> Score {
+fn Scorer.score_of(self, answers: [List<optics.Light>], heading: Heading) -> Score {
   var reflected = 0.0, transmitted = F64.infinity()
   for lights in answers {
     peak = energy.peak_of(lights)
@@ -312,11 +307,11 @@ fn Scorer.score_of(self, answers: [List<optics.Light>]) -> Score {
     transmitted = min(transmitted, peak.least_transmitted)
   }
 
-  if goals.meets_transmission(transmitted, @brief.min_transmission_percent)
-      and reflected <= @ceiling {
-    return (false, reflected)
-  }
+  if @aim.allows(reflected, transmitted) { return (false, reflected) }
 
-  goal = @sought_percent else return (true, reflected)
-  (true, max(goal / 100.0 - transmitted, reflected - @ceiling))
+  match heading {
+    :to_transmission(goal) =>
+      (true, max(goal / 100.0 - transmitted, reflected - @aim.most_reflected))
+    :to_least_reflection => (true, reflected)
+  }
 }

@@ -1,14 +1,20 @@
 import ./medium { IndexRow }
+import ./ranking
 import ./samples
 
 fn tuned(wanted: Brief, layers: [(Str, F64)], spread: Spread = :anywhere, seed: Int = 0) -> Tuned {
   var rng = random.new(seed)
-  tune(wanted, wanted, samples.stack_of(wanted, layers), spread, 8, edit rng)
+  aim = Aim { min_transmission_percent: wanted.min_transmission_percent }
+  tune(wanted, aim, samples.stack_of(wanted, layers), spread, 8, edit rng)
+}
+
+fn best_tuned(wanted: Brief, layers: [(Str, F64)], spread: Spread, seed: Int = 0) -> Assessment? {
+  tuned(wanted, layers, spread, seed).tests.min_by(each => ranking.rank_key(each, wanted))
 }
 
 // Returns the best of several tries.
 fn best_of(wanted: Brief, layers: [(Str, F64)]) -> Assessment {
-  tries = [0, 1, 2, 3].filter_map(seed => tuned(wanted, layers, seed: seed).best)
+  tries = [0, 1, 2, 3].filter_map(seed => best_tuned(wanted, layers, :anywhere, seed))
   tries.min_by(each => each.worst_reflection()) else panic("nothing here creates light")
 }
 
@@ -22,7 +28,7 @@ test "one layer settles on a quarter wave, however thick it may be" {
 test "a nearby search stays in its valley" {
   var wanted = Brief { ..samples.small(), wavelengths_nm: [552.0], angles_deg: [0.0] }
   wanted.materials[0].max_nm = 1000
-  expect tuned(wanted, [("MgF2", 480.0)], :nearby).best?.stack.thicknesses_nm() == [500.0]
+  expect best_tuned(wanted, [("MgF2", 480.0)], :nearby)?.stack.thicknesses_nm() == [500.0]
 }
 
 test "two layers do as well as trying every pair of thicknesses" {
@@ -45,10 +51,10 @@ test "stacks whose calculation breaks down are counted and never chosen" {
   wanted.materials[0].index = Frozen.of([IndexRow { n: 1.2, k: 1.0 }])
   wanted.materials[0].max_nm = 1_000_000
   some_rejected = tuned(wanted, [("MgF2", 28_250.0)], :nearby)
-  expect some_rejected.rejected_count > 0 and some_rejected.best is not none
+  expect some_rejected.rejected_count > 0 and not some_rejected.tests.is_empty()
 
   wanted.materials[0].min_nm = 500_000
-  expect tuned(wanted, [("MgF2", 900_000.0)]).best is none
+  expect tuned(wanted, [("MgF2", 900_000.0)]).tests.is_empty()
 }
 
 test "a row in the far ultraviolet doesn't make a layer for visible light any thicker" {
@@ -87,25 +93,7 @@ test "thicknesses that transmit enough are found though they're few and reflect 
   // Only about 10 to 11 nm will do.
   var wanted = samples.hazy(93.52)
   wanted.materials[0] = Material { ..samples.absorbing("smoky", 1.38, 0.05), step_nm: 0.1 }
-  found = tuned(wanted, [("smoky", 100.0)], each(Spread.all), each(0..4)).best
+  found = best_tuned(wanted, [("smoky", 100.0)], each(Spread.all), each(0..4))
     else panic("no light is made")
   expect not found.is_too_dark(wanted) and found.stack.layers[0].thickness < 12
-}
-
-test "the guide chooses what's tested, and the brief which of those is best" {
-  guide = samples.hazy(none)
-  start = samples.stack_of(guide, [("Hazy", 20.0), ("MgF2", 80.0), ("Hazy", 20.0)])
-  seed = each(0..4)
-  var rng = random.new(seed), same_rng = random.new(seed)
-  alone = tune(guide, guide, start, :anywhere, 8, edit rng)
-  call_count = Optics.shine.calls.size
-
-  wanted = samples.hazy(97.0)
-  guided = tune(wanted, guide, start, :anywhere, 8, edit same_rng)
-  copies = Optics.shine.calls.map(call => call.args.copies)
-  expect copies[call_count..] == copies[..call_count]
-
-  (some(lead), some(best)) = (guided.lead, guided.best) else panic("no light is made")
-  expect lead.stack.thicknesses_nm() == alone.best?.stack.thicknesses_nm()
-  expect ranking.rank_key(best, wanted) <= ranking.rank_key(lead, wanted)
 }
