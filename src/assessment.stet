@@ -4,7 +4,6 @@ import ./energy { Peak }
 import ./goals { reflects_little, transmits_enough }
 import ./medium { Index, IndexTable }
 import ./optics { Light, Optics, Ray }
-import ./ranking
 import ./stack { Stack }
 import ./variations { Variation }
 
@@ -259,53 +258,5 @@ pub fn Assessment.off_alone(self, layer: Int) -> Light {
   Light {
     reflected: max(thinner.reflected, thicker.reflected),
     transmitted: min(thinner.least_transmitted, thicker.least_transmitted),
-  }
-}
-
-// Only a stack that passes may reflect more than the ceiling.
-pub fn Assessment.is_allowed(self, brief: Brief, ceiling: F64) -> Bool {
-  @worst_reflection() <= ceiling or @passes(brief)
-}
-
-// It has a strictly better rank than the other, and the ceiling allows it.
-pub fn Assessment.betters(self, other: Assessment, brief: Brief, ceiling: F64) -> Bool {
-  claim result == (@is_allowed(brief, ceiling) and not ranking.is_no_worse(other, self, brief))
-
-  @is_allowed(brief, ceiling) and ranking.rank_key(self, brief) < ranking.rank_key(other, brief)
-}
-
-// It's the other, or has the same materials and is better.
-pub spec fn Assessment.keeps_or_betters(
-  self,
-  other: Assessment,
-  brief: Brief,
-  ceiling: F64,
-) -> Bool {
-  identical(self, other)
-    or (@stack.has_materials_of(other.stack) and @betters(other, brief, ceiling))
-}
-
-// If the other passes, so does this one, and it reflects no more.
-pub spec fn Assessment.keeps_pass_of(self, other: Assessment, brief: Brief) -> Bool {
-  opaque
-
-  if other.passes(brief) {
-    @passes(brief) and @worst_reflection() <= other.worst_reflection()
-  }
-}
-
-pub proof fn passes_are_kept(brief: Brief) {
-  claim every a: Assessment {
-    every b: Assessment {
-      a.keeps_pass_of(b, brief) == (not b.passes(brief) or ranking.is_no_worse(a, b, brief))
-    }
-  }
-
-  claim every a: Assessment {
-    every b: Assessment {
-      every c: Assessment {
-        if a.keeps_pass_of(b, brief) and b.keeps_pass_of(c, brief) { a.keeps_pass_of(c, brief) }
-      }
-    }
   }
 }

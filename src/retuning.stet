@@ -1,18 +1,54 @@
 // Improves one stack by changing only its thicknesses. A layer may go anywhere within its
 // material's limits, so narrow those first, by Stack.confined.
+//
+// The ceiling is always the worst reflection of the stack that was given, and `betters` is the only
+// rule about it. Tuning may aim elsewhere, but an aim only decides what's tested.
 import cores
 import random
 import ./aim { Aim }
 import ./assessment { Assessment }
 import ./brief { Brief }
 import ./goals
+import ./ranking { is_no_worse, rank_key }
 import ./stack { Stack }
-import ./tuning { Spread, has_best_pass }
+import ./tuning { Scorer, Spread }
+
+part proofs/retuning
 
 // Each try settles in one valley. Some start near the given thicknesses, and the rest afresh.
 const try_count = 12
 const nearby_try_count = 4
 const rounds_per_try = 6
+
+// New thicknesses need a strictly better rank, and only a pass may reflect more than the ceiling.
+fn betters(tested: Assessment, known: Assessment, brief: Brief, ceiling: F64) -> Bool {
+  claim result
+    == ((tested.worst_reflection() <= ceiling or tested.passes(brief))
+      and not is_no_worse(known, tested, brief))
+
+  (tested.worst_reflection() <= ceiling or tested.passes(brief))
+    and rank_key(tested, brief) < rank_key(known, brief)
+}
+
+// It's what was known, or has the same materials and betters it.
+spec fn keeps_or_betters(found: Assessment, known: Assessment, brief: Brief, ceiling: F64) -> Bool {
+  identical(found, known)
+    or (found.stack.has_materials_of(known.stack) and betters(found, known, brief, ceiling))
+}
+
+// If the other passes, so does the one that's kept, and it reflects no more.
+spec fn keeps_pass_of(kept: Assessment, other: Assessment, brief: Brief) -> Bool {
+  opaque
+
+  if other.passes(brief) {
+    kept.passes(brief) and kept.worst_reflection() <= other.worst_reflection()
+  }
+}
+
+// No stack that passed its test was given up for one that fails or reflects more.
+spec fn has_best_pass(best: Assessment, brief: Brief) -> Bool {
+  every assessment.assess(_, _) returned tested { keeps_pass_of(best, tested, brief) }
+}
 
 spec fn has_tested_each_step(from: Stack) -> Bool {
   every moved in from.one_step_away() {
@@ -21,7 +57,7 @@ spec fn has_tested_each_step(from: Stack) -> Bool {
 }
 
 pub fn retune(brief: Brief, given: Assessment, seed: Int) -> Assessment {
-  claim result.keeps_or_betters(given, brief, given.worst_reflection())
+  claim keeps_or_betters(result, given, brief, given.worst_reflection())
   claim before assessment.assess(used, _) { identical(used, brief) }
 
   // It gives up no pass, so it never ends on a FAIL that's one step from one.
@@ -39,29 +75,46 @@ pub fn retune(brief: Brief, given: Assessment, seed: Int) -> Assessment {
   if given.stack.one_step_away().is_empty() { return given }
 
   ceiling = given.worst_reflection()
-  var best = better_by_tuning(brief, given, ceiling, seed) else given
-
-  // That aimed under the ceiling, but a pass may reflect as much as the goal.
-  if given.is_only_too_dark(brief)
-      and (not best.passes(brief) or best.worst_reflection() > ceiling) {
-    pass = pass_near(brief, given, seed)
-    if pass is some(found) and found.betters(best, brief, ceiling) { best = found }
-  }
-
-  proof assessment.passes_are_kept(brief)
+  var best = hunt(brief, given, ceiling, seed)
+  proof passes_are_kept(brief)
   loop {
-    invariant best.keeps_or_betters(given, brief, ceiling)
+    invariant keeps_or_betters(best, given, brief, ceiling)
     invariant has_best_pass(best, brief)
 
-    best = tuning.descend(brief, best, ceiling)
+    best = descend(brief, best, ceiling)
 
     // That goes by probes, and gives up at a rejected stack, so full tests have the last word.
     best = better_by_one_step(brief, best, ceiling) else return best
   }
 }
 
-// Looks for a pass for a stack that fails. Tuning alone could overlook one that's a step away.
-fn pass_near(brief: Brief, given: Assessment, seed: Int) -> Assessment? {
+// Heads for the brief's goal for transmission, and for no more than this reflection.
+fn aim_under(most_reflected: F64, brief: Brief) -> Aim {
+  Aim { min_transmission_percent: brief.min_transmission_percent, most_reflected }
+}
+
+// Looks in the two places where a gain can be: under the ceiling, and among the passes above it.
+fn hunt(brief: Brief, given: Assessment, ceiling: F64, seed: Int) -> Assessment {
+  claim keeps_or_betters(result, given, brief, ceiling) and has_best_pass(result, brief)
+
+  aim = aim_under(ceiling, brief)
+  best = better_by_tuning(brief, given, ceiling, aim, seed) else given
+
+  // A pass above the ceiling can only be a gain if the given stack is only too dark.
+  if not given.is_only_too_dark(brief) { return best }
+
+  // Meeting the aim is then a pass under the ceiling, which none above it can beat. Any other pass
+  // so far was found by chance, while tuning aimed lower, so there may well be a better one.
+  if aim.is_met_by(best) { return best }
+
+  proof passes_are_kept(brief)
+  pass = pass_near(brief, given, ceiling, seed) else return best
+  if betters(pass, best, brief, ceiling) { pass } else { best }
+}
+
+// Aims at the brief's own goals, and returns nothing but a pass. It tries single steps first, since
+// tuning alone could overlook a pass that's a step away.
+fn pass_near(brief: Brief, given: Assessment, ceiling: F64, seed: Int) -> Assessment? {
   proved require not given.passes(brief)
 
   claim if result is some(found) {
@@ -70,20 +123,25 @@ fn pass_near(brief: Brief, given: Assessment, seed: Int) -> Assessment? {
 
   claim has_best_pass(result else given, brief)
 
-  ceiling = goals.most_reflected(brief.max_reflection_percent)
-  proof assessment.passes_are_kept(brief)
+  proof passes_are_kept(brief)
+  aim = aim_under(goals.most_reflected(brief.max_reflection_percent), brief)
   stepped = better_by_one_step(brief, given, ceiling) else given
-  best = better_by_tuning(brief, stepped, ceiling, seed) else stepped
+  best = better_by_tuning(brief, stepped, ceiling, aim, seed) else stepped
   if best.passes(brief) { best } else { none }
 }
 
 // Moves all the layers together. Each try has its own random numbers, which come only from the
 // seed, so neither the number of cores nor any other stack changes the result.
-fn better_by_tuning(brief: Brief, known: Assessment, ceiling: F64, seed: Int) -> Assessment? {
-  claim if result is some(found) { found.keeps_or_betters(known, brief, ceiling) }
+fn better_by_tuning(
+  brief: Brief,
+  known: Assessment,
+  ceiling: F64,
+  aim: Aim,
+  seed: Int,
+) -> Assessment? {
+  claim if result is some(found) { keeps_or_betters(found, known, brief, ceiling) }
   claim has_best_pass(result else known, brief)
 
-  aim = Aim { min_transmission_percent: brief.min_transmission_percent, most_reflected: ceiling }
   tuned = cores.map(List.filled_by(try_count, i => i), i => {
     var rng = random.stream(seed, i)
     spread = if i < nearby_try_count { Spread.nearby } else { Spread.anywhere }
@@ -92,18 +150,39 @@ fn better_by_tuning(brief: Brief, known: Assessment, ceiling: F64, seed: Int) ->
   })
 
   // Each try's best keeps that try's passes. Without this, the proof takes a long search.
-  proof assessment.passes_are_kept(brief)
+  proof passes_are_kept(brief)
   prove every assessment.assess(_, _) returned tested {
-    known.keeps_pass_of(tested, brief)
-      or any each in tuned { each is some(kept) and kept.keeps_pass_of(tested, brief) }
+    keeps_pass_of(known, tested, brief)
+      or any each in tuned { each is some(kept) and keeps_pass_of(kept, tested, brief) }
   }
 
   best_gain(brief, known, ceiling, tuned.filter_map(each => each))
 }
 
+// Walks downhill from a stack, and returns the best full test on the way, which may be the first.
+// With fine steps, that's far quicker than giving each step a full test.
+fn descend(brief: Brief, known: Assessment, ceiling: F64) -> Assessment {
+  claim keeps_or_betters(result, known, brief, ceiling) and has_best_pass(result, brief)
+  claim before assessment.assess(given, _) { identical(given, brief) }
+
+  // From a pass that's above the ceiling, the walk has to be free to stay up there. Otherwise it
+  // would count that pass as a miss, and head for thicknesses that are too dark.
+  aim = aim_under(max(ceiling, known.worst_reflection()), brief)
+  var scorer = Scorer(brief, aim, known.stack, [known.worst().variation])
+  var best = copy known
+  loop {
+    invariant keeps_or_betters(best, known, brief, ceiling) and has_best_pass(best, brief)
+
+    bottom_nm = scorer.walk_down(best.stack.thicknesses_nm())
+    tested = assessment.assess(brief, known.stack.resized(bottom_nm)) catch _ { return best }
+    if betters(tested, best, brief, ceiling) { best = tested }
+    if not scorer.learn_from(tested) { return best }
+  }
+}
+
 // Returns none if no move of one layer by one step is better.
 fn better_by_one_step(brief: Brief, known: Assessment, ceiling: F64) -> Assessment? {
-  claim if result is some(found) { found.keeps_or_betters(known, brief, ceiling) }
+  claim if result is some(found) { keeps_or_betters(found, known, brief, ceiling) }
   claim has_best_pass(result else known, brief)
   claim if result is none {
     every moved in known.stack.one_step_away() {
@@ -129,7 +208,7 @@ fn better_by_one_step(brief: Brief, known: Assessment, ceiling: F64) -> Assessme
 }
 
 spec fn is_gain(outcome: Assessment?, known: Assessment, brief: Brief, ceiling: F64) -> Bool {
-  outcome is some(tested) and tested.betters(known, brief, ceiling)
+  outcome is some(tested) and betters(tested, known, brief, ceiling)
 }
 
 // Returns the best of the tries that better what's known.
@@ -146,11 +225,11 @@ fn best_gain(
       and any each in old tries { result is some(found) and identical(each, found) }
   }
 
-  claim every tested in old tries { (result else known).keeps_pass_of(tested, brief) }
+  claim every tested in old tries { keeps_pass_of(result else known, tested, brief) }
 
   var best: Assessment? = none
   for tested in take tries {
-    if tested.betters(best else known, brief, ceiling) { best = tested }
+    if betters(tested, best else known, brief, ceiling) { best = tested }
   }
 
   best

@@ -49,6 +49,21 @@ test "thicknesses that overflow are skipped" {
   expect outer == 85.0 and metal <= 8000.0
 }
 
+test "a walk down tens of thousands of fine steps takes few calculations" {
+  var wanted = Brief {
+    ..samples.small(),
+    wavelengths_nm: [550.0],
+    angles_deg: [0.0],
+    tolerance_nm: 0,
+  }
+
+  for edit material in wanted.materials { material.step_nm = 0.001 }
+  start = assessment.assess(wanted, samples.stack_of(wanted, [("MgF2", 70.0), ("ZrO2", 15.0)]))
+  expect start.worst_reflection() > 0.03
+  expect descend(wanted, start, start.worst_reflection()).worst_reflection() < 1e-8
+  expect Optics.shine.calls.size < 300
+}
+
 // One layer reflects least at 101 nm, but creates light at exactly 100 nm, which no probe sees.
 shared type FlawedOptics {}
 

@@ -3,7 +3,7 @@
 //
 // Testing every variation of every candidate would be slow, so candidates are scored on a few
 // probes. After each round the leader gets the full test, and the variation that hurt it most
-// becomes another probe. Only the results of full tests leave this module.
+// becomes another probe. No score leaves this module, so only full tests are ever reported.
 //
 // One call settles in one valley, which may not be the deepest, so make several.
 import random { Rng }
@@ -39,7 +39,7 @@ type Score = (Bool, F64)
 // The wishes aren't rounded, so that small moves can add up, but the score is for rounded ones.
 data Candidate { wishes_nm: List<F64>, score: Score }
 
-data Scorer {
+pub type Scorer {
   brief: read Brief,  // for its light and its tolerance, and never its goals
   aim: Aim,
   start: read Stack,
@@ -48,7 +48,7 @@ data Scorer {
   rejected_count: Int = 0,
 }
 
-fn Scorer.new(brief: Brief, aim: Aim, start: Stack, take probes: List<Variation>) -> Scorer {
+pub fn Scorer.new(brief: Brief, aim: Aim, start: Stack, take probes: List<Variation>) -> Scorer {
   Scorer { brief, aim, start, rays: assessment.rays_for(brief, start), probes }
 }
 
@@ -186,37 +186,9 @@ fn within_limits(material: Material, wish_nm: F64) -> F64 {
   wish_nm.clamp(F64(material.min_nm), F64(material.max_nm))
 }
 
-// No stack that passed its test was given up for one that fails or reflects more.
-pub spec fn has_best_pass(best: Assessment, brief: Brief) -> Bool {
-  every assessment.assess(_, _) returned tested { best.keeps_pass_of(tested, brief) }
-}
-
-// Walks downhill from a stack, and returns the best full test on the way, which may be the first.
-// With fine steps, that's far quicker than giving each step a full test.
-pub fn descend(brief: Brief, known: Assessment, ceiling: F64) -> Assessment {
-  claim result.keeps_or_betters(known, brief, ceiling) and has_best_pass(result, brief)
-  claim before assessment.assess(given, _) { identical(given, brief) }
-
-  start = known.stack
-  aim = Aim {
-    min_transmission_percent: brief.min_transmission_percent,
-    most_reflected: max(ceiling, known.worst_reflection()),  // A pass may start above the ceiling.
-  }
-
-  var scorer = Scorer(brief, aim, start, [known.worst().variation])
-  var best = copy known
-  loop {
-    invariant best.keeps_or_betters(known, brief, ceiling) and has_best_pass(best, brief)
-
-    bottom_nm = scorer.walk_down(best.stack.thicknesses_nm())
-    tested = assessment.assess(brief, start.resized(bottom_nm)) catch _ { return best }
-    if tested.betters(best, brief, ceiling) { best = tested }
-    if not scorer.learn_from(tested) { return best }
-  }
-}
-
-// A pattern search, which ends where no single step lowers the score.
-fn Scorer.walk_down(edit self, from_nm: [F64]) -> List<F64> {
+// A pattern search, which ends where no single step lowers the score. Returns the thicknesses
+// there, which have yet to get a full test.
+pub fn Scorer.walk_down(edit self, from_nm: [F64]) -> List<F64> {
   var trail = @score([copy from_nm], :to_least_reflection), stride = 1
   while stride > 0 {
     next = @score(moves_from(trail, @start, stride), :to_least_reflection)
@@ -264,7 +236,7 @@ fn shifted(wishes_nm: [F64], start: Stack, change_nm: fn(Int) -> F64) -> List<F6
 
 // Adds the probes that it takes to score this stack as its full test did. Returns false if there
 // were none to add.
-fn Scorer.learn_from(edit self, tested: Assessment) -> Bool {
+pub fn Scorer.learn_from(edit self, tested: Assessment) -> Bool {
   known_count = @probes.size
   @probes.push_unique(tested.worst().variation)
   if not @aim.transmits_enough(tested) { @probes.push_unique(tested.darkest().variation) }

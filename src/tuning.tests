@@ -68,21 +68,6 @@ test "a row in the far ultraviolet doesn't make a layer for visible light any th
   expect best_of(wanted, [("MgF2", 150.0)]).stack.thicknesses_nm() == expected
 }
 
-test "a walk down tens of thousands of fine steps takes few calculations" {
-  var wanted = Brief {
-    ..samples.small(),
-    wavelengths_nm: [550.0],
-    angles_deg: [0.0],
-    tolerance_nm: 0,
-  }
-
-  for edit material in wanted.materials { material.step_nm = 0.001 }
-  start = assessment.assess(wanted, samples.stack_of(wanted, [("MgF2", 70.0), ("ZrO2", 15.0)]))
-  expect start.worst_reflection() > 0.03
-  expect descend(wanted, start, start.worst_reflection()).worst_reflection() < 1e-8
-  expect Optics.shine.calls.size < 300
-}
-
 test "thicknesses that transmit enough are preferred, and otherwise reflection decides" {
   expect best_of(samples.hazy(96.0), [("Hazy", 20.0)]).stack.thicknesses_nm() == [94.0]
   expect best_of(samples.hazy(each(none, 95.0, 99.0)), [("Hazy", 20.0)]).stack.thicknesses_nm()
