@@ -78,11 +78,17 @@ fn run(options: Options) -> Exit {
   }
 
   claim if succeeds {
-    if options.stacks is none {
-      any report.text returned text { io.printed() == text.bytes }
-    } else {
-      any report.given_text returned text { io.printed() == text.bytes }
-    }
+    any report.text returned text { io.printed() == text.bytes }
+  }
+
+  claim before report.text(used, _, shown) {
+    last read_brief returned wanted
+      and identical(used, wanted)
+      and if options.stacks is none {
+        last report.of_search returned contents and identical(shown, contents)
+      } else {
+        last report.of_given returned contents and identical(shown, contents)
+      }
   }
 
   // The report is of the search's own findings, for the brief that was read.
@@ -90,7 +96,7 @@ fn run(options: Options) -> Exit {
     seed == options.seed and last read_brief returned wanted and identical(given, wanted)
   }
 
-  claim before report.text(given, _, shown, top) {
+  claim before report.of_search(given, shown, top) {
     top == options.top
       and last read_brief returned wanted
       and identical(given, wanted)
@@ -109,7 +115,7 @@ fn run(options: Options) -> Exit {
       and identical(stacks, accepted)
   }
 
-  claim before report.given_text(used, _, shown) {
+  claim before report.of_given(used, shown) {
     last read_brief returned wanted
       and identical(used, wanted)
       and last standings.of returned ranking
@@ -117,24 +123,19 @@ fn run(options: Options) -> Exit {
   }
 
   wanted = read_brief(options.brief)
-  (text, has_passed) = if options.stacks is some(file) {
+  contents = if options.stacks is some(file) {
     given = standings.of(wanted, read_stacks(file, wanted), options.retune, options.seed)
-    bare = assessment.unless_rejected(wanted, Stack.bare())
-    (report.given_text(wanted, bare, given), given.ranked.any(each => each.tested.passes(wanted)))
+    report.of_given(wanted, given)
   } else {
-    findings = search.search(wanted, options.seed)
-    bare = assessment.unless_rejected(wanted, Stack.bare())
-    (
-      report.text(wanted, bare, findings, options.top),
-      findings.ranked.any(each => each.passes(wanted)),
-    )
+    report.of_search(wanted, search.search(wanted, options.seed), options.top)
   }
 
-  io.write_stdout(text) catch e {
+  bare = assessment.unless_rejected(wanted, Stack.bare())
+  io.write_stdout(report.text(wanted, bare, contents)) catch e {
     fail Failure { exit: :lost_output, message: "the report is incomplete: {e}" }
   }
 
-  if has_passed { :passed } else { :none_passed }
+  if contents.has_pass(wanted) { :passed } else { :none_passed }
 }
 
 fn main() -> u8 {

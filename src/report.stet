@@ -9,6 +9,20 @@ import ./search { Findings }
 import ./stack { Stack }
 import ./standings { Standings }
 
+// What one report has to say, whether its stacks were found or given.
+pub type Contents { listed: List<Listed>, summary: Text }
+
+data Listed {
+  rank: Int,  // from 1
+  tested: Assessment,
+  remark: Text?,               // for the end of its headline
+  before: Assessment? = none,  // the stack as it was given, if it has been retuned
+}
+
+pub fn Contents.has_pass(self, brief: Brief) -> Bool {
+  @listed.any(each => each.tested.passes(brief))
+}
+
 // No stack that passes has fewer layers, or as few and a better rank.
 spec fn is_simplest_pass(ranked: [Assessment], at: Int, brief: Brief) -> Bool {
   0 <= at < ranked.size and ranked[at].passes(brief) and every rank, other in ranked {
@@ -51,22 +65,63 @@ fn shortlist(ranked: [Assessment], top: Count, brief: Brief) -> List<Int> {
   shown
 }
 
+// A search's report has its shortlist.
+pub fn of_search(brief: Brief, findings: Findings, top: Count) -> Contents {
+  spec shown = shortlist(findings.ranked, top, brief)
+
+  claim result.listed.size == shown.size
+  claim every i, each in result.listed { identical(each.tested, findings.ranked[shown[i]]) }
+  claim result.has_pass(brief) == findings.ranked.any(each => each.passes(brief))
+
+  listed = shortlist(findings.ranked, top, brief).map(at => {
+    remark: Text? = if at >= top { "the simplest that passes" } else { none }
+    Listed { rank: at + 1, tested: findings.ranked[at], remark }
+  })
+
+  passing = findings.ranked.count(each => each.passes(brief))
+  var summary = "Passed: {passing} of {findings.ranked.size.with_noun("stack", "stacks")} found.\n"
+  if findings.rejected_count > 0 {
+    rejected = findings.rejected_count.with_noun("calculation", "calculations")
+    summary += "Rejected: {rejected} that created light or overflowed.\n"
+  }
+
+  Contents { listed, summary }
+}
+
+// The designer's own stacks are all shown.
+pub fn of_given(brief: Brief, given: Standings) -> Contents {
+  claim result.listed.size == given.ranked.size
+  claim every at, each in result.listed { identical(each.tested, given.ranked[at].tested) }
+  claim result.has_pass(brief) == given.ranked.any(each => each.tested.passes(brief))
+
+  listed = List.filled_by(given.ranked.size, at => {
+    entry = given.ranked[at]
+    Listed { rank: at + 1, tested: entry.tested, remark: entry.name, before: entry.before }
+  })
+
+  passing = given.ranked.count(each => each.tested.passes(brief))
+  count = given.ranked.size + given.rejected.size
+  var summary = "Passed: {passing} of {count.with_noun("stack", "stacks")} given.\n"
+  for name in given.rejected { summary += "Rejected: {name} created light or overflowed.\n" }
+
+  Contents { listed, summary }
+}
+
 pub spec fn has_said_pass() -> Bool {
   any headline returned line { line.starts_with("PASS") }
 }
 
-// The report of a search.
-pub fn text(brief: Brief, bare: Assessment?, findings: Findings, top: Count) -> Text {
-  spec shown = shortlist(findings.ranked, top, brief)
+pub fn text(brief: Brief, bare: Assessment?, contents: Contents) -> Text {
+  spec listed = contents.listed
 
-  // Each stack on the shortlist gets its headline and its details, in turn.
-  claim headline.calls.size == shown.size and details.calls.size == shown.size
+  // Each stack gets its headline and its details, in turn.
+  claim headline.calls.size == listed.size and details.calls.size == listed.size
   claim before headline(given, tested) {
-    identical(given, brief) and identical(tested, findings.ranked[shown[headline.calls.size]])
+    identical(given, brief) and identical(tested, listed[headline.calls.size].tested)
   }
 
   claim before details(given, tested) {
-    identical(given, brief) and identical(tested, findings.ranked[shown[details.calls.size]])
+    identical(given, brief) and identical(tested, listed[details.calls.size].tested)
   }
 
   claim every headline returned line { result.contains(line) }
@@ -74,72 +129,25 @@ pub fn text(brief: Brief, bare: Assessment?, findings: Findings, top: Count) -> 
     every line in block.lines() { result.contains(line) }
   }
 
-  claim has_said_pass() == findings.ranked.any(each => each.passes(brief))
+  claim has_said_pass() == contents.has_pass(brief)
 
   var out = introduction(brief, bare)
-  for count, at in shortlist(findings.ranked, top, brief) {
-    invariant headline.calls.size == count and details.calls.size == count
-    invariant every headline returned said { out.contains(said) }
-    invariant every details returned block {
-      every said in block.lines() { out.contains(said) }
-    }
-
-    invariant has_said_pass() == any i in 0..count { findings.ranked[shown[i]].passes(brief) }
-
-    remark = if at >= top { " (the simplest that passes)" } else { "" }
-    out += "\n#{at + 1} {headline(brief, findings.ranked[at])}{remark}\n"
-    out += indented(details(brief, findings.ranked[at]))
-  }
-
-  passing = findings.ranked.count(each => each.passes(brief))
-  out += "\nPassed: {passing} of {findings.ranked.size.with_noun("stack", "stacks")} found.\n"
-  if findings.rejected_count > 0 {
-    rejected = findings.rejected_count.with_noun("calculation", "calculations")
-    out += "Rejected: {rejected} that created light or overflowed.\n"
-  }
-
-  out
-}
-
-// The report on the designer's own stacks, which are all shown.
-pub fn given_text(brief: Brief, bare: Assessment?, given: Standings) -> Text {
-  // Each ranked stack gets its headline and its details, in turn.
-  claim headline.calls.size == given.ranked.size and details.calls.size == given.ranked.size
-  claim before headline(used, tested) {
-    identical(used, brief) and identical(tested, given.ranked[headline.calls.size].tested)
-  }
-
-  claim before details(used, tested) {
-    identical(used, brief) and identical(tested, given.ranked[details.calls.size].tested)
-  }
-
-  claim every headline returned line { result.contains(line) }
-  claim every details returned block {
-    every line in block.lines() { result.contains(line) }
-  }
-
-  claim has_said_pass() == given.ranked.any(each => each.tested.passes(brief))
-
-  var out = introduction(brief, bare)
-  for at, entry in given.ranked {
+  for at, each in contents.listed {
     invariant headline.calls.size == at and details.calls.size == at
     invariant every headline returned said { out.contains(said) }
     invariant every details returned block {
       every said in block.lines() { out.contains(said) }
     }
 
-    invariant has_said_pass() == any i in 0..at { given.ranked[i].tested.passes(brief) }
+    invariant has_said_pass() == any i in 0..at { listed[i].tested.passes(brief) }
 
-    out += "\n#{at + 1} {headline(brief, entry.tested)} ({entry.name})\n"
-    out += indented(details(brief, entry.tested))
-    if entry.before is some(before) { out += indented(before_retuning(before)) }
+    remark = if each.remark is some(words) { " ({words})" } else { "" }
+    out += "\n#{each.rank} {headline(brief, each.tested)}{remark}\n"
+    out += indented(details(brief, each.tested))
+    if each.before is some(before) { out += indented(before_retuning(before)) }
   }
 
-  passing = given.ranked.count(each => each.tested.passes(brief))
-  count = given.ranked.size + given.rejected.size
-  out += "\nPassed: {passing} of {count.with_noun("stack", "stacks")} given.\n"
-  for name in given.rejected { out += "Rejected: {name} created light or overflowed.\n" }
-
+  out += "\n{contents.summary}"
   out
 }
 

@@ -12,7 +12,7 @@ test "the report gives each stack's verdict, layers, worst case and critical lay
   wanted = Brief { ..samples.small(), max_reflection_percent: 1.4 }
   bare = assessment.assess(wanted, Stack.bare())
   findings = Findings { ranked: two_stacks(wanted), rejected_count: 2 }
-  expect text(wanted, bare, findings, 3) == """
+  expect text(wanted, bare, of_search(wanted, findings, 3)) == """
     Goal: at most 1.4% reflected, for 2 colors at 2 angles, with each layer off by up to 2 nm.
     Bare glass reflects up to 5.001%.
 
