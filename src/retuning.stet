@@ -146,17 +146,16 @@ fn better_by_tuning(
     var rng = random.stream(seed, i)
     spread = if i < nearby_try_count { Spread.nearby } else { Spread.anywhere }
     tests = tuning.tune(brief, aim, known.stack, spread, rounds_per_try, edit rng).tests
-    best_gain(brief, known, ceiling, tests)
+    best_gain(brief, known, ceiling, tests) else known
   })
 
   // Each try's best keeps that try's passes. Without this, the proof takes a long search.
   proof passes_are_kept(brief)
   prove every assessment.assess(_, _) returned tested {
-    keeps_pass_of(known, tested, brief)
-      or any each in tuned { each is some(kept) and keeps_pass_of(kept, tested, brief) }
+    any kept in tuned { keeps_pass_of(kept, tested, brief) }
   }
 
-  best_gain(brief, known, ceiling, tuned.filter_map(each => each))
+  best_gain(brief, known, ceiling, tuned)
 }
 
 // Walks downhill from a stack, and returns the best full test on the way, which may be the first.
@@ -178,6 +177,10 @@ fn descend(brief: Brief, known: Assessment, ceiling: F64) -> Assessment {
     if betters(tested, best, brief, ceiling) { best = tested }
     if not scorer.learn_from(tested) { return best }
   }
+}
+
+spec fn is_gain(outcome: Assessment?, known: Assessment, brief: Brief, ceiling: F64) -> Bool {
+  outcome is some(tested) and betters(tested, known, brief, ceiling)
 }
 
 // Returns none if no move of one layer by one step is better.
@@ -207,10 +210,6 @@ fn better_by_one_step(brief: Brief, known: Assessment, ceiling: F64) -> Assessme
   best_gain(brief, known, ceiling, tests.filter_map(each => each))
 }
 
-spec fn is_gain(outcome: Assessment?, known: Assessment, brief: Brief, ceiling: F64) -> Bool {
-  outcome is some(tested) and betters(tested, known, brief, ceiling)
-}
-
 // Returns the best of the tries that better what's known.
 fn best_gain(
   brief: Brief,
@@ -218,11 +217,10 @@ fn best_gain(
   ceiling: F64,
   take tries: List<Assessment>,
 ) -> Assessment? {
-  claim if result is none {
-    every each in old tries { not is_gain(each, known, brief, ceiling) }
+  claim if result is some(found) {
+    betters(found, known, brief, ceiling) and any each in old tries { identical(each, found) }
   } else {
-    is_gain(result, known, brief, ceiling)
-      and any each in old tries { result is some(found) and identical(each, found) }
+    every each in old tries { not betters(each, known, brief, ceiling) }
   }
 
   claim every tested in old tries { keeps_pass_of(result else known, tested, brief) }
