@@ -95,12 +95,8 @@ pub fn search(brief: Brief, seed: Int, fresh_tries: Size = fresh_tries_per_depth
         and identical(aim, Aim { min_transmission_percent: none, most_reflected: F64.infinity() })
     }
 
-  steered = explore(
-    brief,
-    Aim { min_transmission_percent: brief.min_transmission_percent },
-    seed,
-    fresh_tries,
-  )
+  to_goal = Aim { min_transmission_percent: brief.min_transmission_percent }
+  steered = explore(brief, to_goal, seed, fresh_tries)
   if brief.min_transmission_percent is none or steered.ranked.any(each => each.passes(brief)) {
     return steered
   }
@@ -315,8 +311,7 @@ fn run(
 
   rejected_count += results.sum(each => each.rejected_count)
 
-  // The leads come first and so win any tie, which keeps the brief's goals from steering the
-  // search.
+  // The leads come first and so win any tie, which leaves the steering to the aim alone.
   leads = results.filter_map(each => each.lead)
   bests = results.filter_map(each => each.best)
   prove every each in leads {
@@ -337,6 +332,7 @@ spec fn is_test_of(kept: Assessment?, start: Stack) -> Bool {
   }
 }
 
+// Tunes one job, and picks from its tests once for the aim and once for the brief.
 fn run_one(brief: Brief, aim: Aim, job: Job, rounds: Int, edit rng: Rng) -> Outcome {
   claim if rounds > 0 { assessment.assess called }
   claim every assessment.assess(_, _) returned tested {
