@@ -1,14 +1,16 @@
 # Lens Coating Chooser
-Searches for stacks of thin layers that suppress a lens's reflections, and ranks them by the worst
-that they do when the factory gets their thicknesses slightly wrong. It also tests and retunes
-stacks that you already have.
+Stray reflections in a camera lens put ghosts in night photographs, and a stack of thin coating layers
+can suppress them. You tell this program your materials, your light and how far off the factory's
+thicknesses may be. It searches for stacks, and ranks them by the worst that they do when their layers
+come out slightly wrong. It can also test and retune stacks that you already have.
 
+## Running a search
 You need Stet and a C compiler. The program needs the folder main.foreign that's built beside it.
 
     stet build
     tmp/main --top 1 examples/phone_lens.json
 
-That takes about 15 seconds on four cores, and begins:
+That takes about 15 seconds on four cores, and the report begins:
 
     Goal: at most 0.75% reflected, for 13 colors at 3 angles, with each layer off by up to 1 nm.
     Bare glass reflects up to 6.777%.
@@ -27,19 +29,28 @@ That takes about 15 seconds on four cores, and begins:
       Least transmission:       99.252%
       Closest control:          layer 2 (Al2O3)
 
-Layer 1 faces the air. "Off alone" is the worst reflection when only that layer is off, and the layer
-where it's highest needs the closest control. "In worst case" is the copy that reflected most.
-A PASS promises nothing about transmission, unless the brief has a goal for that too.
+The report shows the best three stacks, or as many as `--top N` asks for, and also the passing stack
+with the fewest layers. The program exits with 0 if a stack passed, 1 if none did, 2 for bad input
+and 3 if the report couldn't be written.
 
-It shows the best three stacks, or `--top N`, and also the passing stack with the fewest layers. It
-exits with 0 if a stack passed, 1 if none did, 2 for bad input and 3 if the report couldn't be written.
+## Reading the report
+Each stack that's shown has had a *full test*, on these variations: the exact stack, each layer alone
+too thin and too thick, and every *corner*, where all the layers are off at once. Each variation is
+tested at all of your colors and angles, in both polarizations.
 
-The search favors layers within about half a wave of their minimum thickness, and may stop short of
-`max_layers` once a stack passes. It can miss the best design, so try another `--seed N` for a
-second opinion. Offering a material that absorbs light can make it miss a pass, so if nothing passes,
-try without that material.
+A stack **passes** if every variation meets your goals. A figure that equals a goal, to the nearest
+0.000000001%, meets it. If you set a goal for transmission, a stack that misses it is **too dark**, and
+its least transmission is marked "(below the goal)". A stack that isn't too dark is **better** than one
+that is. Otherwise, the better stack is the one with the lower worst reflection.
 
-## The brief
+Layer 1 faces the air. "In worst case" is the variation that reflected most, and "Off alone" is the
+worst reflection when only that layer is off. The layer where that's highest needs the closest control.
+But if a stack fails only by being too dark, it's the layer whose error alone leaves the least
+transmission, and the report adds "for transmission". A tie goes to the outer layer.
+
+A stack whose calculation creates light or overflows is **rejected**, and gets no rank or figures.
+
+## Writing a brief
 The brief is a JSON file, or `-` for standard input. The example's indexes are only illustrative.
 
 | Field | Meaning |
@@ -49,41 +60,15 @@ The brief is a JSON file, or `-` for standard input. The example's indexes are o
 | `materials` | Each has a `name`, an `index` table, a manufacturing `step_nm`, and limits `min_nm` and `max_nm` |
 | `wavelengths_nm`, `angles_deg` | The light to sample. Angles are from the normal, from 0 to below 90 |
 | `tolerance_nm` | How far each layer may be off, either way |
-| `max_reflection_percent` | The most that any sample may reflect in a design that passes |
-| `min_transmission_percent` | The least that any sample may transmit in a design that passes, from 0 to 100. If it's left out, reflection alone decides |
-| `max_layers` | The deepest stack to try or to accept, from 1 to 12. While nothing passes, the search goes all the way to it. With the example's materials and nothing passing, 9 takes about 80 seconds on four cores, and 12 about 9 minutes |
+| `max_reflection_percent` | The most that any sample may reflect in a stack that passes |
+| `min_transmission_percent` | The least that any sample may transmit in a stack that passes, from 0 to 100. It may be left out |
+| `max_layers` | The deepest stack to try or to accept, from 1 to 12 |
 
 An index table is rows such as `{"nm": 400, "n": 2.54, "k": 0.002}`, in order of wavelength, and is
 interpolated linearly. `k` is the absorption, and is 0 if left out. `[{"n": 1.38}]` holds for every color.
 
-The variations are the exact stack, each layer alone too thin and too thick, and every corner, where
-all layers are off at once. That makes 2,071 for 11 layers and 4,121 for 12. Each is tested at every
-listed color and angle, in both polarizations. Nothing between those samples is tested, so list
-enough of them. A layer is tested only exact and off by the whole tolerance, which suits a tolerance
-far below a quarter wave. A tolerance near a half wave can pass where a smaller one fails.
-
-## A goal for transmission
-A coating can hide its reflections by absorbing the light. To rule that out, add a field such as
-`"min_transmission_percent": 96` to the brief. A stack is then *too dark* if its least transmission,
-to the nearest 0.000000001%, is below that:
-
-      Least transmission:       95.628% (below the goal)
-
-It fails, and is ranked after every stack that isn't too dark, however little it reflects. The search
-and `--retune` prefer thicknesses that meet this goal, and otherwise go by reflection. They take about
-twice as long when few stacks can meet it.
-
-If that search finds no pass, a second one ignores the goal for transmission, which can double the
-time again. The stacks of both are ranked together, by both goals. So if a search without this goal
-ranks a stack that would meet both, the same brief and seed with it find a pass.
-
-If a stack is too dark but meets the goal for reflection, the layer that needs the closest control is
-the one whose error alone leaves the least transmission. "Off alone" still shows reflection.
-
-      Closest control:          layer 2 (Gray), for transmission
-
-## Testing your own stacks
-`--stacks FILE` replaces the search, and gives each of your stacks the same full test.
+## Testing and retuning your own stacks
+`--stacks FILE` replaces the search, and gives each of your stacks the full test.
 
     tmp/main --stacks examples/stacks.json examples/phone_lens.json
 
@@ -96,121 +81,104 @@ input unless the brief is too. Layers run from the outside in:
 
 Each stack needs its own name, and from 1 to `max_layers` layers of the brief's materials, with no two
 neighbors alike. A thickness that's between steps or outside its limits is refused, and the message
-gives the nearest that's allowed.
+gives the nearest that's allowed. All your stacks are shown, best first, whatever `--top` says. A tie
+goes to fewer layers, and then to the file's order. Exit code 1 means only that none of yours passed.
 
-All are shown with their names, whatever `--top` says, in order of worst reflection, with any that
-are too dark last. A tie goes to fewer layers, and then to the file's order. A stack whose test
-creates light or overflows has no rank or figures, and is named at the end.
-Exit code 1 means only that none of yours passed.
-
-## Retuning them
-`--retune NM` lowers each stack's worst reflection by moving each layer up to NM nanometers either
-way, in whole steps within its limits. NM is above 0, with at most three decimals. The materials and
-their order stay. A `fixed` layer doesn't move, but is still off by the tolerance in tests.
+Add `--retune NM` to improve each stack by moving its layers up to NM nanometers either way, where NM
+is above 0. A `fixed` layer doesn't move, but is still off by the tolerance in tests.
 
     tmp/main --stacks examples/stacks.json --retune 10 examples/phone_lens.json
 
-That takes about a second on four cores, where a stack of 12 layers takes about 15. Figures, verdicts
-and ranks are for the new thicknesses, and each stack's details end with the ones that you gave:
+The report is then for the new thicknesses, and each stack's details end with the ones that you gave:
 
     #1 PASS: 6 layers, 0.423% at worst (Line A)
       ...
       Before retuning:          80, 30, 108, 72, 110, 160 nm, 2.257% at worst
 
-Your thicknesses stay unless strictly better ones are found. Layers are moved together as well as
-alone, but **retuning can miss the best thicknesses,** so try another `--seed N` for a second opinion.
+## Limits
+**A PASS covers only what was tested.** Nothing between your colors and angles is tested, so list enough
+of them. A layer is tested only exact and off by the whole tolerance, which suits a tolerance far below
+a quarter wave. One near a half wave can pass where a smaller one fails. A coating can also hide its
+reflections by absorbing the light, and a PASS promises nothing about that without a goal for transmission.
 
-Retuning never makes a stack too dark, and **raises its worst reflection only to turn a FAIL into a
-PASS.** It prefers thicknesses that pass to any that fail, and the least reflection among those. Where
-it finds no pass, it chooses among thicknesses that reflect no more than yours, so a stack that's too
-dark may stay so. Looking for that pass can double the time for a stack that's only too dark.
+**Searching and retuning can miss the best design,** so try another `--seed N` for a second opinion.
+The search favors layers within about half a wave of their minimum thickness, and may stop short of
+`max_layers` once a stack passes. Offering a material that absorbs light can make it miss a pass, so if
+nothing passes, try without that material. Both prefer thicknesses that aren't too dark, but where
+retuning finds no pass it won't reflect more than your stack did, so one that's too dark may stay so.
+
+**Deep stacks are slow,** since 12 layers have 4,121 variations. On four cores, with the example's
+materials and nothing passing, a search takes about 80 seconds for 9 layers and about 9 minutes for 12.
+Retuning takes about a second for the example, and about 15 for a stack of 12 layers. Both take about
+twice as long when few stacks can meet a goal for transmission. The time can double again if a search
+with that goal finds no pass, since a second search then ignores it, or if retuning has to look for a
+pass for a stack that fails only by being too dark.
 
 ## What's proved
-These hold whatever numbers the C returns, in any run that finishes.
+The optics are calculated in C, and aren't proved. What follows holds whatever numbers the C returns,
+in any run that finishes. It's about your input once it has been read, and about the figures before
+they're rounded and printed.
 
-**The stacks**
-- Every layer is one of the brief's materials, a whole number of its steps and within its limits. No
-  two neighbors share a material, and a ranked stack has from 1 to `max_layers` layers.
+**The factory can make every stack.** Each layer is one of your materials, a whole number of its steps
+and within its limits. No two neighbors share a material, and a ranked stack has from 1 to `max_layers`
+layers.
 
-**A stack's full test**
-- It has the exact stack, each layer alone too thin and too thick, and every corner. That holds
-  however many layers there are, so no corner reflects more than the stack's worst reflection.
-- For each variation, the C is asked about that stack's own rounded thicknesses, off by the brief's
-  tolerance, at every listed color and angle. Reading an index from its table is only tested.
-- No stack gets a verdict if an answer in its test has reflection plus transmission above 1 + 1e-9,
-  or a share that's negative or isn't a number. That's checked on every answer, as the program runs,
-  and the test rejects a stack for nothing else.
+**The figures and the verdict are those of the full test.** However many layers a stack has, the C is
+asked about every variation of its own rounded thicknesses, at every color and angle. The worst and
+exact reflections, the least transmission, the two columns and the layer for closest control all come
+from those answers, as "Reading the report" describes, and so do PASS and too dark. So no corner
+reflects more than the worst that's given.
 
-**The figures,** before they're rounded and printed
-- Each variation's figures come from the C's answer for that very variation. The worst reflection is
-  the highest in the whole test, "In worst case" is a variation that has it, and "Least transmission"
-  is the lowest in the whole test.
-- "With exact thicknesses" is the exact copy's worst, and "Off alone" is the worse of the two copies
-  in which only that layer is off. The layer for closest control is the outermost of those with the
-  highest "Off alone". If the stack fails only by being too dark, it's the outermost of those whose
-  error alone leaves the least transmission, to the nearest 0.000000001%.
-- A stack is too dark exactly when a tested variation transmits less than your goal.
-- A stack passes exactly when it isn't too dark and no tested variation reflects more than your goal.
-  A figure that equals a goal, to the nearest 0.000000001%, meets it.
+**No verdict rests on light that was created.** Every answer in a full test is checked as the program
+runs. The stack is rejected if reflection plus transmission is above 1 + 1e-9, or a share is negative or
+isn't a number, and for nothing else.
 
-Below, a stack that isn't too dark is *better* than one that is. Otherwise, the better of two stacks is
-the one with the lower worst reflection.
+**A search loses no stack that it tested in full.** It ranks the best of those for each sequence of
+materials, once, and ranks nothing else. No stack comes after a worse one, and the report has just the
+first `--top` and the best of the passing stacks with the fewest layers. Most thicknesses only get a
+quick score on the way, and aren't covered.
 
-**A search's ranking**
-- Of the stacks that got a full test and weren't rejected, the best for each sequence of materials is
-  ranked, once. Nothing else is ranked. Most thicknesses only get a quick score during tuning, and
-  aren't covered.
-- The search tests at least one stack, so the ranking is empty only if every test was rejected.
-- If nothing passes, the ranking has a stack with each number of layers up to `max_layers`, provided
-  that there are two materials or more and no test was rejected.
-- If nothing passes, a search that ignores the goal for transmission was made too, with the same seed.
-  That it tests the same stacks as a search without that goal is only tested.
-- No stack is ranked after a worse one. The report has its first `--top` stacks, and the best
-  of the passing stacks with the fewest layers, and no others.
+**A search doesn't give up early.** It tests at least one stack, so the ranking is empty only if every
+test was rejected. If nothing passes, it has searched with the same seed and no regard for transmission.
+It has then also ranked a stack of every depth up to `max_layers`, provided that there are two materials
+or more and no test was rejected.
 
-**Your own stacks,** once they've been read
-- Each is either ranked or listed as rejected, and it's rejected only if its test as given was. No
-  stack is ranked after a worse one, and the report has every stack that's ranked.
-- Retuning gives back your own thicknesses and figures, or strictly better ones. It raises the worst
-  reflection only to turn a FAIL into a PASS, and never turns a PASS into a FAIL.
-- If any thicknesses pass a full test during retuning, the result passes, and reflects no more than they do.
-- It keeps your materials and their order, moves no layer by more than NM, and moves no `fixed` layer.
-- Before it ends, every allowed move of one layer by one step gets a full test. None of those is better
-  than the result, leaving aside any that are rejected, or that fail and reflect more than the stack
-  that you gave. So it never ends on a FAIL that's one step from a PASS.
+**None of your own stacks is lost.** Each is ranked and shown, with none after a worse one, or else it's
+listed as rejected because its test as given was.
 
-**The exit code**
-- Once the report is written, the exit code is 0 if a verdict in it says PASS, and otherwise 1, which
-  means that no ranked stack passes.
-- If your brief or stacks are refused, or the report can't be written, it's 2 or 3. That a bad option,
-  such as a second `--stacks`, exits with 2 is only tested.
+**Retuning does no harm.** It keeps your materials, their order and your `fixed` layers, and moves no
+layer by more than NM. It gives back your own thicknesses or strictly better ones, and raises the worst
+reflection only to turn a FAIL into a PASS. If any thicknesses pass a full test on the way, the result
+passes and reflects no more than they do. It ends only when no allowed move of one layer by one step is
+better, leaving aside those that are rejected, or that fail and reflect more than your stack did. So it
+never turns a PASS into a FAIL, and never ends on a FAIL that's one step from a PASS.
+
+**The exit code agrees with the report.** It's 0 if a verdict says PASS, and otherwise 1, which means that
+no ranked stack passes. If your brief or stacks are refused, or the report can't be written, it's 2 or 3.
 
 ## What's only tested
-- The optics, in src/optics.c, which runs in a sandbox and uses the GNU C library's `csqrt`, `ccos`
-  and `csin`. It's compared with textbook cases, and with another method on generated stacks. That it
-  gives two answers for each ray is checked on every call.
-- That the search finds good stacks. On small briefs it's compared with trying every stack.
-- That the search and retuning find thicknesses that transmit enough, or that pass, where there are some.
-- How a tie between stacks is broken, and that the number of cores changes nothing. The
-  C rounds reflections to 11 places, so that stacks which are the same to light almost always tie.
-- That retuning finds gains that need several layers to move, and that the file's other stacks don't
-  change a stack's result.
-- That a stack has the same figures whether it's given, retuned or found. All three get the full test
-  that's proved above, but that the C gives the same answer each time is only tested.
-- Reading your stacks: that each gets the name, materials, thicknesses and `fixed` that you wrote, and
-  the messages for bad ones.
-- Reading the brief, refusing a `max_layers` above 12 or a goal outside 0 to 100, and interpolating
-  its index tables. Also that a table's unused rows change no result, and that a long table isn't
-  copied for each stack.
-- Wording the report: rounding each figure and putting it by its label, the thicknesses and counts,
-  bare glass, your stacks' names, the lines for "Goal", "Rejected" and "Before retuning", the remarks
-  "below the goal" and "for transmission", and naming the worst sample's color, angle and polarization.
+**The optics** are in src/optics.c, which runs in a sandbox and uses the GNU C library's `csqrt`, `ccos`
+and `csin`. Tests compare it with textbook cases, and with another method on generated stacks. That it
+gives two answers for each ray is checked on every call. That it gives the same answer each time, so
+that a stack has the same figures whether it's given, retuned or found, is only tested.
 
-test/recompute.py runs the built program, and works out its stacks' figures again from the printed
-thicknesses, at every corner. On a small brief it also recomputes every ranked stack, to see that
-the right ones are shown. test/recompute_deepest.py recomputes stacks of 10 to 12 layers, and
-test/deep_stacks.py compares whole reports for briefs that allow that many.
-test/given_stacks.py compares whole reports for given stacks, and test/retune.py recomputes retuned ones.
-test/transmission.py compares and recomputes reports for briefs with a goal for transmission, and
-test/ties.py compares them for stacks that exactly meet the goal for reflection.
-test/lost_passes.py checks that a goal for transmission hides no pass, and slow/lost_passes.sh does so for ten seeds.
+**Finding good stacks** is only tested, on small briefs by comparing with every possible stack. That
+includes finding thicknesses that transmit enough or that pass, and gains that need several layers to
+move. It's also only tested that the second search tries the same stacks as a search with no goal for
+transmission, so that adding the goal hides no stack that meets it.
+
+**Repeating a result** is only tested: that neither the number of cores, the file's other stacks nor a
+table's unused rows change it, and how a tie between stacks is broken. The C rounds reflections to 11
+places, so that stacks which are the same to light almost always tie.
+
+**Reading the input** is only tested. That covers the brief and its limits, interpolating its index
+tables without copying them for each stack, each given stack's name, materials, thicknesses and `fixed`,
+the messages for bad input, and exit code 2 for a bad option.
+
+**Wording the report** is only tested. That covers rounding each figure and putting it by its label, the
+thicknesses, counts, names and remarks, the worst sample's color, angle and polarization, and the lines
+for the goal, bare glass, rejections and "Before retuning".
+
+`stet prove` checks the proofs, and `stet test --scripts` runs the tests. The scripts in test/ run the
+built program, and compare whole reports or work their figures out again with optics of their own. The
+one in slow/ is run by hand, with `PROGRAM` set to the built program.
