@@ -204,10 +204,13 @@ fn better_by_one_step(brief: Brief, known: Assessment, ceiling: F64) -> Assessme
   }
 
   prove every assessment.assess(_, _) returned tested {
-    any each in tests { each is some(kept) and identical(kept, tested) }
+    any each in tests { each is some(outcome) and identical(outcome, tested) }
   }
 
-  best_gain(brief, known, ceiling, tests.filter_map(each => each))
+  // Without this step, proving that the materials stay takes a long search.
+  kept = tests.filter_map(each => each)
+  prove every each in kept { each.stack.has_materials_of(known.stack) }
+  best_gain(brief, known, ceiling, kept)
 }
 
 // Returns the best of the tries that better what's known.

@@ -108,6 +108,8 @@ fn attempt(
   var population = scorer.score(first_wishes(scorer.brief, scorer.start, spread, edit rng), heading)
   for round in 0..rounds {
     invariant if round > 0 { assessment.assess called }
+
+    // Each test so far is kept, and nothing else is.
     invariant are_the_tests(tests, scorer.start)
 
     for _ in 0..generations_per_round { evolve(edit population, heading, edit scorer, edit rng) }
