@@ -103,16 +103,17 @@ reflections by absorbing the light, and a PASS promises nothing about that witho
 
 **Searching and retuning can miss the best design,** so try another `--seed N` for a second opinion.
 The search favors layers within about half a wave of their minimum thickness, and may stop short of
-`max_layers` once a stack passes. Offering a material that absorbs light can make it miss a pass, so if
-nothing passes, try without that material. Both prefer thicknesses that aren't too dark, but where
-retuning finds no pass it won't reflect more than your stack did, so one that's too dark may stay so.
+`max_layers` once a stack passes. Offering a material that absorbs light can make it miss a pass, so
+if nothing passes, try without that material. Searching and retuning prefer thicknesses that aren't
+too dark. But where retuning finds no pass, it chooses among those that reflect no more than yours, so
+a stack that's too dark may stay so.
 
 **Deep stacks are slow,** since 12 layers have 4,121 variations. On four cores, with the example's
-materials and nothing passing, a search takes about 80 seconds for 9 layers and about 9 minutes for 12.
-Retuning takes about a second for the example, and about 15 for a stack of 12 layers. Both take about
-twice as long when few stacks can meet a goal for transmission. The time can double again if a search
-with that goal finds no pass, since a second search then ignores it, or if retuning has to look for a
-pass for a stack that fails only by being too dark.
+materials and nothing passing, a search takes about 80 seconds for 9 layers and about 9 minutes for
+12. Retuning takes about a second for the example, and about 15 for a stack of 12 layers. Both take
+about twice as long when few stacks can meet a goal for transmission. The time can double again if a
+search with that goal finds no pass, since a second search then ignores it, or if retuning has to look
+for a pass for a stack that fails only by being too dark.
 
 ## What's proved
 The optics are calculated in C, and aren't proved. What follows holds whatever numbers the C returns,
@@ -120,41 +121,43 @@ in any run that finishes. It's about your input once it has been read, and about
 they're rounded and printed.
 
 **The factory can make every stack.** Each layer is one of your materials, a whole number of its steps
-and within its limits. No two neighbors share a material, and a ranked stack has from 1 to `max_layers`
-layers.
+and within its limits. No two neighbors share a material, and a ranked stack has from 1 to
+`max_layers` layers.
 
 **The figures and the verdict are those of the full test.** However many layers a stack has, the C is
 asked about every variation of its own rounded thicknesses, at every color and angle. The worst and
-exact reflections, the least transmission, the two columns and the layer for closest control all come
-from those answers, as "Reading the report" describes, and so do PASS and too dark. So no corner
-reflects more than the worst that's given.
+exact reflections, the least transmission, "Off alone", "In worst case" and the layer for closest
+control all come from those answers, as "Reading the report" describes. So does whether the stack
+passes or is too dark. No corner reflects more than the stack's worst reflection.
 
 **No verdict rests on light that was created.** Every answer in a full test is checked as the program
-runs. The stack is rejected if reflection plus transmission is above 1 + 1e-9, or a share is negative or
-isn't a number, and for nothing else.
+runs. The stack is rejected if reflection plus transmission is above 1 + 1e-9, or a share is negative
+or isn't a number, and for nothing else.
 
-**A search loses no stack that it tested in full.** It ranks the best of those for each sequence of
-materials, once, and ranks nothing else. No stack comes after a worse one, and the report has just the
-first `--top` and the best of the passing stacks with the fewest layers. Most thicknesses only get a
-quick score on the way, and aren't covered.
+**A search ranks the best that it tested.** Of the stacks that got a full test and weren't rejected,
+it ranks the best for each sequence of materials, once, and ranks nothing else. No stack comes after a
+worse one, and the report has just the first `--top` and the best of the passing stacks with the
+fewest layers. Most thicknesses only get a quick score on the way, and aren't covered.
 
-**A search doesn't give up early.** It tests at least one stack, so the ranking is empty only if every
-test was rejected. If nothing passes, it has searched with the same seed and no regard for transmission.
-It has then also ranked a stack of every depth up to `max_layers`, provided that there are two materials
-or more and no test was rejected.
+**A search goes deep before it gives up.** It tests at least one stack, so the ranking is empty only
+if every test was rejected. If nothing passes, it has searched with the same seed and no regard for
+transmission. It has then also ranked a stack of every depth up to `max_layers`, provided that there
+are two materials or more and no test was rejected.
 
-**None of your own stacks is lost.** Each is ranked and shown, with none after a worse one, or else it's
-listed as rejected because its test as given was.
+**None of your own stacks is lost.** Each is ranked and shown, with none after a worse one, or else
+it's listed as rejected because its test as given was.
 
-**Retuning does no harm.** It keeps your materials, their order and your `fixed` layers, and moves no
-layer by more than NM. It gives back your own thicknesses or strictly better ones, and raises the worst
-reflection only to turn a FAIL into a PASS. If any thicknesses pass a full test on the way, the result
-passes and reflects no more than they do. It ends only when no allowed move of one layer by one step is
-better, leaving aside those that are rejected, or that fail and reflect more than your stack did. So it
-never turns a PASS into a FAIL, and never ends on a FAIL that's one step from a PASS.
+**Retuning never gives back a worse stack.** It keeps your materials, their order and your `fixed`
+layers, and moves no layer by more than NM. It gives back your own thicknesses or strictly better
+ones, and raises the worst reflection only to turn a FAIL into a PASS. If any thicknesses pass a full
+test on the way, the result passes and reflects no more than they do. It ends only when no allowed
+move of one layer by one step is better, leaving aside those that are rejected, or that fail and
+reflect more than your stack did. So it never turns a PASS into a FAIL, and never ends on a FAIL
+that's one step from a PASS.
 
-**The exit code agrees with the report.** It's 0 if a verdict says PASS, and otherwise 1, which means that
-no ranked stack passes. If your brief or stacks are refused, or the report can't be written, it's 2 or 3.
+**The exit code agrees with the report.** It's 0 if a verdict says PASS, and otherwise 1, which means
+that no ranked stack passes. If your brief or stacks are refused, or the report can't be written, it's
+2 or 3.
 
 ## What's only tested
 **The optics** are in src/optics.c, which runs in a sandbox and uses the GNU C library's `csqrt`, `ccos`
@@ -172,12 +175,12 @@ table's unused rows change it, and how a tie between stacks is broken. The C rou
 places, so that stacks which are the same to light almost always tie.
 
 **Reading the input** is only tested. That covers the brief and its limits, interpolating its index
-tables without copying them for each stack, each given stack's name, materials, thicknesses and `fixed`,
-the messages for bad input, and exit code 2 for a bad option.
+tables without copying them for each stack, each given stack's name, materials, thicknesses and
+`fixed`, the messages for bad input, and exit code 2 for a bad option.
 
-**Wording the report** is only tested. That covers rounding each figure and putting it by its label, the
-thicknesses, counts, names and remarks, the worst sample's color, angle and polarization, and the lines
-for the goal, bare glass, rejections and "Before retuning".
+**Wording the report** is only tested. That covers rounding each figure and putting it by its label,
+the thicknesses, counts, names and remarks, the worst sample's color, angle and polarization, and the
+lines for the goal, bare glass, rejections and "Before retuning".
 
 `stet prove` checks the proofs, and `stet test --scripts` runs the tests. The scripts in test/ run the
 built program, and compare whole reports or work their figures out again with optics of their own. The
